@@ -1,0 +1,118 @@
+// Reads the rows of a records file. src/flock.stet checks that they agree with each other.
+import csv
+import unicode
+
+pub type Sex = ewe | ram | wether
+
+// Only an active animal can be mated. `unlisted` is for a parent that has no row of its own.
+pub type Status = active | unavailable | sold | culled | dead | unlisted
+
+pub type Year = Int where 1000 <= it <= 9999
+
+pub data Animal {
+  tag: Text,
+  former_tags: List<Text> = [],
+  sex: Sex,
+  born: Year? = none,
+  paddock: Text = "",
+  status: Status,
+  // The line of the file that has its row, or else that first names it.
+  line: Size,
+}
+
+pub data Row { animal: Animal, sire: Text?, dam: Text? }
+
+pub data Problem { line: Size, message: Text }
+
+// The failure for records that can't be used. It has all the problems that were found.
+pub data Invalid { problems: List<Problem> }
+
+// These are all required, since a misspelled heading would otherwise hide relatives unnoticed.
+const columns: List<Text> = [
+  "tag", "former_tags", "sex", "born", "sire", "dam", "paddock", "status",
+]
+
+// What people write for "not known". Taken for a tag, one of these would be a shared ancestor.
+const placeholders: List<Text> = ["", "?", "-", "0", "unknown", "unk", "none", "na", "n/a", "null"]
+
+const tag_separators = ascii_set(";,|\n")
+
+pub fn read(text: Str) -> List<Row> {
+  read_rows(text) catch csv.ParseError(e) {
+    fail Invalid { problems: [Problem { line: e.line, message: "{e.kind.message()}" }] }
+  }
+}
+
+fn read_rows(text: Str) -> List<Row> {
+  var reader = csv.named_reader(text, ',')
+  reader.rename_columns(name => unicode.name_key(name).replace(" ", "_"))
+  var problems = columns.filter(name => not reader.names.has(name)).map(name => {
+    Problem { line: 1, message: "there's no column called {name}" }
+  })
+
+  if not problems.is_empty() { fail Invalid { problems } }
+
+  var rows = List<Row>()
+  while reader.next() {
+    if reader.row.all(each => each.is_blank()) { continue }
+    row = read_row(reader) catch problem {
+      problems.push(problem)
+      continue
+    }
+
+    rows.push(row)
+  }
+
+  if not problems.is_empty() { fail Invalid { problems } }
+  rows
+}
+
+fn read_row(reader: csv.Reader) -> Row {
+  line = reader.line
+  (sex, status) = (cell(reader, "sex"), cell(reader, "status"))
+  animal = Animal {
+    tag: known(cell(reader, "tag")) else fail Problem { line, message: "the animal has no tag" },
+    former_tags: cell(reader, "former_tags").split_in(tag_separators).filter_map(tag => known(tag)),
+    sex: sex_named(sex.lower_ascii())
+      else fail Problem { line, message: "the sex \"{sex}\" isn't ewe, ram or wether" },
+    born: read_year(cell(reader, "born"), line),
+    paddock: cell(reader, "paddock"),
+    status: status_named(status.lower_ascii()) else fail Problem {
+      line,
+      message: "the status \"{status}\" isn't active, unavailable, sold, culled or dead",
+    },
+    line,
+  }
+
+  Row { animal, sire: known(cell(reader, "sire")), dam: known(cell(reader, "dam")) }
+}
+
+fn cell(reader: csv.Reader, column: Str) -> Text {
+  unicode.trim(reader.get(column) else panic("the columns were checked"))
+}
+
+fn known(text: Str) -> Text? {
+  if placeholders.has(unicode.name_key(text)) { none } else { unicode.trim(text) }
+}
+
+fn read_year(text: Str, line: Size) -> Year? {
+  if known(text) is none { return none }
+  if text.to_int() is some(number) and Year.of(number) is some(year) { return year }
+  fail Problem { line, message: "the birth year \"{text}\" isn't a year such as 2024" }
+}
+
+table sex_named(word: Str) -> Sex? {
+  "ewe" or "f" or "female" => :ewe
+  "ram" or "m" or "male"   => :ram
+  "wether"                 => :wether
+  else                     => none
+}
+
+table status_named(word: Str) -> Status? {
+  "active" or "" => :active
+  "unavailable"  => :unavailable
+  "sold"         => :sold
+  "culled"       => :culled
+  "dead"         => :dead
+  else           => none
+}

@@ -1,0 +1,59 @@
+const header = "tag,former_tags,sex,born,sire,dam,paddock,status\n"
+
+fn problems_in(text: Str) -> List<Text> {
+  _ = read(text) catch e { return e.problems.map(each => "{each.line}: {each.message}") }
+  []
+}
+
+test "a row has an animal and its parents' tags" {
+  animal = Animal {
+    tag: "Y7",
+    former_tags: ["B2", "982 0001"],
+    sex: :ewe,
+    born: 2024,
+    paddock: "River Flat",
+    status: :sold,
+    line: 2,
+  }
+
+  expect read(header + " Y7 ,B2; 982 0001,F,2024,R1,E1,River Flat,Sold\n")
+    == [Row { animal, sire: "R1", dam: "E1" }]
+}
+
+test "a spreadsheet's export is read, whatever its order and its other columns" {
+  rows = read(
+    "\u{feff}Status,Notes,Tag,Former Tags,Sex,Born,Sire,Dam,Paddock\r\n"
+      + ",\"big, quiet\",R1,\"A1, A2\",ram,,,,\r\n,,,,,,,,\r\n"
+  )
+  animal = Animal { tag: "R1", former_tags: ["A1", "A2"], sex: :ram, status: :active, line: 2 }
+  expect rows == [Row { animal, sire: none, dam: none }]
+}
+
+test "a word for unknown isn't taken for a tag" {
+  word = each("", " ", "?", "-", "0", "Unknown", "UNK", "none", "NA", "n/a", "NULL")
+  animal = Animal { tag: "E1", sex: :ewe, status: :active, line: 2 }
+  expect read(header + "E1,{word},ewe,{word},{word},{word},,\n")
+    == [Row { animal, sire: none, dam: none }]
+}
+
+test "every bad row is reported with its line" {
+  expect problems_in(
+    header + ",,ewe,,,,,\nA,,goat,,,,,\nB,,ewe,24,,,,\nC,,ewe,,,,,\nD,,ewe,,,,,lost\n"
+  )
+    == [
+      "2: the animal has no tag",
+      `3: the sex "goat" isn't ewe, ram or wether`,
+      `4: the birth year "24" isn't a year such as 2024`,
+      `6: the status "lost" isn't active, unavailable, sold, culled or dead`,
+    ]
+}
+
+test "a missing column is refused" {
+  expect problems_in("tag,old_tags,sex,born,sire,dam,paddock,status\n")
+    == ["1: there's no column called former_tags"]
+  expect problems_in("").size == 8
+}
+
+test "broken CSV is refused" {
+  expect problems_in(header + "A,,ewe,,,,,\n\"B,,ewe,,,,,\n") == ["3: a quote isn't closed"]
+}
