@@ -1,0 +1,134 @@
+// A station's animals, linked to their parents.
+import graph
+import ./kinship { Kinship }
+import ./pedigree { Id, Parents, Pedigree }
+import ./records { Animal, Invalid, Problem, Row }
+import ./tags { Tags }
+
+pub type Flock {
+  // An animal's Id is its position here, and in the kinship's pedigree.
+  pub readonly animals: List<Animal>,
+  pub readonly kinship: Kinship,
+  // Every animal, in the file's order. Parents that have no row come last.
+  pub readonly listed: List<Id>,
+}
+
+// Records while they're being linked. Animals are numbered by their rows, and not yet by Id.
+type Draft {
+  animals: List<Animal> = [],
+  parents: List<Parents> = [],
+  tags: Tags = Tags.new(),
+  problems: List<Problem> = [],
+}
+
+type Role = sire | dam
+
+// Fails with `Invalid` if the records can't be read, or can't all be true.
+pub fn Flock.read(text: Str) -> Flock {
+  rows = records.read(text)
+  var draft = Draft {}
+  for row in rows { draft.add(row.animal) }
+
+  // This comes after all the tags are known, since a parent's row may follow its lamb's.
+  for number, row in rows {
+    draft.parents[number] = Parents {
+      sire: if row.sire is some(tag) { draft.find_parent(row.animal, :sire, tag) } else { none },
+      dam: if row.dam is some(tag) { draft.find_parent(row.animal, :dam, tag) } else { none },
+    }
+  }
+
+  order = draft.parents_first() catch graph.Cycle(cycle) {
+    draft.report_cycle(cycle)
+    []
+  }
+
+  if not draft.problems.is_empty() {
+    fail Invalid { problems: draft.problems.sorted_by(each => each.line) }
+  }
+
+  var ids = List<Id>.filled(order.size, 0), family = Pedigree.new()
+  for id, number in order {
+    ids[number] = id
+    parents = draft.parents[number]
+    family.add(Parents {
+      sire: parents.sire.map(sire => ids[sire]),
+      dam: parents.dam.map(dam => ids[dam]),
+    })
+  }
+
+  Flock {
+    animals: order.map(number => draft.animals[number]),
+    kinship: Kinship(family),
+    listed: ids,
+  }
+}
+
+pub fn Flock.parents(self, id: Id) -> Parents { @kinship.pedigree.parents[id] }
+
+fn Draft.add(edit self, animal: Animal) {
+  for tag in [animal.tag] + animal.former_tags {
+    @tags.add(tag, @animals.size) catch taken {
+      @report(
+        animal,
+        "the tag {tag} also belongs to the animal on line {@animals[taken.owner].line}",
+      )
+    }
+  }
+
+  @animals.push(animal)
+  @parents.push(Parents {})
+}
+
+// A parent with no row, such as another stud's ram, is added, since its lambs are still related.
+fn Draft.find_parent(edit self, lamb: Animal, role: Role, tag: Str) -> Size {
+  number = @tags.owner(tag) else {
+    @add(Animal {
+      tag,
+      sex: if role is :sire { :ram } else { :ewe },
+      status: :unlisted,
+      line: lamb.line,
+    })
+
+    return @animals.size - 1
+  }
+
+  parent = @animals[number]
+  if (parent.sex is :ewe) != (role is :dam) {
+    @report(lamb, "the {role.name} {tag} is a {parent.sex.name} on line {parent.line}")
+  }
+
+  if parent.born is some(year) and lamb.born is some(lamb_year) and year > lamb_year {
+    @report(lamb, "{lamb.tag} was born in {lamb_year}, before its {role.name} {tag} in {year}")
+  }
+
+  number
+}
+
+// Orders the animals by how many generations descend from them, with the most first. Any order with
+// parents first would be right. This one is fast, since most lambs never breed, and with those at
+// the end, a pass over the pedigree can stop early.
+fn Draft.parents_first(self) -> List<Size> {
+  descent = graph.Graph.of(@parents, (edges, parents) => {
+    for parent in parents.known() { edges.add(parent) }
+  })
+
+  order = descent.reverse_toposort()
+  var generations_below = List.filled(order.size, 0)
+  for _, lamb in reverse order {
+    for parent in @parents[lamb].known() {
+      generations_below[parent] = max(generations_below[parent], generations_below[lamb] + 1)
+    }
+  }
+
+  List<Size>.filled_by(order.size, number => number).sorted_by(number => -generations_below[number])
+}
+
+fn Draft.report_cycle(edit self, cycle: graph.Cycle) {
+  first = @animals[cycle.nodes[0]]
+  line = cycle.nodes.map(number => @animals[number].tag) + [first.tag]
+  @report(first, "{first.tag} is its own ancestor: {line.join(", lamb of ")}")
+}
+
+fn Draft.report(edit self, animal: Animal, take message: Text) {
+  @problems.push(Problem { line: animal.line, message })
+}

@@ -1,0 +1,25 @@
+// Which animal each ear tag belongs to, whether it's worn now or has been replaced.
+import unicode
+
+pub type Tags { owners: Map<Text, Size> = Map() }
+
+pub data Taken { owner: Size }
+
+// Tags are the same if they differ only in case or spaces, as "982 0001" and "9820001" do.
+pub fn key(tag: Str) -> Text { unicode.name_key(tag).replace(" ", "") }
+
+pub fn Tags.new() -> Tags { Tags {} }
+
+pub fn Tags.owner(self, tag: Str) -> Size? { @owners.get(key(tag)) }
+
+// An animal can be given the same tag twice, but not another animal's.
+pub fn Tags.add(edit self, tag: Str, owner: Size) {
+  claim fails == ((old self).owner(tag) is some(other) and other != owner)
+  claim if succeeds { @owner(tag) == some(owner) }
+
+  // No tag is ever lost, or passes to another animal.
+  claim every earlier, animal in old @owners { @owners.get(earlier) == some(animal) }
+
+  if @owner(tag) is some(other) and other != owner { fail Taken { owner: other } }
+  @owners[key(tag)] = owner
+}
