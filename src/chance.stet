@@ -6,7 +6,7 @@ pub const certain = 1 << 61
 
 pub type Chance = Int where 0 <= it <= certain
 
-type Thousandths = Decimal(3)
+pub type Thousandths = Decimal(3)
 pub type Percent = Thousandths where 0 <= it <= 100
 
 const units_in_100_percent = 100_000
