@@ -11,6 +11,8 @@ pub type Flock {
   pub readonly kinship: Kinship,
   // Every animal, in the file's order. Parents that have no row come last.
   pub readonly listed: List<Id>,
+  // These give positions in `listed`.
+  tags: Tags,
 }
 
 // Records while they're being linked. Animals are numbered by their rows, and not yet by Id.
@@ -60,8 +62,12 @@ pub fn Flock.read(text: Str) -> Flock {
     animals: order.map(number => draft.animals[number]),
     kinship: Kinship(family),
     listed: ids,
+    tags: draft.tags,
   }
 }
+
+// Returns the animal that has this tag, or once had it.
+pub fn Flock.with_tag(self, tag: Str) -> Id? { @listed[try @tags.owner(tag)] }
 
 pub fn Flock.parents(self, id: Id) -> Parents { @kinship.pedigree.parents[id] }
 

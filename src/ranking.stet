@@ -35,7 +35,7 @@ pub fn rank(station: Flock, ewes: [Id], limit: Percent) -> List<Candidate> {
         == if id < ram and is_available(other) { 1 } else { 0 }
     }
 
-    if animal.sex is :ram and animal.status is :active {
+    if animal.is_active(:ram) {
       candidates.push(summarize(ram, station.kinship.lamb_inbreeding(ram, ewes), limit))
     }
   }

@@ -37,6 +37,8 @@ const placeholders: List<Text> = ["", "?", "-", "0", "unknown", "unk", "none", "
 
 const tag_separators = ascii_set(";,|\n")
 
+pub fn Animal.is_active(self, sex: Sex) -> Bool { @sex == sex and @status is :active }
+
 pub fn read(text: Str) -> List<Row> {
   read_rows(text) catch csv.ParseError(e) {
     fail Invalid { problems: [Problem { line: e.line, message: "{e.kind.message()}" }] }
