@@ -11,6 +11,7 @@ pub type Flock {
   pub readonly kinship: Kinship,
   // Every animal, in the file's order. Parents that have no row come last.
   pub readonly listed: List<Id>,
+  pub readonly unlisted_count: Size,
   // These give positions in `listed`.
   tags: Tags,
 }
@@ -62,6 +63,7 @@ pub fn Flock.read(text: Str) -> Flock {
     animals: order.map(number => draft.animals[number]),
     kinship: Kinship(family),
     listed: ids,
+    unlisted_count: ids.size - rows.size,
     tags: draft.tags,
   }
 }

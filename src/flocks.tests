@@ -6,6 +6,23 @@ pub const header = "tag,former_tags,sex,born,sire,dam,paddock,status\n"
 
 pub fn of(rows: [Str]) -> Flock { Flock.read(header + rows.join("\n")) }
 
-pub fn id(station: Flock, tag: Str) -> Id { station.with_tag(tag) else panic("there's no {tag}") }
+pub fn id(herd: Flock, tag: Str) -> Id { herd.with_tag(tag) else panic("there's no {tag}") }
 
-pub fn tags(station: Flock, ids: [Id]) -> List<Text> { ids.map(each => station.animals[each].tag) }
+pub fn tags(herd: Flock, ids: [Id]) -> List<Text> { ids.map(each => herd.animals[each].tag) }
+
+// The station that the tests of the screen use. R1 is E1's half brother through D1, and R2 is a
+// half uncle of all three River Flat ewes. L1 is inbred.
+pub const station_rows: List<Text> = [
+  "S1,Old1,ram,2018,Top,,,dead",
+  "D1,,ewe,2018,,,,sold",
+  "R1,,ram,2021,,D1,Ram Paddock,",
+  "R2,,ram,2019,Top,,Ram Paddock,",
+  "R3,,ram,2022,,,Ram Paddock,",
+  "E1,Y77,ewe,2022,S1,D1,River Flat,",
+  "E2,,ewe,2022,Old1,,River Flat,",
+  "E3,,ewe,2023,S1,,River Flat,",
+  "W1,,wether,2022,S1,D1,Hill,",
+  "L1,,ewe,2024,R1,E1,Hill,",
+]
+
+pub fn station() -> Flock { of(station_rows.map(row => row[..])) }

@@ -1,0 +1,57 @@
+// The first page, which lists the animals that match a search.
+import extra/term_ui as ui
+import /src/flock { Flock }
+import /src/pedigree { Id }
+import /src/search { Query }
+import ./widgets { Detail }
+
+// The state is copied at each key, so here and on the other pages, long lists are Frozen.
+pub type FindPage { query: Query = Query {}, found: Frozen<List<Id>>, selected: Size = 0 }
+
+const details: List<Detail> = [:tag, :former, :sex, :born, :paddock, :status, :sire, :dam]
+
+pub fn FindPage.new(station: Flock) -> FindPage { FindPage { found: Frozen.of(station.listed) } }
+
+pub fn FindPage.show(edit self, station: Flock) {
+  var query = @query
+  ui.row(gap: 2, () => {
+    field("Tag", 't', edit query.tag, :fill)
+    field("Year", 'y', edit query.year, :fixed(5))
+    field("Paddock", 'p', edit query.paddock, :fill)
+  })
+
+  if query != Query {} and ui.has_focus("animals") and ui.is_pressed(:escape, help: "clear") {
+    query = Query {}
+  }
+
+  if query != @query {
+    self = FindPage { found: Frozen.of(search.find(station, query)), query }
+  }
+
+  ui.label(@summary(station), style: widgets.muted)
+  ui.autofocus("animals")
+  columns = details.map(detail => detail.column())
+  @selected = ui.table_list("animals", columns, @found.size, @selected, (row, column) => {
+    details[column].show(station, @found[row])
+  })
+}
+
+fn field(name: Str, key: Char, edit value: Text, width: ui.Length) {
+  ui.label("{name}:")
+  is_entered = ui.text_input(name, edit value, placeholder: "any", width: width)
+  if ui.has_focus(name) {
+    if is_entered or ui.is_pressed(:escape, help: "to the list") or ui.is_pressed(:down) {
+      ui.focus("animals")
+    }
+  } else if ui.has_focus("animals") and ui.is_pressed(:char(key), help: name.lower_ascii()) {
+    ui.focus(name)
+  }
+}
+
+fn FindPage.summary(self, station: Flock) -> Text {
+  counts = "{@found.size} of {station.animals.size.with_noun("animal", "animals")}"
+  if station.unlisted_count == 0 { return counts }
+
+  // A mistyped parent looks just like one from another stud, so the manager is told to look.
+  "{counts}. Parents with no row, listed last: {station.unlisted_count}"
+}

@@ -1,0 +1,35 @@
+import /src/flocks
+import /src/screens { after, down, escape, selected_after }
+
+const headings = "Tag Was Sex Born Paddock Status Sire Dam"
+
+test "it starts with every animal, and shows unknown parents as gaps" {
+  expect after("")[..4] == [
+    "Tag: any Year: any Paddock: any",
+    "11 of 11 animals. Parents with no row, listed last: 1",
+    headings,
+    "S1 Old1 ram 2018 dead Top ?",
+  ]
+  expect after("").last() == "Top ram ? unlisted ? ?"
+}
+
+test "a replaced tag finds the animal as it's typed" {
+  expect after("ty77")[2..] == [headings, "E1 Y77 ewe 2022 River Flat active S1 D1"]
+}
+
+test "a year and a paddock narrow the list together" {
+  expect after("y2022\rpriver\r")[3..]
+    == ["E1 Y77 ewe 2022 River Flat active S1 D1", "E2 ewe 2022 River Flat active S1 ?"]
+}
+
+test "Enter, Esc and Down go back to the list" {
+  expect selected_after("te{each("\r", escape, down)}{down}").starts_with("E2")
+}
+
+test "Esc in the list clears the search" { expect after("te\r{escape}") == after("") }
+
+test "a shortcut's letter can be typed in a search" {
+  expect after("tqty")[0] == "Tag: qty Year: any Paddock: any"
+}
+
+test "a file may have no animals" { expect after(down, flocks.of([]))[1] == "0 of 0 animals" }

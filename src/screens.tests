@@ -1,0 +1,28 @@
+// Runs the view with no terminal, for the tests of each page.
+import extra/term_ui as ui
+import extra/tui
+import ./app { App }
+import ./flock { Flock }
+import ./flocks
+import ./view
+
+pub const down = "\x1b[B"
+pub const escape = "\x1b"
+
+pub fn frame_after(station: Flock, keys: Str, size: (Int, Int) = (80, 24)) -> tui.Frame {
+  var app = App.new(station), session = ui.Session.new(size)
+  session.send_keys(keys, uses_alt: false)
+  session.render((edit provider) => with ui.View = edit provider { view.show(edit app, station) })
+}
+
+// Returns the page that's shown after these keys, without its blank rows and padding.
+pub fn after(keys: Str, station: Flock = flocks.station()) -> List<Text> {
+  rows = frame_after(station, keys).text().lines().map(row => squeezed(row))
+  rows[1..rows.size - 1].filter(row => not row.is_empty())
+}
+
+pub fn selected_after(keys: Str) -> Text {
+  squeezed(ui.highlighted_text(frame_after(flocks.station(), keys)))
+}
+
+fn squeezed(row: Str) -> Text { row.words().list().join(" ") }
