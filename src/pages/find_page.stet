@@ -1,5 +1,6 @@
 // The first page, which lists the animals that match a search.
 import extra/term_ui as ui
+import /src/app { Link }
 import /src/flock { Flock }
 import /src/pedigree { Id }
 import /src/search { Query }
@@ -12,7 +13,7 @@ const details: List<Detail> = [:tag, :former, :sex, :born, :paddock, :status, :s
 
 pub fn FindPage.new(station: Flock) -> FindPage { FindPage { found: Frozen.of(station.listed) } }
 
-pub fn FindPage.show(edit self, station: Flock) {
+pub fn FindPage.show(edit self, station: Flock) -> Link? {
   var query = @query
   ui.row(gap: 2, () => {
     field("Tag", 't', edit query.tag, :fill)
@@ -30,10 +31,12 @@ pub fn FindPage.show(edit self, station: Flock) {
 
   ui.label(@summary(station), style: widgets.muted)
   ui.autofocus("animals")
-  columns = details.map(detail => detail.column())
-  @selected = ui.table_list("animals", columns, @found.size, @selected, (row, column) => {
-    details[column].show(station, @found[row])
-  })
+  @selected = widgets.animal_table(station, details, @found.value, @selected)
+  if @found.get(@selected) is some(id) and ui.is_pressed(:enter, help: "open") {
+    return :animal(id)
+  }
+
+  none
 }
 
 fn field(name: Str, key: Char, edit value: Text, width: ui.Length) {

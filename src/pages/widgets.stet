@@ -5,6 +5,7 @@ import /src/flock { Flock }
 import /src/pedigree { Id }
 
 pub const gap_style = Style { color: :yellow }
+pub const heading = Style { bold: true }
 pub const muted = Style { dim: true }
 
 // The columns that a table of animals can have.
@@ -17,6 +18,14 @@ pub table Detail | title: Str {
   status         | "Status"
   sire           | "Sire"
   dam            | "Dam"
+}
+
+// Draws a table with a row for each animal, and returns the row that's selected.
+pub fn animal_table(station: Flock, details: [Detail], ids: [Id], selected: Size) -> Size {
+  columns = details.map(detail => detail.column())
+  ui.table_list("animals", columns, ids.size, selected, (row, column) => {
+    details[column].show(station, ids[row])
+  })
 }
 
 pub fn Detail.column(self) -> ui.TableColumn {
