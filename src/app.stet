@@ -1,15 +1,26 @@
 // The page that's open, and those that led to it. Each page keeps its own state in src/pages/.
+import ./chance { Percent }
 import ./flock { Flock }
 import ./pages/animal_page { AnimalPage }
 import ./pages/find_page { FindPage }
+import ./pages/groups_page { GroupsPage }
+import ./pages/ranking_page { RankingPage }
 import ./pedigree { Id }
+import ./search { Group }
 
-pub type Page = find(FindPage) | animal(AnimalPage)
+// The inbreeding of a lamb whose parents are first cousins.
+pub const default_limit: Percent = 6.25
+
+pub type Page = find(FindPage) | animal(AnimalPage) | groups(GroupsPage) | ranking(RankingPage)
 
 // What a page can lead to.
-pub type Link = find | animal(Id)
+pub type Link = find | animal(Id) | groups | ranking(Group)
 
-pub type App { pub page: Page, pub readonly earlier: List<Page> = [] }
+pub type App {
+  pub page: Page,
+  pub readonly earlier: List<Page> = [],
+  pub readonly limit: Percent = default_limit,
+}
 
 pub fn App.new(station: Flock) -> App { App { page: :find(FindPage(station)) } }
 
@@ -17,6 +28,8 @@ pub fn App.open(edit self, station: Flock, link: Link) {
   page: Page = match link {
     :find => :find(FindPage(station))
     :animal(id) => :animal(AnimalPage(station, id))
+    :groups => :groups(GroupsPage(station))
+    :ranking(group) => :ranking(RankingPage(station, group, @limit))
   }
 
   @earlier.push(replace(edit @page, page))

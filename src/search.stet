@@ -10,6 +10,13 @@ pub data Query { tag: Text = "", year: Text = "", paddock: Text = "" }
 
 pub data Group { name: Text, ewes: List<Id> } where ewes.size > 0
 
+pub fn Query.description(self) -> Text {
+  parts = [("tag", @tag[..]), ("year", @year[..]), ("paddock", @paddock[..])]
+    .filter(((_, typed)) => not typed.is_blank())
+    .map(((name, typed)) => "{name} {typed.trim()}")
+  if parts.is_empty() { "the whole flock" } else { parts.join(", ") }
+}
+
 // Any part of a tag or a paddock matches, and the start of a year. An animal that has had exactly
 // this tag comes first, and the rest are in the file's order.
 pub fn find(station: Flock, query: Query) -> List<Id> {

@@ -4,6 +4,7 @@ import /src/app { Link }
 import /src/chance
 import /src/flock { Flock }
 import /src/pedigree { Id }
+import /src/search
 import ./tree
 import ./widgets { Detail }
 
@@ -48,6 +49,10 @@ pub fn AnimalPage.show(edit self, station: Flock) -> Link? {
   var link: Link? = none
   if parents.sire is some(sire) and ui.is_pressed(:char('s'), help: "sire") { link = :animal(sire) }
   if parents.dam is some(dam) and ui.is_pressed(:char('d'), help: "dam") { link = :animal(dam) }
+  if search.group_of(station, station.animals[@id].tag, [@id]) is some(group) {
+    if ui.is_pressed(:char('r'), help: "rank rams for her") { link = :ranking(group) }
+  }
+
   @show_tabs()
 
   relatives = @relatives[@tab]

@@ -36,6 +36,11 @@ pub fn FindPage.show(edit self, station: Flock) -> Link? {
     return :animal(id)
   }
 
+  has_ewes = @found.any(id => station.animals[id].is_active(:ewe))
+  if has_ewes and ui.is_pressed(:char('r'), help: "rank rams for these") {
+    return :ranking(try search.group_of(station, @query.description(), @found.value))
+  }
+
   none
 }
 

@@ -20,6 +20,17 @@ pub table Detail | title: Str {
   dam            | "Dam"
 }
 
+pub fn flagged_if(is_flagged: Bool) -> Style {
+  if is_flagged { Style { color: :red, bold: true } } else { Style {} }
+}
+
+// Says how many of an animal's parents and grandparents are unknown, since its figures may then be
+// too low.
+pub fn gaps(station: Flock, id: Id) {
+  count = station.kinship.pedigree.gaps(id)
+  ui.label(if count == 0 { "" } else { "{count} of 6 unknown" }, style: gap_style)
+}
+
 // Draws a table with a row for each animal, and returns the row that's selected.
 pub fn animal_table(station: Flock, details: [Detail], ids: [Id], selected: Size) -> Size {
   columns = details.map(detail => detail.column())
