@@ -4,17 +4,26 @@ import ./flock { Flock }
 import ./pages/animal_page { AnimalPage }
 import ./pages/find_page { FindPage }
 import ./pages/groups_page { GroupsPage }
+import ./pages/pairing_page { PairingPage }
+import ./pages/ram_page { RamPage }
 import ./pages/ranking_page { RankingPage }
 import ./pedigree { Id }
+import ./ranking { Pairing }
 import ./search { Group }
 
 // The inbreeding of a lamb whose parents are first cousins.
 pub const default_limit: Percent = 6.25
 
-pub type Page = find(FindPage) | animal(AnimalPage) | groups(GroupsPage) | ranking(RankingPage)
+pub type Page =
+  | find(FindPage)
+  | animal(AnimalPage)
+  | groups(GroupsPage)
+  | ranking(RankingPage)
+  | ram(RamPage)
+  | pairing(PairingPage)
 
 // What a page can lead to.
-pub type Link = find | animal(Id) | groups | ranking(Group)
+pub type Link = find | animal(Id) | groups | ranking(Group) | ram(Id, Group) | pairing(Id, Pairing)
 
 pub type App {
   pub page: Page,
@@ -30,6 +39,8 @@ pub fn App.open(edit self, station: Flock, link: Link) {
     :animal(id) => :animal(AnimalPage(station, id))
     :groups => :groups(GroupsPage(station))
     :ranking(group) => :ranking(RankingPage(station, group, @limit))
+    :ram(ram, group) => :ram(RamPage(station, ram, group))
+    :pairing(ram, pairing) => :pairing(PairingPage(station, ram, pairing))
   }
 
   @earlier.push(replace(edit @page, page))

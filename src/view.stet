@@ -21,6 +21,8 @@ pub fn show(edit app: App, station: Flock) {
       :animal(page) => page.show(station)
       :groups(page) => page.show()
       :ranking(page) => page.show(station)
+      :ram(page) => page.show(station, app.limit)
+      :pairing(page) => page.show(station, app.limit)
     }
   }))
 

@@ -48,7 +48,9 @@ pub fn RankingPage.show(edit self, station: Flock) -> Link? {
     Column.all[column].show(station, row + 1, @rams[row])
   })
 
-  if ui.is_pressed(:char('a'), help: "his family") { return :animal(@rams[@selected].ram) }
+  ram = @rams[@selected].ram
+  if ui.is_pressed(:enter, help: "his pairings") { return :ram(ram, @group.value) }
+  if ui.is_pressed(:char('a'), help: "his family") { return :animal(ram) }
   none
 }
 

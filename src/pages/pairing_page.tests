@@ -1,0 +1,35 @@
+import /src/screens { after, down }
+
+// L1 with her own sire R1, whose dam D1 is also her dam's dam.
+const open_pairing = "g\r{down}{down}\r\r"
+
+fn without_separator(rows: [Text]) -> List<Text> { rows.filter(row => not row.starts_with("─")) }
+
+test "opening a pairing shows the shared ancestors, and what each adds" {
+  expect without_separator(after(open_pairing)) == [
+    "R1 with L1",
+    "Lamb's inbreeding: 31.250%, OVER LIMIT",
+    "Some parents or grandparents are unknown, so it could be higher.",
+    "Shared ancestor Sex Born Adds Own inbreeding",
+    "R1 ram 2021 25.000% 0.000%",
+    "D1 ewe 2018 6.250% 0.000%",
+    "Closest lines that meet at R1",
+    "Ram R1",
+    "Ewe L1 → sire R1",
+  ]
+}
+
+test "the lines follow the selection, and Enter opens that ancestor" {
+  expect after("{open_pairing}{down}").last_items(3)
+    == ["Closest lines that meet at D1", "Ram R1 → dam D1", "Ewe L1 → dam E1 → dam D1"]
+  expect after("{open_pairing}{down}\r")[0] == "D1"
+}
+
+test "it says so if there's no shared ancestor" {
+  expect after("g\r\r\r\r") == [
+    "R3 with L1",
+    "Lamb's inbreeding: 0.000%, within the limit",
+    "Some parents or grandparents are unknown, so it could be higher.",
+    "They have no shared ancestor in the records.",
+  ]
+}
