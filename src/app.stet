@@ -25,13 +25,19 @@ pub type Page =
 // What a page can lead to.
 pub type Link = find | animal(Id) | groups | ranking(Group) | ram(Id, Group) | pairing(Id, Pairing)
 
+pub data LimitForm { typed: Text = "", was_refused: Bool = false }
+
 pub type App {
   pub page: Page,
   pub readonly earlier: List<Page> = [],
-  pub readonly limit: Percent = default_limit,
+  pub limit: Percent,
+  // This is open while the manager is typing a new limit.
+  pub limit_form: LimitForm? = none,
 }
 
-pub fn App.new(station: Flock) -> App { App { page: :find(FindPage(station)) } }
+pub fn App.new(station: Flock, limit: Percent) -> App {
+  App { page: :find(FindPage(station)), limit }
+}
 
 pub fn App.open(edit self, station: Flock, link: Link) {
   page: Page = match link {

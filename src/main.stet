@@ -8,16 +8,18 @@ import system
 import terminal
 import extra/term_ui as ui
 import ./app { App }
+import ./chance { Percent }
 import ./flock { Flock }
 import ./records
 import ./view
 
 // Browses a sheep station's family trees, and ranks its rams for each group of ewes.
 data Options {
-  file: cli.File,  // the breeding records, as CSV
+  file: cli.File,                      // the breeding records, as CSV
+  limit: Percent = app.default_limit,  // flag a ram if any lamb would be more inbred than this
 }
 
-Options is cli.Cli { file as "FILE" }
+Options is cli.Cli { file as "FILE", limit as "--limit PERCENT" }
 
 // How long the program has to finish after a signal such as SIGTERM.
 const time_to_stop = 5s
@@ -46,7 +48,7 @@ fn main() -> u8 {
     return 1
   }
 
-  var app = App.new(station)
+  var app = App.new(station, options.limit)
   ending = run_on_screen(edit app, station) catch e {
     return io.report(1, "flock: can't use the terminal: {e}")
   }

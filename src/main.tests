@@ -57,3 +57,15 @@ test "bad records are refused, with a line for each problem" {
     "flock: line 4: the sire A is a ewe on line 2",
   ]
 }
+
+test "--limit sets the limit" {
+  run_as_written()
+  Env.arguments = ["flock.csv", "--limit", "3.125"]
+  Stdin.after(1s, "q")
+  expect main() == 0 and Stdout.out.contains("3.125%")
+}
+
+test "a limit that isn't a percentage is refused" {
+  Env.arguments = ["flock.csv", "--limit={each("101", "-1", "six", "1.5625")}"]
+  expect main() == 2 and Stdout.out.is_empty()
+}

@@ -1,7 +1,7 @@
 // Runs the view with no terminal, for the tests of each page.
 import extra/term_ui as ui
 import extra/tui
-import ./app { App }
+import ./app { App, default_limit }
 import ./flock { Flock }
 import ./flocks
 import ./view
@@ -10,7 +10,7 @@ pub const down = "\x1b[B"
 pub const escape = "\x1b"
 
 pub fn frame_after(station: Flock, keys: Str, size: (Int, Int) = (80, 24)) -> tui.Frame {
-  var app = App.new(station), session = ui.Session.new(size)
+  var app = App.new(station, default_limit), session = ui.Session.new(size)
   session.send_keys(keys, uses_alt: false)
   session.render((edit provider) => with ui.View = edit provider { view.show(edit app, station) })
 }

@@ -1,7 +1,8 @@
 // The frame around each page, and the keys that work on all of them.
 import extra/term_ui as ui
 import extra/tui { Style }
-import ./app { App, Link }
+import ./app { App, LimitForm, Link }
+import ./chance
 import ./flock { Flock }
 
 const title_bar = Style { color: :white, background: :blue }
@@ -10,7 +11,7 @@ const title_bar = Style { color: :white, background: :blue }
 pub fn show(edit app: App, station: Flock) {
   ui.row(gap: 3, padding: (1, 0), style: title_bar, () => {
     ui.label("Flock Pedigree Browser", style: Style { bold: true }, width: :fill)
-    ui.label("f find   g groups   limit {app.limit}%   q quit")
+    ui.label("f find   g groups   l limit {app.limit}%   q quit")
   })
 
   // Each page is a component of its own, so that it doesn't inherit the last one's focus.
@@ -20,7 +21,7 @@ pub fn show(edit app: App, station: Flock) {
       :find(page) => page.show(station)
       :animal(page) => page.show(station)
       :groups(page) => page.show()
-      :ranking(page) => page.show(station)
+      :ranking(page) => page.show(station, app.limit)
       :ram(page) => page.show(station, app.limit)
       :pairing(page) => page.show(station, app.limit)
     }
@@ -31,5 +32,32 @@ pub fn show(edit app: App, station: Flock) {
   if link is some(chosen) { app.open(station, chosen) }
   if not app.earlier.is_empty() and ui.is_pressed(:escape, help: "back") { app.go_back() }
   if ui.is_pressed(:char('q')) { ui.quit() }
+  if ui.is_pressed(:char('l')) { app.limit_form = LimitForm {} }
   ui.key_help()
+  limit_dialog(edit app)
+}
+
+fn limit_dialog(edit app: App) {
+  var form = app.limit_form else return
+  var is_done = false
+  ui.dialog("limit", "Inbreeding limit", () => {
+    ui.text("Flag a ram if a lamb of his would be over this percentage:")
+    if ui.text_input("percent", edit form.typed, placeholder: "{app.limit}") {
+      if chance.read_percent(form.typed) is some(limit) {
+        (app.limit, is_done) = (limit, true)
+      } else {
+        (form.was_refused, is_done) = (true, form.typed.is_blank())
+      }
+    }
+
+    if form.was_refused {
+      ui.text("Type a number from 0 to 100, with up to three decimals.", style: ui.theme().error)
+    }
+
+    ui.text("First cousins 6.25, half siblings 12.5", style: ui.theme().muted)
+    if ui.is_pressed(:escape, help: "cancel") { is_done = true }
+    ui.key_help()
+  })
+
+  app.limit_form = if is_done { none } else { form }
 }

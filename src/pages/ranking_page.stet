@@ -7,7 +7,13 @@ import /src/ranking { Candidate }
 import /src/search { Group }
 import ./widgets
 
-pub type RankingPage { group: Frozen<Group>, rams: Frozen<List<Candidate>>, selected: Size = 0 }
+pub type RankingPage {
+  group: Frozen<Group>,
+  // The limit that `rams` was worked out with.
+  limit: Percent,
+  rams: Frozen<List<Candidate>>,
+  selected: Size = 0,
+}
 
 table Column | title: Str | align: ui.Align {
   place      | "#"        | :right
@@ -20,10 +26,15 @@ table Column | title: Str | align: ui.Align {
 
 pub fn RankingPage.new(station: Flock, take group: Group, limit: Percent) -> RankingPage {
   rams = Frozen.of(ranking.rank(station, group.ewes, limit))
-  RankingPage { group: Frozen.of(group), rams }
+  RankingPage { group: Frozen.of(group), limit, rams }
 }
 
-pub fn RankingPage.show(edit self, station: Flock) -> Link? {
+pub fn RankingPage.show(edit self, station: Flock, limit: Percent) -> Link? {
+  // The order doesn't depend on the limit, so the same ram stays selected.
+  if limit != @limit {
+    (@limit, @rams) = (limit, Frozen.of(ranking.rank(station, @group.ewes, limit)))
+  }
+
   ewes = @group.ewes.size.with_noun("ewe", "ewes")
   ui.label("Rams for {@group.name} ({ewes})", style: widgets.heading)
   if @rams.is_empty() {
