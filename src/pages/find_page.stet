@@ -57,7 +57,7 @@ fn field(name: Str, key: Char, edit value: Text, width: ui.Length) {
 }
 
 fn FindPage.summary(self, station: Flock) -> Text {
-  counts = "{@found.size} of {station.animals.size.with_noun("animal", "animals")}"
+  counts = "{@found.size.with_commas()} of {station.animals.size.with_noun("animal", "animals")}"
   if station.unlisted_count == 0 { return counts }
 
   // A mistyped parent looks just like one from another stud, so the manager is told to look.
