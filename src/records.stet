@@ -33,7 +33,9 @@ const columns: List<Text> = [
 ]
 
 // What people write for "not known". Taken for a tag, one of these would be a shared ancestor.
-const placeholders: List<Text> = ["", "?", "-", "0", "unknown", "unk", "none", "na", "n/a", "null"]
+const placeholders: List<Text> = [
+  "unknown", "unk", "not known", "not recorded", "none", "nil", "null", "na", "n/a",
+]
 
 const tag_separators = ascii_set(";,|\n")
 
@@ -94,7 +96,9 @@ fn cell(reader: csv.Reader, column: Str) -> Text {
 }
 
 fn known(text: Str) -> Text? {
-  if placeholders.has(unicode.name_key(text)) { none } else { unicode.trim(text) }
+  key = unicode.name_key(text)
+  is_filler = key.chars.all(char => char is '?' | '-' | '–' | '—' | '.' | '0' | ' ')
+  if is_filler or placeholders.has(key) { none } else { unicode.trim(text) }
 }
 
 fn read_year(text: Str, line: Size) -> Year? {

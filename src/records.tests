@@ -30,7 +30,27 @@ test "a spreadsheet's export is read, whatever its order and its other columns" 
 }
 
 test "a word for unknown isn't taken for a tag" {
-  word = each("", " ", "?", "-", "0", "Unknown", "UNK", "none", "NA", "n/a", "NULL")
+  word = each(
+    "",
+    " ",
+    "?",
+    "-",
+    "0",
+    "Unknown",
+    "UNK",
+    "none",
+    "NA",
+    "n/a",
+    "NULL",
+    "???",
+    "--",
+    "—",
+    ".",
+    "0000",
+    "Not known",
+    "not recorded",
+    "nil",
+  )
   animal = Animal { tag: "E1", sex: :ewe, status: :active, line: 2 }
   expect read(header + "E1,{word},ewe,{word},{word},{word},,\n")
     == [Row { animal, sire: none, dam: none }]
