@@ -74,6 +74,14 @@ fn summarize(ram: Id, lambs: [Chance], limit: Percent) -> Candidate {
 
 // Returns one ram's pairings with the group, with the worst first.
 pub fn pairings(station: Flock, ram: Id, ewes: [Id]) -> List<Pairing> {
+  // Each ewe is shown with the figure that the ram was ranked on.
+  claim result.size == ewes.size
+  claim every at, ewe in ewes {
+    result.has(Pairing { ewe, inbreeding: station.kinship.lamb_inbreeding(ram, ewes)[at] })
+  }
+
+  claim every at in 1..result.size { result[at - 1].inbreeding >= result[at].inbreeding }
+
   lambs = station.kinship.lamb_inbreeding(ram, ewes)
   List
     .filled_by(ewes.size, at => Pairing { ewe: ewes[at], inbreeding: lambs[at] })
