@@ -19,3 +19,22 @@
 6. An unknown parent is a gap. It never makes two animals related.
 7. Records that can't be true, such as an animal that is its own ancestor, are refused with the
    line to mend.
+
+## Other rules that a user would notice
+- A flagged ram keeps his place in the ranking. Ties go by the worst pairing, then the file's order.
+- Percentages have three decimals and are rounded up, so the shares shown for a pairing can add up
+  to a little more than its figure. A limit has at most three decimals, and isn't saved.
+- A shared ancestor is listed only if two separate lines first meet there. Half siblings list their
+  sire, and not his parents. His own inbreeding is part of his share.
+- Tags ignore case and spaces. Former tags may be separated by `;`, `,`, `|` or a line break.
+- A parent is unknown if it's blank, is only `?`, dashes, dots or zeros, or is one of: unknown, unk,
+  not known, not recorded, none, nil, null, na, n/a. None of those can be a tag.
+- A parent with no row of its own is still an animal, so its lambs are related. It has the status
+  `unlisted`, is never ranked, and comes last in the list, where a mistyped tag can be spotted.
+- Two animals that share one parent are half siblings even if the other parent is unknown.
+- The whole file is refused, with exit code 1, for a row that can't be read, a tag on two animals, a
+  female sire or a male dam, a lamb born in an earlier year than its parent, or a loop of ancestors.
+  A wether may be a sire. `sex` may also be f, female, m or male.
+- A search matches any part of a tag or a paddock, and the start of a year. An exact tag comes
+  first, and the rest are in the file's order.
+- Paddock names ignore case. Active ewes with no paddock make a group called "No paddock".
