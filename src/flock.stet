@@ -12,6 +12,8 @@ pub type Flock {
   // Every animal, in the file's order. Parents that have no row come last.
   pub readonly listed: List<Id>,
   pub readonly unlisted_count: Size,
+  // In characters.
+  pub readonly longest_tag: Size,
   // These give positions in `listed`.
   tags: Tags,
 }
@@ -64,6 +66,7 @@ pub fn Flock.read(text: Str) -> Flock {
     kinship: Kinship(family),
     listed: ids,
     unlisted_count: ids.size - rows.size,
+    longest_tag: draft.animals.map(animal => animal.tag.char_count()).max() else 0,
     tags: draft.tags,
   }
 }

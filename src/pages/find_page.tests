@@ -33,3 +33,11 @@ test "a shortcut's letter can be typed in a search" {
 }
 
 test "a file may have no animals" { expect after(down, flocks.of([]))[1] == "0 of 0 animals" }
+
+test "long tags are shown whole, at the cost of other columns" {
+  station = flocks.of(["982 123456789012,982 123456789011,ewe,2022,982 123456789013,,Hill,"])
+  expect after("", station)[2..4] == [
+    "Tag Sex Born Paddock Status Sire",
+    "982 123456789012 ewe 2022 Hill active 982 123456789013",
+  ]
+}

@@ -32,16 +32,38 @@ pub fn gaps(station: Flock, id: Id) {
 }
 
 // Draws a table with a row for each animal, and returns the row that's selected.
+//
+// Electronic tags differ only in their last digits, so on a narrow screen, this leaves out whole
+// columns in preference to cutting every tag short.
 pub fn animal_table(station: Flock, details: [Detail], ids: [Id], selected: Size) -> Size {
-  columns = details.map(detail => detail.column())
-  ui.table_list("animals", columns, ids.size, selected, (row, column) => {
-    details[column].show(station, ids[row])
+  var now_selected = selected
+  ui.with_size((width, _) => {
+    var shown = copy details
+    for detail in [Detail.former, :dam, :sire] {
+      needed = shown.sum(each => each.width(station) + 1)
+      if needed > width { shown.retain(each => each != detail) }
+    }
+
+    columns = shown.map(each => {
+      ui.TableColumn { title: each.title, width: if each is :paddock { :fill } else { :fit } }
+    })
+
+    now_selected = ui.table_list("animals", columns, ids.size, selected, (row, column) => {
+      shown[column].show(station, ids[row])
+    })
   })
+
+  now_selected
 }
 
-pub fn Detail.column(self) -> ui.TableColumn {
-  // A tag is never cut short to make room for a paddock, since it might then read as another tag.
-  ui.TableColumn { title: @title, width: if self is :paddock { :fill } else { :fit } }
+// About how many cells a column needs.
+fn Detail.width(self, station: Flock) -> Int {
+  match self {
+    :tag | :former | :sire | :dam => station.longest_tag
+    :sex | :status => 6
+    :born => 4
+    :paddock => 10
+  }
 }
 
 pub fn Detail.show(self, station: Flock, id: Id) {
