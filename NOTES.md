@@ -1,13 +1,7 @@
 # Notes
 
 ## Open questions about the spec
-- **What is a group of ewes?** The spec doesn't say. Here it's the active ewes of one paddock, the
-  active ewes that a search has found, or a single ewe.
-- **What do the records look like, and which rams are available?** Here they're one CSV file with a
-  status for each animal, and a ram is available if he's active. Age isn't looked at, so a lamb
-  that's too young to mate has to be marked `unavailable`.
-- **What is the limit until the manager sets one?** Here it's 6.25%, the figure for first cousins.
-  A pairing that's exactly at the limit isn't over it.
+None.
 
 ## Rules that must always hold
 1. A ram who is over my limit with even one ewe is flagged, however good his average, and no other
@@ -21,6 +15,10 @@
    line to mend.
 
 ## Other rules that a user would notice
+- A group is the active ewes of one paddock, the active ewes that a search found, or one ewe.
+- The records are the CSV file that README.md describes. A ram is available if he's active, whatever
+  his age.
+- The limit starts at 6.25%, and a pairing exactly at the limit isn't over it.
 - A flagged ram keeps his place in the ranking. Ties go by the worst pairing, then the file's order.
 - Percentages have three decimals and are rounded up, so the shares shown for a pairing can add up
   to a little more than its figure. A limit has at most three decimals, and isn't saved.
