@@ -39,3 +39,43 @@ test "it says so if there's no ram to rank" {
 }
 
 test "a opens the selected ram's family" { expect after("g{down}\r{down}a")[0] == "R1" }
+
+type Generations = Int where 2 <= it <= 60
+
+// A ewe's lamb by a ram who is n generations above her has an inbreeding of 1/2^(n+1).
+data Ewe { below_r1: Generations?, below_r2: Generations? }
+
+// R1 heads a line of sons and R2 a line of daughters, and the ewes of Flat descend from those.
+fn two_lines(ewes: [Ewe]) -> Flock {
+  var rows: List<Text> = [
+    "R1,,ram,,,,,", "R2,,ram,,,,,", "Son1,,ram,,R1,,,sold", "Daughter1,,ewe,,R2,,,sold",
+  ]
+  for n in 2..60 {
+    rows.push("Son{n},,ram,,Son{n - 1},,,sold")
+    rows.push("Daughter{n},,ewe,,,Daughter{n - 1},,sold")
+  }
+
+  for at, ewe in ewes {
+    sire = ewe.below_r1.map(n => "Son{n - 1}") else ""
+    dam = ewe.below_r2.map(n => "Daughter{n - 1}") else ""
+    rows.push("E{at},,ewe,,{sire},{dam},Flat,")
+  }
+
+  flocks.of(rows.map(row => row[..]))
+}
+
+// Returns the rams' rows in the ranking for the first paddock, after these keys.
+fn rams_shown(station: Flock, keys: Str = "") -> List<Text> {
+  copy after("{keys}g\r", station)[4..]
+}
+
+test "the lower average comes first, however little lower it is" {
+  // R2 has the worse pairing, but R1's add up to 1/2^61 more than his.
+  station = two_lines([
+    Ewe { below_r1: 5, below_r2: 4 },
+    Ewe { below_r1: 5, below_r2: 60 },
+    Ewe { below_r1: 59, below_r2: none },
+  ])
+  expect rams_shown(station)
+    == ["1 R2 1.042% 3.125% 6 of 6 unknown", "2 R1 1.042% 1.563% 6 of 6 unknown"]
+}
