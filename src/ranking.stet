@@ -21,6 +21,13 @@ pub fn rank(station: Flock, ewes: [Id], limit: Percent) -> List<Candidate> {
     result.count(each => each.ram == id) == if is_available(animal) { 1 } else { 0 }
   }
 
+  // The order is that of the true averages. Every ram has the same ewes, so that's the order of the
+  // sums of their lambs' inbreeding.
+  claim every at in 1..result.size {
+    station.kinship.lamb_inbreeding(result[at - 1].ram, ewes).sum()
+      <= station.kinship.lamb_inbreeding(result[at].ram, ewes).sum()
+  }
+
   claim every at in 1..result.size { result[at - 1].average <= result[at].average }
 
   // Each ram is judged on his own lambs with these ewes.
