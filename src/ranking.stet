@@ -5,7 +5,14 @@ import ./pedigree { Id }
 import ./records { Animal }
 
 // How one ram would do with the whole group.
-pub data Candidate { ram: Id, average: Chance, worst: Chance, ewes_over_limit: Size }
+pub data Candidate {
+  ram: Id,
+  // The exact sum of his lambs' inbreeding, which the rams are ordered by.
+  total: i128,
+  average: Chance,
+  worst: Chance,
+  ewes_over_limit: Size,
+}
 
 pub data Pairing { ewe: Id, inbreeding: Chance }
 
@@ -28,8 +35,6 @@ pub fn rank(station: Flock, ewes: [Id], limit: Percent) -> List<Candidate> {
       <= station.kinship.lamb_inbreeding(result[at].ram, ewes).sum()
   }
 
-  claim every at in 1..result.size { result[at - 1].average <= result[at].average }
-
   // Each ram is judged on his own lambs with these ewes.
   claim every each in result {
     is_summary(each, station.kinship.lamb_inbreeding(each.ram, ewes), limit)
@@ -47,7 +52,7 @@ pub fn rank(station: Flock, ewes: [Id], limit: Percent) -> List<Candidate> {
     }
   }
 
-  candidates.sort_by(each => (each.average, each.worst, station.animals[each.ram].line))
+  candidates.sort_by(each => (each.total, each.worst, station.animals[each.ram].line))
   candidates
 }
 
@@ -57,6 +62,7 @@ spec fn is_summary(candidate: Candidate, lambs: [Chance], limit: Percent) -> Boo
   candidate.is_flagged() == (any lamb in lambs { lamb * 100_000 > limit.units * certain })
     and lambs.has(candidate.worst)
     and (every lamb in lambs { lamb <= candidate.worst })
+    and candidate.total == lambs.sum()
     and (candidate.average - 1) * lambs.size < lambs.sum() <= candidate.average * lambs.size
 }
 
@@ -73,6 +79,7 @@ fn summarize(ram: Id, lambs: [Chance], limit: Percent) -> Candidate {
   total = lambs.sum(lamb => i128(lamb))
   Candidate {
     ram,
+    total,
     average: Int((total + (lambs.size - 1)) / lambs.size),
     worst: lambs.max() else panic("there's a lamb"),
     ewes_over_limit: lambs.count(lamb => chance.is_over(lamb, limit)),

@@ -79,3 +79,9 @@ test "the lower average comes first, however little lower it is" {
   expect rams_shown(station)
     == ["1 R2 1.042% 3.125% 6 of 6 unknown", "2 R1 1.042% 1.563% 6 of 6 unknown"]
 }
+
+test "rams with the very same average go by the worst pairing" {
+  station = two_lines([Ewe { below_r1: 4, below_r2: 5 }, Ewe { below_r1: none, below_r2: 5 }])
+  expect rams_shown(station)
+    == ["1 R2 1.563% 1.563% 6 of 6 unknown", "2 R1 1.563% 3.125% 6 of 6 unknown"]
+}
