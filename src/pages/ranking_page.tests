@@ -85,3 +85,44 @@ test "rams with the very same average go by the worst pairing" {
   expect rams_shown(station)
     == ["1 R2 1.563% 1.563% 6 of 6 unknown", "2 R1 1.563% 3.125% 6 of 6 unknown"]
 }
+
+// Flat has this many ewes. The first few have these sires, and all other parents are unknown. R1 is
+// by S1.
+fn flat(size: Size, sires: [Str], last_row: Str = "") -> Flock {
+  var rows: List<Text> = ["S1,,ram,2018,,,,sold", "R1,,ram,2021,S1,,Rams,active"]
+  for at in 0..size {
+    rows.push("E{at + 1},,ewe,2023,{sires.get(at) else ""},,Flat,active")
+  }
+
+  rows.push(last_row)
+  flocks.of(rows.map(row => row[..]))
+}
+
+test "an average that fits in three decimals is shown as it is" {
+  (size, average) = each((5, "2.500%"), (100, "0.125%"), (250, "0.050%"))
+  expect rams_shown(flat(size, ["S1"]))
+    == ["1 R1 {average} 12.500% OVER LIMIT with 1 ewe 5 of 6 unknown"]
+}
+
+test "an average that's exactly at the limit isn't shown above it" {
+  expect rams_shown(flat(5, ["R1", "R1"]), keys: "l10\r")
+    == ["1 R1 10.000% 25.000% OVER LIMIT with 2 ewes 5 of 6 unknown"]
+}
+
+test "any other average is rounded up to the next thousandth" {
+  (size, average) = each((6, "2.084%"), (1_000, "0.013%"))
+  expect rams_shown(flat(size, ["S1"]))
+    == ["1 R1 {average} 12.500% OVER LIMIT with 1 ewe 5 of 6 unknown"]
+}
+
+test "an unrelated ram's average is 0" {
+  expect rams_shown(flat(5, [])) == ["1 R1 0.000% 0.000% 5 of 6 unknown"]
+}
+
+test "rams that show the same average go by their true ones" {
+  station = flat(50_000, ["S1", "S1", "S1", "R2"], last_row: "R2,,ram,2021,,,Rams,active")
+  expect rams_shown(station) == [
+    "1 R2 0.001% 25.000% OVER LIMIT with 1 ewe 6 of 6 unknown",
+    "2 R1 0.001% 12.500% OVER LIMIT with 3 ewes 5 of 6 unknown",
+  ]
+}
