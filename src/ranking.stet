@@ -64,6 +64,13 @@ spec fn is_summary(candidate: Candidate, lambs: [Chance], limit: Percent) -> Boo
     and (every lamb in lambs { lamb <= candidate.worst })
     and candidate.total == lambs.sum()
     and (candidate.average - 1) * lambs.size < lambs.sum() <= candidate.average * lambs.size
+    and is_average_rounded_up(chance.percent(candidate.average), lambs)
+}
+
+// What's shown is never below the true average, and a thousandth less would be.
+spec fn is_average_rounded_up(shown: Percent, lambs: [Chance]) -> Bool {
+  (shown.units - 1) * certain * lambs.size < lambs.sum() * 100_000
+    and lambs.sum() * 100_000 <= shown.units * certain * lambs.size
 }
 
 fn summarize(ram: Id, lambs: [Chance], limit: Percent) -> Candidate {

@@ -86,6 +86,26 @@ test "rams with the very same average go by the worst pairing" {
     == ["1 R2 1.563% 1.563% 6 of 6 unknown", "2 R1 1.563% 3.125% 6 of 6 unknown"]
 }
 
+// Counts up to the first figure that isn't below the true average of these lambs.
+fn average_by_hand(lambs: [Generations?]) -> Text {
+  total = lambs.sum(lamb => lamb.map(n => i128(1 << (60 - n))) else 0)
+  var shown = 0
+  while i128(shown) * lambs.size * (1 << 61) < total * 100_000 { shown += 1 }
+  "{shown / 1000}.{(shown % 1000).zero_pad(3)}%"
+}
+
+type FewEwes = List<Ewe> where 1 <= it.size <= 5
+
+test "the screen has the true averages rounded up, for each size of group" (related: FewEwes) {
+  var ewes = copy related
+  while ewes.size <= 25 {
+    shown = rams_shown(two_lines(ewes))
+    expect shown.any(row => row.contains("R1 {average_by_hand(ewes.map(ewe => ewe.below_r1))} "))
+    expect shown.any(row => row.contains("R2 {average_by_hand(ewes.map(ewe => ewe.below_r2))} "))
+    ewes.push(Ewe { below_r1: none, below_r2: none })
+  }
+}
+
 // Flat has this many ewes. The first few have these sires, and all other parents are unknown. R1 is
 // by S1.
 fn flat(size: Size, sires: [Str], last_row: Str = "") -> Flock {
