@@ -19,7 +19,16 @@ pub fn both(a: Chance, b: Chance) -> Chance { Int(i128(a) * i128(b) / certain) }
 pub fn percent(chance: Chance) -> Percent {
   claim (result.units - 1) * certain < chance * 100_000 <= result.units * certain
 
-  Thousandths.units(Int((i128(chance) * units_in_100_percent + (certain - 1)) / certain))
+  average_percent(chance, 1)
+}
+
+// The average of `count` chances that add up to `total`, rounded up. An average isn't a whole
+// number of a Chance's units, so going by way of a Chance would round it twice.
+pub fn average_percent(total: i128, count: Size) -> Percent {
+  require count > 0
+
+  all_certain = i128(count) * certain
+  Thousandths.units(Int((total * units_in_100_percent + (all_certain - 1)) / all_certain))
 }
 
 pub fn is_over(chance: Chance, limit: Percent) -> Bool {

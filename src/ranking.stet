@@ -9,7 +9,8 @@ pub data Candidate {
   ram: Id,
   // The exact sum of his lambs' inbreeding, which the rams are ordered by.
   total: i128,
-  average: Chance,
+  // This is rounded up, as it's shown.
+  average: Percent,
   worst: Chance,
   ewes_over_limit: Size,
 }
@@ -63,8 +64,7 @@ spec fn is_summary(candidate: Candidate, lambs: [Chance], limit: Percent) -> Boo
     and lambs.has(candidate.worst)
     and (every lamb in lambs { lamb <= candidate.worst })
     and candidate.total == lambs.sum()
-    and (candidate.average - 1) * lambs.size < lambs.sum() <= candidate.average * lambs.size
-    and is_average_rounded_up(chance.percent(candidate.average), lambs)
+    and is_average_rounded_up(candidate.average, lambs)
 }
 
 // What's shown is never below the true average, and a thousandth less would be.
@@ -87,7 +87,7 @@ fn summarize(ram: Id, lambs: [Chance], limit: Percent) -> Candidate {
   Candidate {
     ram,
     total,
-    average: Int((total + (lambs.size - 1)) / lambs.size),
+    average: chance.average_percent(total, lambs.size),
     worst: lambs.max() else panic("there's a lamb"),
     ewes_over_limit: lambs.count(lamb => chance.is_over(lamb, limit)),
   }

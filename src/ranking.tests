@@ -25,7 +25,7 @@ fn ewes() -> List<Id> {
 fn ranked(limit: Percent) -> List<Text> {
   rank(station(), ewes(), limit).map(each => {
     tag = station().animals[each.ram].tag
-    "{tag} {chance.text(each.average)} {chance.text(each.worst)} {each.ewes_over_limit}"
+    "{tag} {each.average}% {chance.text(each.worst)} {each.ewes_over_limit}"
   })
 }
 
@@ -55,7 +55,8 @@ test "a ram's pairings have the worst first" {
 }
 
 test "a large group's total doesn't overflow" {
-  expect summarize(0, List.filled(10_000, certain), 6.25).average == certain
+  found = summarize(0, List.filled(10_000, certain), 6.25)
+  expect found.total == i128(certain) * 10_000 and found.average == 100
 }
 
 test "there may be no rams" { expect rank(flocks.of(["Ann,,ewe,,,,,"]), [0], 6.25) == [] }

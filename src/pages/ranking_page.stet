@@ -70,7 +70,7 @@ fn Column.show(self, station: Flock, place: Int, candidate: Candidate) {
   text: Text = match self {
     :place => "{place}"
     :ram => station.animals[candidate.ram].tag
-    :average => chance.text(candidate.average)
+    :average => "{candidate.average}%"
     :worst => chance.text(candidate.worst)
     :flag => if candidate.is_flagged() { "OVER LIMIT with {over}" } else { "" }
     :gaps => return widgets.gaps(station, candidate.ram)
