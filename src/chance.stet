@@ -19,7 +19,7 @@ pub fn both(a: Chance, b: Chance) -> Chance { Int(i128(a) * i128(b) / certain) }
 pub fn percent(chance: Chance) -> Percent {
   claim (result.units - 1) * certain < chance * 100_000 <= result.units * certain
 
-  average_percent(chance, 1)
+  Thousandths.units(Int((i128(chance) * units_in_100_percent + (certain - 1)) / certain))
 }
 
 // The average of `count` chances that add up to `total`, rounded up. An average isn't a whole
