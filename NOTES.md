@@ -7,19 +7,23 @@ None.
 1. A ram who is over my limit with even one ewe is flagged, however good his average, and no other
    ram is.
 2. A lamb's inbreeding counts every recorded line of descent, and the ancestors' own inbreeding.
-3. Every available ram is ranked once, with the lowest average first, and no other animal is.
+3. Every available ram is ranked once, and no other animal is. Of two rams, the one with the lower
+   true average comes first, even when both show the same figure.
 4. The shared ancestors of a pairing account for all of its inbreeding.
 5. A replaced tag finds the same animal, in a search and as a parent, and no tag means two animals.
 6. An unknown parent is a gap. It never makes two animals related.
 7. Records that can't be true, such as an animal that is its own ancestor, are refused with the
    line to mend.
+8. The average that I'm shown is the true average of that ram's pairings with the group, rounded up
+   to three decimals and no further, whatever the group's size.
 
 ## Other rules that a user would notice
 - A group is the active ewes of one paddock, the active ewes that a search found, or one ewe.
 - The records are the CSV file that README.md describes. A ram is available if he's active, whatever
   his age.
 - The limit starts at 6.25%, and a pairing exactly at the limit isn't over it.
-- A flagged ram keeps his place in the ranking. Ties go by the worst pairing, then the file's order.
+- A flagged ram keeps his place in the ranking. Rams with the same true average go by the worst
+  pairing, then the file's order.
 - Percentages have three decimals and are rounded up, so the shares shown for a pairing can add up
   to a little more than its figure. A limit has at most three decimals, and isn't saved.
 - A shared ancestor is listed only if two separate lines first meet there. Half siblings list their

@@ -35,8 +35,11 @@ A CSV file in UTF-8, with these eight columns in any order. Other columns are ig
 
 ## What's proved
 - Given each lamb's inbreeding, a ram is flagged exactly when one of his lambs is over the limit, and
-  his average and his worst are those of his lambs. His list of pairings has the same figures.
-- Every active ram is ranked once, with the lowest average first, and no other animal is.
+  his worst is that of his lambs. His list of pairings has the same figures.
+- Given those figures, a ram's average is their true average, rounded up to three decimals and no
+  further, for a group of any size. Printing it on the screen is only tested.
+- Every active ram is ranked once, and no other animal is. Given the same figures, the lower true
+  average comes first, even when two rams show the same one. The order of exact ties is only tested.
 - A figure, as it's rounded for the screen, is above the limit exactly when the unrounded one is.
 - A group has all the active ewes among the animals that it's made from, and none of the rest of them.
 - In the table of tags, a tag is never lost or passed to a second animal.
