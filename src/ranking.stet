@@ -36,6 +36,12 @@ pub fn rank(station: Flock, ewes: [Id], limit: Percent) -> List<Candidate> {
       <= station.kinship.lamb_inbreeding(result[at].ram, ewes).sum()
   }
 
+  // Of two rams with the same true average, the one whose worst pairing is lower comes first. If
+  // that's the same too, the one on the earlier line of the file does.
+  claim every later in 0..result.size {
+    every earlier in 0..later { breaks_tie(station, result[earlier], result[later]) }
+  }
+
   // Each ram is judged on his own lambs with these ewes.
   claim every each in result {
     is_summary(each, station.kinship.lamb_inbreeding(each.ram, ewes), limit)
@@ -59,8 +65,17 @@ pub fn rank(station: Flock, ewes: [Id], limit: Percent) -> List<Candidate> {
 
 spec fn is_available(animal: Animal) -> Bool { animal.sex is :ram and animal.status is :active }
 
+spec fn breaks_tie(station: Flock, first: Candidate, second: Candidate) -> Bool {
+  if first.total != second.total { return true }
+  if first.worst != second.worst { return first.worst < second.worst }
+  station.animals.get(first.ram) is some(one)
+    and station.animals.get(second.ram) is some(other)
+    and one.line <= other.line
+}
+
 spec fn is_summary(candidate: Candidate, lambs: [Chance], limit: Percent) -> Bool {
   candidate.is_flagged() == (any lamb in lambs { lamb * 100_000 > limit.units * certain })
+    and candidate.ewes_over_limit == lambs.count(lamb => lamb * 100_000 > limit.units * certain)
     and lambs.has(candidate.worst)
     and (every lamb in lambs { lamb <= candidate.worst })
     and candidate.total == lambs.sum()

@@ -60,3 +60,16 @@ test "a large group's total doesn't overflow" {
 }
 
 test "there may be no rams" { expect rank(flocks.of(["Ann,,ewe,,,,,"]), [0], 6.25) == [] }
+
+test "rams that tie go by the file's order, and not by the pedigree's" {
+  // Having lambs puts Late ahead of the others in the pedigree.
+  herd = flocks.of([
+    "Early,,ram,,,,,",
+    "Ann,,ewe,,,,,",
+    "Late,,ram,,,,,",
+    "Lamb,,wether,,Late,,,",
+    "Last,,ram,,,,,",
+  ])
+  rams = rank(herd, [flocks.id(herd, "Ann")], 6.25).map(each => each.ram)
+  expect flocks.tags(herd, rams) == ["Early", "Late", "Last"] and not rams.is_sorted()
+}
