@@ -28,9 +28,11 @@ None.
   to a little more than its figure. A limit has at most three decimals, and isn't saved.
 - A shared ancestor is listed only if two separate lines first meet there. Half siblings list their
   sire, and not his parents. His own inbreeding is part of his share.
-- Tags ignore case and spaces. Former tags may be separated by `;`, `,`, `|` or a line break.
+- Tags ignore case and every kind of space, such as a tab or a no-break space. Former tags may be
+  separated by `;`, `,`, `|` or a line break.
 - A parent is unknown if it's blank, is only `?`, dashes, dots or zeros, or is one of: unknown, unk,
-  not known, not recorded, none, nil, null, na, n/a. None of those can be a tag.
+  not known, not recorded, none, nil, null, na, n/a. None of those can be a tag, in any case or
+  spacing.
 - A parent with no row of its own is still an animal, so its lambs are related. It has the status
   `unlisted`, is never ranked, and comes last in the list, where a mistyped tag can be spotted.
 - Two animals that share one parent are half siblings even if the other parent is unknown.

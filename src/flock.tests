@@ -102,3 +102,17 @@ test "any links at all are either read or refused" (links: [(u8, u8)]) {
 
   expect station.listed.sorted() == station.kinship.pedigree.ids()
 }
+
+test "a word for unknown relates nobody, however it's spaced" {
+  word = each("not  known", "NotRecorded", "N / A", "not\u{a0}known", "?\u{a0}?", "-\t-")
+  station = flocks.of(["R,,ram,,{word},,,", "E,,ewe,,{word},,,"])
+  expect station.animals.size == 2 and lamb_of(station, "R", "E") == "0.000%"
+}
+
+// Spreadsheets and web pages group an electronic tag's digits with spaces that don't break.
+test "any kind of space in a tag is ignored" {
+  tag = "982{each("\u{a0}", "\u{202f}", "\t")}0001"
+  station = flocks.of(["S,982 0001,ram,,,,,", "R,,ram,,S,,,", "E,,ewe,,{tag},,,"])
+  expect station.animals.size == 3 and lamb_of(station, "R", "E") == "12.500%"
+  expect problems_in(["9820001,,ewe,,,,,", "{tag},,ewe,,,,,"]).size == 1
+}

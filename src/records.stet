@@ -1,6 +1,7 @@
 // Reads the rows of a records file. src/flock.stet checks that they agree with each other.
 import csv
 import unicode
+import ./tags
 
 pub type Sex = ewe | ram | wether
 
@@ -32,9 +33,10 @@ const columns: List<Text> = [
   "tag", "former_tags", "sex", "born", "sire", "dam", "paddock", "status",
 ]
 
-// What people write for "not known". Taken for a tag, one of these would be a shared ancestor.
+// What people write for "not known". Taken for a tag, one of these would be a shared ancestor. They
+// have no spaces, since they're compared as tags are.
 const placeholders: List<Text> = [
-  "unknown", "unk", "not known", "not recorded", "none", "nil", "null", "na", "n/a",
+  "unknown", "unk", "notknown", "notrecorded", "none", "nil", "null", "na", "n/a",
 ]
 
 const tag_separators = ascii_set(";,|\n")
@@ -96,8 +98,8 @@ fn cell(reader: csv.Reader, column: Str) -> Text {
 }
 
 fn known(text: Str) -> Text? {
-  key = unicode.name_key(text)
-  is_filler = key.chars.all(char => char is '?' | '-' | '–' | '—' | '.' | '0' | ' ')
+  key = tags.key(text)
+  is_filler = key.chars.all(char => char is '?' | '-' | '–' | '—' | '.' | '0')
   if is_filler or placeholders.has(key) { none } else { unicode.trim(text) }
 }
 

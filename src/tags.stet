@@ -5,8 +5,12 @@ pub type Tags { owners: Map<Text, Size> = Map() }
 
 pub data Taken { owner: Size }
 
-// Tags are the same if they differ only in case or spaces, as "982 0001" and "9820001" do.
-pub fn key(tag: Str) -> Text { unicode.name_key(tag).replace(" ", "") }
+// Tags are the same if they differ only in case or spaces, as "982 0001" and "9820001" do. That
+// includes the no-break spaces that come with text that was pasted.
+pub fn key(tag: Str) -> Text {
+  spaced = unicode.name_key(tag)
+  if spaced.chars.any(char => char.is_space()) { unicode.words(spaced).join("") } else { spaced }
+}
 
 pub fn Tags.new() -> Tags { Tags {} }
 
