@@ -17,6 +17,9 @@ pub type Flock {
   // These give positions in `listed`.
   tags: Tags,
 }
+  claim @kinship.pedigree.parents.size == @animals.size
+  // Every animal is listed once.
+  claim is_ordering(@listed, @animals.size)
 
 // Records while they're being linked. Animals are numbered by their rows, and not yet by Id.
 type Draft {
@@ -25,6 +28,7 @@ type Draft {
   tags: Tags = Tags.new(),
   problems: List<Problem> = [],
 }
+  claim @parents.size == @animals.size
 
 type Role = sire | dam
 
@@ -51,24 +55,7 @@ pub fn Flock.read(text: Str) -> Flock {
     fail Invalid { problems: draft.problems.sorted_by(each => each.line) }
   }
 
-  var ids = List<Id>.filled(order.size, 0), family = Pedigree.new()
-  for id, number in order {
-    ids[number] = id
-    parents = draft.parents[number]
-    family.add(Parents {
-      sire: parents.sire.map(sire => ids[sire]),
-      dam: parents.dam.map(dam => ids[dam]),
-    })
-  }
-
-  Flock {
-    animals: order.map(number => draft.animals[number]),
-    kinship: Kinship(family),
-    listed: ids,
-    unlisted_count: ids.size - rows.size,
-    longest_tag: draft.animals.map(animal => animal.tag.char_count()).max() else 0,
-    tags: draft.tags,
-  }
+  draft.into_flock(order, rows.size)
 }
 
 // Returns the animal that has this tag, or once had it.
@@ -119,6 +106,8 @@ fn Draft.find_parent(edit self, lamb: Animal, role: Role, tag: Str) -> Size {
 // parents first would be right. This one is fast, since most lambs never breed, and with those at
 // the end, a pass over the pedigree can stop early.
 fn Draft.parents_first(self) -> List<Size> {
+  claim if succeeds { is_ordering(result, @parents.size) }
+
   descent = graph.Graph.of(@parents, (edges, parents) => {
     for parent in parents.known() { edges.add(parent) }
   })
@@ -132,6 +121,49 @@ fn Draft.parents_first(self) -> List<Size> {
   }
 
   List<Size>.filled_by(order.size, number => number).sorted_by(number => -generations_below[number])
+}
+
+// Gives each animal its place in `order` as its Id.
+fn Draft.into_flock(take self, order: [Size], row_count: Size) -> Flock {
+  proved require is_ordering(order, @animals.size)
+
+  // All the Ids come first, so that `family.add` would notice a parent that's after its lamb.
+  var ids = List<Id>.filled(order.size, 0)
+  for id, number in order {
+    invariant every earlier in 0..id { ids[order[earlier]] == earlier }
+
+    ids[number] = id
+  }
+
+  prove every number, id in ids { id < order.size and order[id] == number }
+
+  var family = Pedigree.new()
+  for id, number in order {
+    invariant family.parents.size == id
+
+    parents = @parents[number]
+    family.add(Parents {
+      sire: parents.sire.map(sire => ids[sire]),
+      dam: parents.dam.map(dam => ids[dam]),
+    })
+  }
+
+  Flock {
+    animals: order.map(number => @animals[number]),
+    kinship: Kinship(family),
+    listed: ids,
+    unlisted_count: ids.size - row_count,
+    longest_tag: @animals.map(animal => animal.tag.char_count()).max() else 0,
+    tags: @tags,
+  }
+}
+
+// Each number below `size` is there once.
+spec fn is_ordering(numbers: [Size], size: Int) -> Bool {
+  numbers.size == size
+    and (every number in numbers { number < size })
+    and (every number in 0..size { numbers.has(number) })
+    and numbers.all_distinct(number => number)
 }
 
 fn Draft.report_cycle(edit self, cycle: graph.Cycle) {

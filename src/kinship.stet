@@ -17,6 +17,8 @@ pub type Kinship {
 }
 
 pub fn Kinship.new(take pedigree: Pedigree) -> Kinship {
+  claim result.pedigree == pedigree
+
   size = pedigree.parents.size
   var matings = List.filled(size, List<(Id, Id)>())
   for lamb, parents in pedigree.parents {
