@@ -20,6 +20,15 @@ pub type Flock {
   claim @kinship.pedigree.parents.size == @animals.size
   // Every animal is listed once.
   claim is_ordering(@listed, @animals.size)
+  // The table of tags has each animal's tags, old and new, and no others.
+  claim every tag: Text {
+    if @tags.owner(tag) is some(number) {
+      number < @listed.size and has_worn(@animals[@listed[number]], tag)
+    }
+  }
+  claim every number, id in @listed {
+    every tag in all_tags(@animals[id]) { @tags.owner(tag) == some(number) }
+  }
 
 // Records while they're being linked. Animals are numbered by their rows, and not yet by Id.
 type Draft {
@@ -29,6 +38,23 @@ type Draft {
   problems: List<Problem> = [],
 }
   claim @parents.size == @animals.size
+  claim every tag: Text {
+    if @tags.owner(tag) is some(number) {
+      number < @animals.size and has_worn(@animals[number], tag)
+    }
+  }
+  claim if @problems.is_empty() {
+    every number, animal in @animals {
+      every tag in all_tags(animal) { @tags.owner(tag) == some(number) }
+    }
+  }
+
+spec fn all_tags(animal: Animal) -> [Text] { [animal.tag] + animal.former_tags }
+
+// This is the animal's tag, or one that was replaced.
+pub spec fn has_worn(animal: Animal, tag: Str) -> Bool {
+  any worn in all_tags(animal) { tags.key(worn) == tags.key(tag) }
+}
 
 type Role = sire | dam
 
@@ -59,17 +85,38 @@ pub fn Flock.read(text: Str) -> Flock {
 }
 
 // Returns the animal that has this tag, or once had it.
-pub fn Flock.with_tag(self, tag: Str) -> Id? { @listed[try @tags.owner(tag)] }
+pub fn Flock.with_tag(self, tag: Str) -> Id? {
+  // A tag finds each animal that has worn it, so no two have, and it finds no other.
+  claim every id, animal in @animals { (result == some(id)) == has_worn(animal, tag) }
+  claim if result is some(id) { id < @animals.size }
+
+  @listed[try @tags.owner(tag)]
+}
 
 pub fn Flock.parents(self, id: Id) -> Parents { @kinship.pedigree.parents[id] }
 
 fn Draft.add(edit self, animal: Animal) {
-  for tag in [animal.tag] + animal.former_tags {
+  spec before = self
+  for at, tag in [animal.tag] + animal.former_tags {
+    invariant @animals == before.animals and @parents == before.parents
+    invariant @problems.size >= before.problems.size
+    invariant every other: Text {
+      if before.tags.owner(other) is some(number) {
+        @tags.owner(other) == some(number)
+      } else {
+        if @tags.owner(other) is some(number) {
+          number == @animals.size and has_worn(animal, other)
+        }
+      }
+    }
+
+    invariant if @problems.is_empty() {
+      every done in 0..at { @tags.owner(all_tags(animal)[done]) == some(@animals.size) }
+    }
+
     @tags.add(tag, @animals.size) catch taken {
-      @report(
-        animal,
-        "the tag {tag} also belongs to the animal on line {@animals[taken.owner].line}",
-      )
+      message = "the tag {tag} also belongs to the animal on line {@animals[taken.owner].line}"
+      @problems.push(Problem { line: animal.line, message })
     }
   }
 
@@ -125,7 +172,7 @@ fn Draft.parents_first(self) -> List<Size> {
 
 // Gives each animal its place in `order` as its Id.
 fn Draft.into_flock(take self, order: [Size], row_count: Size) -> Flock {
-  proved require is_ordering(order, @animals.size)
+  proved require @problems.is_empty() and is_ordering(order, @animals.size)
 
   // All the Ids come first, so that `family.add` would notice a parent that's after its lamb.
   var ids = List<Id>.filled(order.size, 0)

@@ -24,6 +24,12 @@ pub fn Tags.add(edit self, tag: Str, owner: Size) {
   // No tag is ever lost, or passes to another animal.
   claim every earlier, animal in old @owners { @owners.get(earlier) == some(animal) }
 
+  // Only this tag is added.
+  claim every other: Text {
+    @owner(other)
+      == if succeeds and key(other) == key(tag) { some(owner) } else { (old self).owner(other) }
+  }
+
   if @owner(tag) is some(other) and other != owner { fail Taken { owner: other } }
   @owners[key(tag)] = owner
 }
