@@ -60,12 +60,54 @@ type Role = sire | dam
 
 // Fails with `Invalid` if the records can't be read, or can't all be true.
 pub fn Flock.read(text: Str) -> Flock {
-  rows = records.read(text)
+  claim if succeeds and records.read(text) returns rows { result.is_made_of(rows) }
+
+  link(records.read(text))
+}
+
+// The animals are those of the rows, in order. Each one's parents are the animals that have worn
+// the tags in its row, and where the row has none, so has the pedigree. Any other animal is
+// unlisted, and has no parents.
+spec fn Flock.is_made_of(self, rows: [Row]) -> Bool {
+  parents = @kinship.pedigree.parents
+  @listed.size == rows.size + @unlisted_count and every number, id in @listed {
+    if number < rows.size {
+      @animals[id] == rows[number].animal and are_named(@animals, parents[id], rows[number])
+    } else {
+      @animals[id].status is :unlisted and parents[id] == Parents {}
+    }
+  }
+}
+
+spec fn are_named(animals: [Animal], parents: Parents, row: Row) -> Bool {
+  is_named(animals, parents.sire, row.sire) and is_named(animals, parents.dam, row.dam)
+}
+
+spec fn is_named(animals: [Animal], parent: Id?, written: Text?) -> Bool {
+  tag = written else return parent is none
+  parent is some(id) and id < animals.size and has_worn(animals[id], tag)
+}
+
+fn link(rows: [Row]) -> Flock {
+  claim if succeeds { result.is_made_of(rows) }
+
   var draft = Draft {}
-  for row in rows { draft.add(row.animal) }
+  for number, row in rows {
+    invariant draft.animals.size == number
+    invariant every done in 0..number { draft.animals[done] == rows[done].animal }
+
+    draft.add(row.animal)
+  }
 
   // This comes after all the tags are known, since a parent's row may follow its lamb's.
   for number, row in rows {
+    invariant draft.animals.size >= rows.size
+    invariant every at, each in rows { draft.animals[at] == each.animal }
+    invariant every done in 0..number { are_named(draft.animals, draft.parents[done], rows[done]) }
+    invariant every at in rows.size..draft.animals.size {
+      draft.animals[at].status is :unlisted and draft.parents[at] == Parents {}
+    }
+
     draft.parents[number] = Parents {
       sire: if row.sire is some(tag) { draft.find_parent(row.animal, :sire, tag) } else { none },
       dam: if row.dam is some(tag) { draft.find_parent(row.animal, :dam, tag) } else { none },
@@ -96,6 +138,8 @@ pub fn Flock.with_tag(self, tag: Str) -> Id? {
 pub fn Flock.parents(self, id: Id) -> Parents { @kinship.pedigree.parents[id] }
 
 fn Draft.add(edit self, animal: Animal) {
+  claim @animals == old @animals + [animal] and @parents == old @parents + [Parents {}]
+
   spec before = self
   for at, tag in [animal.tag] + animal.former_tags {
     invariant @animals == before.animals and @parents == before.parents
@@ -126,6 +170,12 @@ fn Draft.add(edit self, animal: Animal) {
 
 // A parent with no row, such as another stud's ram, is added, since its lambs are still related.
 fn Draft.find_parent(edit self, lamb: Animal, role: Role, tag: Str) -> Size {
+  claim result < @animals.size and has_worn(@animals[result], tag)
+  claim (old @animals).is_prefix_of(@animals) and (old @parents).is_prefix_of(@parents)
+  claim every at in old @animals.size..@animals.size {
+    @animals[at].status is :unlisted and @parents[at] == Parents {}
+  }
+
   number = @tags.owner(tag) else {
     @add(Animal {
       tag,
@@ -174,6 +224,12 @@ fn Draft.parents_first(self) -> List<Size> {
 fn Draft.into_flock(take self, order: [Size], row_count: Size) -> Flock {
   proved require @problems.is_empty() and is_ordering(order, @animals.size)
 
+  claim result.listed.size == @animals.size and result.unlisted_count == @animals.size - row_count
+  claim every number, id in result.listed {
+    result.animals[id] == @animals[number]
+      and is_renumbered(result.kinship.pedigree.parents[id], @parents[number], result.listed)
+  }
+
   // All the Ids come first, so that `family.add` would notice a parent that's after its lamb.
   var ids = List<Id>.filled(order.size, 0)
   for id, number in order {
@@ -187,6 +243,9 @@ fn Draft.into_flock(take self, order: [Size], row_count: Size) -> Flock {
   var family = Pedigree.new()
   for id, number in order {
     invariant family.parents.size == id
+    invariant every done in 0..id {
+      is_renumbered(family.parents[done], @parents[order[done]], ids)
+    }
 
     parents = @parents[number]
     family.add(Parents {
@@ -205,6 +264,14 @@ fn Draft.into_flock(take self, order: [Size], row_count: Size) -> Flock {
   }
 }
 
+spec fn is_renumbered(by_id: Parents, by_number: Parents, ids: [Id]) -> Bool {
+  is_id_of(by_id.sire, by_number.sire, ids) and is_id_of(by_id.dam, by_number.dam, ids)
+}
+
+spec fn is_id_of(id: Id?, number: Size?, ids: [Id]) -> Bool {
+  if number is some(at) { at < ids.size and id == some(ids[at]) } else { id is none }
+}
+
 // Each number below `size` is there once.
 spec fn is_ordering(numbers: [Size], size: Int) -> Bool {
   numbers.size == size
@@ -214,6 +281,8 @@ spec fn is_ordering(numbers: [Size], size: Int) -> Bool {
 }
 
 fn Draft.report_cycle(edit self, cycle: graph.Cycle) {
+  claim not @problems.is_empty()
+
   first = @animals[cycle.nodes[0]]
   line = cycle.nodes.map(number => @animals[number].tag) + [first.tag]
   @report(first, "{first.tag} is its own ancestor: {line.join(", lamb of ")}")
