@@ -29,6 +29,10 @@ pub type Flock {
   claim every number, id in @listed {
     every tag in all_tags(@animals[id]) { @tags.owner(tag) == some(number) }
   }
+  // No sire is a ewe, every dam is, and no lamb was born in an earlier year than its parent.
+  claim every id, parents in @kinship.pedigree.parents {
+    are_possible(@animals, @animals[id], parents)
+  }
 
 // Records while they're being linked. Animals are numbered by their rows, and not yet by Id.
 type Draft {
@@ -57,6 +61,30 @@ pub spec fn has_worn(animal: Animal, tag: Str) -> Bool {
 }
 
 type Role = sire | dam
+
+spec fn are_possible(animals: [Animal], lamb: Animal, parents: Parents) -> Bool {
+  (if parents.sire is some(id) {
+    id < animals.size and can_have(animals[id], :sire, lamb)
+  } else {
+    true
+  })
+    and (if parents.dam is some(id) {
+      id < animals.size and can_have(animals[id], :dam, lamb)
+    } else {
+      true
+    })
+}
+
+spec fn can_have(parent: Animal, role: Role, lamb: Animal) -> Bool {
+  if parent.born is some(year) and lamb.born is some(lamb_year) and lamb_year < year {
+    return false
+  }
+
+  match role {
+    :sire => parent.sex is :ram | :wether
+    :dam => parent.sex is :ewe
+  }
+}
 
 // Fails with `Invalid` if the records can't be read, or can't all be true.
 pub fn Flock.read(text: Str) -> Flock {
@@ -104,6 +132,12 @@ fn link(rows: [Row]) -> Flock {
     invariant draft.animals.size >= rows.size
     invariant every at, each in rows { draft.animals[at] == each.animal }
     invariant every done in 0..number { are_named(draft.animals, draft.parents[done], rows[done]) }
+    invariant if draft.problems.is_empty() {
+      every done in 0..number {
+        are_possible(draft.animals, rows[done].animal, draft.parents[done])
+      }
+    }
+
     invariant every at in rows.size..draft.animals.size {
       draft.animals[at].status is :unlisted and draft.parents[at] == Parents {}
     }
@@ -138,6 +172,7 @@ pub fn Flock.with_tag(self, tag: Str) -> Id? {
 pub fn Flock.parents(self, id: Id) -> Parents { @kinship.pedigree.parents[id] }
 
 fn Draft.add(edit self, animal: Animal) {
+  claim @problems.size >= old @problems.size
   claim @animals == old @animals + [animal] and @parents == old @parents + [Parents {}]
 
   spec before = self
@@ -171,6 +206,10 @@ fn Draft.add(edit self, animal: Animal) {
 // A parent with no row, such as another stud's ram, is added, since its lambs are still related.
 fn Draft.find_parent(edit self, lamb: Animal, role: Role, tag: Str) -> Size {
   claim result < @animals.size and has_worn(@animals[result], tag)
+  claim if @problems.is_empty() {
+    (old @problems).is_empty() and can_have(@animals[result], role, lamb)
+  }
+
   claim (old @animals).is_prefix_of(@animals) and (old @parents).is_prefix_of(@parents)
   claim every at in old @animals.size..@animals.size {
     @animals[at].status is :unlisted and @parents[at] == Parents {}
@@ -223,6 +262,9 @@ fn Draft.parents_first(self) -> List<Size> {
 // Gives each animal its place in `order` as its Id.
 fn Draft.into_flock(take self, order: [Size], row_count: Size) -> Flock {
   proved require @problems.is_empty() and is_ordering(order, @animals.size)
+  proved require every number, parents in @parents {
+    are_possible(@animals, @animals[number], parents)
+  }
 
   claim result.listed.size == @animals.size and result.unlisted_count == @animals.size - row_count
   claim every number, id in result.listed {

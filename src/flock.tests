@@ -1,6 +1,8 @@
+import arrays
 import ./chance
 import ./flocks
 import ./pedigrees
+import ./records { Year }
 
 fn problems_in(rows: [Str]) -> List<Text> {
   _ = flocks.of(rows) catch e { return e.problems.map(each => "{each.line}: {each.message}") }
@@ -115,4 +117,68 @@ test "any kind of space in a tag is ignored" {
   station = flocks.of(["S,982 0001,ram,,,,,", "R,,ram,,S,,,", "E,,ewe,,{tag},,,"])
   expect station.animals.size == 3 and lamb_of(station, "R", "E") == "12.500%"
   expect problems_in(["9820001,,ewe,,,,,", "{tag},,ewe,,,,,"]).size == 1
+}
+
+// With so few tags, rows often clash or name each other. Row n has the tag n, and 4 has no row.
+type Tag = Int where 0 <= it <= 4
+data Entry { was: Tag?, is_ewe: Bool, born: Year?, sire: Tag?, dam: Tag? }
+
+fn owner_in(entries: [Entry], tag: Tag) -> Int? {
+  List.filled_by(entries.size, at => at).first_where(at => at == tag or entries[at].was == tag)
+}
+
+fn parents_in(entries: [Entry], at: Int) -> List<Int> {
+  [entries[at].sire, entries[at].dam].filter_map(tag => owner_in(entries, try tag))
+}
+
+// Says whether the notes' rules refuse this row.
+fn is_at_fault(entries: [Entry], at: Size) -> Bool {
+  lamb = entries[at]
+  if owner_in(entries, at) != at or (lamb.was is some(was) and owner_in(entries, was) != at) {
+    return true
+  }
+
+  for (written, is_dam) in [(lamb.sire, false), (lamb.dam, true)] {
+    tag = written else continue
+    parent = owner_in(entries, tag).map(row => entries[row]) else {
+      // A parent with no row has the sex that it's first named with.
+      first =
+        entries.first_where(each => each.sire == tag or each.dam == tag) else panic("it's named")
+      if (first.sire != tag) != is_dam { return true }
+      continue
+    }
+
+    if parent.is_ewe != is_dam or (parent.born else 0) > (lamb.born else 9999) { return true }
+  }
+
+  false
+}
+
+fn is_own_ancestor(entries: [Entry], at: Size) -> Bool {
+  var above = parents_in(entries, at)
+  for _ in entries { above += above.flat_map(each => parents_in(entries, each)) }
+  above.has(at)
+}
+
+type Entries = List<Entry> where it.size <= 4
+
+test "records are refused only if they can't be true, with the lines to mend" (entries: Entries) {
+  var text: Text = flocks.header
+  for at, entry in entries {
+    [was, sire, dam] =
+      arrays.map([entry.was, entry.sire, entry.dam], tag => tag.map(n => "T{n}") else "")
+    born = entry.born.map(year => "{year}") else ""
+    text.add("T{at},{was},{if entry.is_ewe { "ewe" } else { "ram" }},{born},{sire},{dam},,\n")
+  }
+
+  var refused = List<Int>()
+  _ = Flock.read(text) catch e { refused = e.problems.map(problem => problem.line - 2) }
+
+  rows = List.filled_by(entries.size, at => Size(at))
+  expect rows.all(at => refused.has(at) or not is_at_fault(entries, at))
+  expect refused.all(at => is_at_fault(entries, at) or is_own_ancestor(entries, at))
+
+  // One line is enough for a loop.
+  in_loops = rows.filter(at => is_own_ancestor(entries, at))
+  expect in_loops.is_empty() or in_loops.any(at => refused.has(at))
 }
