@@ -20,7 +20,17 @@ pub fn Query.description(self) -> Text {
 // Any part of a tag or a paddock matches, and the start of a year. An animal that has had exactly
 // this tag comes first, and the rest are in the file's order.
 pub fn find(station: Flock, query: Query) -> List<Id> {
+  claim result.all_distinct(id => id)
+
+  // Whether a tag is worn now or was replaced, a search for it has that animal first.
+  claim if query.year.trim().is_empty() and unicode.name_key(query.paddock).is_empty() {
+    every id, animal in station.animals {
+      if flock.has_worn(animal, query.tag) { result.first() == some(id) }
+    }
+  }
+
   (tag, year, paddock) = (tags.key(query.tag), query.year.trim(), unicode.name_key(query.paddock))
+  prove appears_at(tag, tag, 0) and tag.contains(tag)
   var found = station.listed.filter(id => {
     animal = station.animals[id]
     (tag.is_empty() or has_tag(animal, each => each.contains(tag)))
