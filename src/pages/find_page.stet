@@ -8,6 +8,7 @@ import ./widgets { Detail }
 
 // The state is copied at each key, so here and on the other pages, long lists are Frozen.
 pub type FindPage { query: Query = Query {}, found: Frozen<List<Id>>, selected: Size = 0 }
+  claim @found.value.all_distinct(id => id)
 
 const details: List<Detail> = [:tag, :former, :sex, :born, :paddock, :status, :sire, :dam]
 
