@@ -1,7 +1,7 @@
 // Explains a pairing, by the shared ancestors that cause its inbreeding.
 import graph
 import ./chance { Chance, certain }
-import ./kinship { Kinship }
+import ./kinship { Kinship, with_itself }
 import ./pedigree { Id, Pedigree }
 
 // The part of a lamb's inbreeding that comes from one ancestor.
@@ -26,7 +26,7 @@ pub fn shares(kinship: Kinship, ram: Id, ewe: Id) -> List<Share> {
     partners = replace(edit pairs[later], Map())
     for earlier, there in partners {
       if earlier == later {
-        inbreeding = chance.both(there, kinship.with_itself(later))
+        inbreeding = chance.both(there, with_itself(kinship.inbreeding[later]))
         found.push(Share { ancestor: later, inbreeding })
         continue
       }

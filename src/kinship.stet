@@ -6,6 +6,7 @@
 // (2002), which finds one animal's kinship with all the others in two passes over the pedigree.
 import ./chance { Chance, certain }
 import ./pedigree { Id, Pedigree }
+import ./textbook
 
 pub type Kinship {
   pub readonly pedigree: Pedigree,
@@ -15,65 +16,129 @@ pub type Kinship {
   // call twice this its Mendelian sampling variance.
   variances: List<Chance>,
 }
+  claim @inbreeding.size == @pedigree.parents.size and @variances.size == @pedigree.parents.size
+  claim every id, own in @inbreeding { is_inbreeding(@pedigree, id, own) }
+
+// A figure is 0 unless the two have a recorded ancestor in common, so gaps never relate them.
+pub spec fn is_kinship(family: Pedigree, a: Int, b: Int, figure: Int) -> Bool {
+  figure == 0 or textbook.are_related(family, a, b)
+}
+
+spec fn is_inbreeding(family: Pedigree, id: Int, figure: Int) -> Bool {
+  is_kinship(family, textbook.sire(family, id), textbook.dam(family, id), figure)
+}
 
 pub fn Kinship.new(take pedigree: Pedigree) -> Kinship {
   claim result.pedigree == pedigree
 
-  size = pedigree.parents.size
-  var matings = List.filled(size, List<(Id, Id)>())
-  for lamb, parents in pedigree.parents {
-    if parents.sire is some(sire) and parents.dam is some(dam) { matings[sire].push((dam, lamb)) }
-  }
-
   // An animal's inbreeding is filled in at its sire's turn, so it's there before anything needs it.
-  var kinship = Kinship { pedigree, inbreeding: List.filled(size, 0), variances: [] }
-  for id in 0..size {
-    kinship.variances.push(kinship.variance(id))
-    last_dam = matings[id].map(((dam, _)) => dam).max() else continue
-    with_sire = kinship.with_first(last_dam + 1, id)
-    for (dam, lamb) in matings[id] { kinship.inbreeding[lamb] = with_sire[dam] }
+  var inbreeding = List<Chance>.filled(pedigree.parents.size, 0), variances = List<Chance>()
+  matings = matings_by_sire(pedigree)
+  for id, own_matings in matings {
+    invariant variances.size == id and inbreeding.size == pedigree.parents.size
+    invariant every lamb, own in inbreeding { is_inbreeding(pedigree, lamb, own) }
+
+    variances.push(variance(pedigree, inbreeding, id))
+    last_dam = own_matings.map(((dam, _)) => dam).max() else continue
+    with_sire = with_first(pedigree, variances, last_dam + 1, id)
+    for (dam, lamb) in own_matings {
+      invariant inbreeding.size == pedigree.parents.size
+      invariant every other, own in inbreeding { is_inbreeding(pedigree, other, own) }
+
+      inbreeding[lamb] = with_sire[dam]
+    }
   }
 
-  kinship
+  Kinship { pedigree, inbreeding, variances }
 }
 
 // Returns the inbreeding of the lamb that this ram would have with each of these ewes.
 pub fn Kinship.lamb_inbreeding(self, ram: Id, ewes: [Id]) -> List<Chance> {
   claim result.size == ewes.size
+  claim every at, ewe in ewes { is_kinship(@pedigree, ram, ewe, result[at]) }
 
   last_ewe = ewes.max() else return []
-  with_ram = @with_first(last_ewe + 1, ram)
+  with_ram = with_first(@pedigree, @variances, last_ewe + 1, ram)
   ewes.map(ewe => with_ram[ewe])
 }
 
 // The chance that two genes picked from one animal are copies of the same ancestral gene.
-pub fn Kinship.with_itself(self, id: Id) -> Chance { (certain + @inbreeding[id]) / 2 }
+pub fn with_itself(inbreeding: Chance) -> Chance { (certain + inbreeding) / 2 }
 
-fn Kinship.variance(self, id: Id) -> Chance {
-  certain / 2 - @pedigree.parents[id].known().sum(parent => @with_itself(parent)) / 4
+// Returns the dam and the lamb of each of an animal's matings as a sire.
+fn matings_by_sire(family: Pedigree) -> List<List<(Id, Id)>> {
+  claim result.size == family.parents.size
+  claim every sire, matings in result {
+    every (dam, lamb) in matings {
+      textbook.sire(family, lamb) == sire and textbook.dam(family, lamb) == dam
+    }
+  }
+
+  var matings = List.filled(family.parents.size, List<(Id, Id)>())
+  for lamb, parents in family.parents {
+    if parents.sire is some(sire) and parents.dam is some(dam) { matings[sire].push((dam, lamb)) }
+  }
+
+  matings
+}
+
+fn variance(family: Pedigree, inbreeding: [Chance], id: Id) -> Chance {
+  certain / 2 - family.parents[id].known().sum(parent => with_itself(inbreeding[parent])) / 4
 }
 
 // Returns an animal's kinship with each of the first `count` in the pedigree.
-fn Kinship.with_first(self, count: Size, animal: Id) -> List<Chance> {
-  // Going up, find the chance that a gene of the animal's came down through each ancestor.
-  var chances = List<Chance>.filled(max(count, animal + 1), 0)
-  chances[animal] = certain
-  for id in reverse 0..=animal {
-    through = chances[id]
-    if through == 0 { continue }
-    if @pedigree.parents[id].sire is some(sire) { chances[sire] += through / 2 }
-    if @pedigree.parents[id].dam is some(dam) { chances[dam] += through / 2 }
-    chances[id] = chance.both(through, @variances[id])
-  }
+fn with_first(family: Pedigree, variances: [Chance], count: Size, animal: Id) -> List<Chance> {
+  claim result.size == count
+  claim every id, figure in result { is_kinship(family, animal, id, figure) }
+
+  var chances = own_parts(family, variances, max(count, animal + 1), animal)
+  chances.truncate(count)
+  spec parts = chances
 
   // Going down, each animal adds half of each parent's kinship to that part of its own.
-  chances.truncate(count)
-  for id, parents in @pedigree.parents[..count] {
+  for id, parents in family.parents[..count] {
+    invariant chances.size == count
+    invariant every done in 0..id { is_kinship(family, animal, done, chances[done]) }
+    invariant every later in id..count { chances[later] == parts[later] }
+
     from_sire = if parents.sire is some(sire) { chances[sire] } else { 0 }
     from_dam = if parents.dam is some(dam) { chances[dam] } else { 0 }
 
     // After hundreds of inbred generations, rounding can overshoot a chance that's all but certain.
     chances[id] = min(chances[id] + (from_sire + from_dam) / 2, certain)
+  }
+
+  chances
+}
+
+// Returns the part of an animal's kinship with each of the first `count` that isn't by way of that
+// one's parents.
+fn own_parts(family: Pedigree, variances: [Chance], count: Size, animal: Id) -> List<Chance> {
+  require animal < count
+
+  claim result.size == count
+  claim every id, part in result { part == 0 or textbook.descends(family, animal, id) }
+
+  // Going up, find the chance that a gene of the animal's came down through each ancestor.
+  var chances = List<Chance>.filled(count, 0)
+  chances[animal] = certain
+  for id in reverse 0..animal + 1 {
+    invariant chances.size == count
+    invariant every at, each in chances { each == 0 or textbook.descends(family, animal, at) }
+
+    through = chances[id]
+    if through == 0 { continue }
+    if family.parents[id].sire is some(sire) {
+      proof textbook.line_goes_on(family, animal, id, sire)
+      chances[sire] += through / 2
+    }
+
+    if family.parents[id].dam is some(dam) {
+      proof textbook.line_goes_on(family, animal, id, dam)
+      chances[dam] += through / 2
+    }
+
+    chances[id] = chance.both(through, variances[id])
   }
 
   chances
