@@ -3,6 +3,7 @@ import graph
 import ./chance { Chance, certain }
 import ./kinship { Kinship, with_itself }
 import ./pedigree { Id, Pedigree }
+import ./textbook { descends }
 
 // The part of a lamb's inbreeding that comes from one ancestor.
 pub data Share { ancestor: Id, inbreeding: Chance }
@@ -16,28 +17,83 @@ pub data Lines { from_ram: List<Id>, from_ewe: List<Id> }
 // gives the shares of Wright's method without listing its paths, of which there can be billions. So
 // half siblings owe it all to their sire, and none to the sire's own parents.
 pub fn shares(kinship: Kinship, ram: Id, ewe: Id) -> List<Share> {
-  // `pairs[later][earlier]` is the chance that the two genes were in those two animals. Moving the
-  // later one first means that the genes can't pass each other unnoticed.
-  var pairs = List.filled(max(ram, ewe) + 1, Map<Id, Chance>()), found = List<Share>()
-  pairs[max(ram, ewe)][min(ram, ewe)] = certain
-  for later in reverse 0..pairs.size {
-    if pairs[later].is_empty() { continue }
-    parents = kinship.pedigree.parents[later].known()
-    partners = replace(edit pairs[later], Map())
-    for earlier, there in partners {
-      if earlier == later {
-        inbreeding = chance.both(there, with_itself(kinship.inbreeding[later]))
-        found.push(Share { ancestor: later, inbreeding })
-        continue
-      }
+  // Each is an ancestor of both, or one of the pair and an ancestor of the other, and is there
+  // once.
+  claim every share in result {
+    are_behind(kinship.pedigree, ram, ewe, share.ancestor, share.ancestor)
+  }
 
-      for parent in parents {
-        pairs[max(parent, earlier)].get_or_insert(min(parent, earlier), 0) += there / 2
-      }
+  claim result.all_distinct(share => share.ancestor)
+  claim every at in 1..result.size { result[at - 1].inbreeding >= result[at].inbreeding }
+
+  spec family = kinship.pedigree
+
+  // Moving the later gene first means that the two can't pass each other unnoticed.
+  var pairs: Pairs = List.filled(max(ram, ewe) + 1, Map()), found = List<Share>()
+  add_pair(edit pairs, ram, ewe, certain)
+  for later in reverse 0..max(ram, ewe) + 1 {
+    invariant pairs.size == max(ram, ewe) + 1 and are_traced(family, ram, ewe, pairs, later)
+    invariant every share in found {
+      share.ancestor >= later and are_behind(family, ram, ewe, share.ancestor, share.ancestor)
+    }
+
+    invariant found.all_distinct(share => share.ancestor)
+
+    if pairs[later].is_empty() { continue }
+    partners = replace(edit pairs[later], Map())
+    if partners.get(later) is some(there) {
+      inbreeding = chance.both(there, with_itself(kinship.inbreeding[later]))
+      found.push(Share { ancestor: later, inbreeding })
+    }
+
+    parents = kinship.pedigree.parents[later]
+    proof {
+      if parents.sire is some(sire) { stay_behind(family, ram, ewe, later, sire) }
+      if parents.dam is some(dam) { stay_behind(family, ram, ewe, later, dam) }
+    }
+
+    for earlier, there in partners {
+      invariant pairs.size == max(ram, ewe) + 1 and are_traced(family, ram, ewe, pairs, later)
+
+      if earlier == later { continue }
+      if parents.sire is some(sire) { add_pair(edit pairs, sire, earlier, there / 2) }
+      if parents.dam is some(dam) { add_pair(edit pairs, dam, earlier, there / 2) }
     }
   }
 
   found.sorted_by(share => -share.inbreeding)
+}
+
+// `pairs[later][earlier]` is the chance that the two genes were in those two animals.
+type Pairs = List<Map<Id, Chance>>
+
+fn add_pair(edit pairs: Pairs, a: Id, b: Id, there: Chance) {
+  pairs[max(a, b)].get_or_insert(min(a, b), 0) += there
+}
+
+// The ram descends from one of these two animals, and the ewe from the other.
+pub spec fn are_behind(family: Pedigree, ram: Int, ewe: Int, a: Int, b: Int) -> Bool {
+  (descends(family, ram, a) and descends(family, ewe, b))
+    or (descends(family, ram, b) and descends(family, ewe, a))
+}
+
+// The genes have been traced to animals that come before `edge`.
+spec fn are_traced(family: Pedigree, ram: Int, ewe: Int, pairs: Pairs, edge: Int) -> Bool {
+  every later, partners in pairs {
+    every earlier, _ in partners {
+      earlier <= later < edge and are_behind(family, ram, ewe, later, earlier)
+    }
+  }
+}
+
+proof fn stay_behind(family: Pedigree, ram: Int, ewe: Int, id: Int, parent: Int) {
+  require parent != textbook.gap
+  require parent == textbook.sire(family, id) or parent == textbook.dam(family, id)
+  claim if descends(family, ram, id) { descends(family, ram, parent) }
+  claim if descends(family, ewe, id) { descends(family, ewe, parent) }
+
+  if descends(family, ram, id) { textbook.line_goes_on(family, ram, id, parent) }
+  if descends(family, ewe, id) { textbook.line_goes_on(family, ewe, id, parent) }
 }
 
 // Returns the shortest two lines that meet at this ancestor and nowhere before. It has to be one of
