@@ -1,9 +1,11 @@
 // Explains a pairing, by the shared ancestors that cause its inbreeding.
 import graph
 import ./chance { Chance, certain }
+import ./halving
 import ./kinship { Kinship, with_itself }
 import ./pedigree { Id, Pedigree }
-import ./textbook { descends }
+import ./textbook { descends, is_shallow }
+import ./tracing { all_have_places, pairs_worth, partners_worth, worth }
 
 // The part of a lamb's inbreeding that comes from one ancestor.
 pub data Share { ancestor: Id, inbreeding: Chance }
@@ -17,20 +19,29 @@ pub data Lines { from_ram: List<Id>, from_ewe: List<Id> }
 // gives the shares of Wright's method without listing its paths, of which there can be billions. So
 // half siblings owe it all to their sire, and none to the sire's own parents.
 pub fn shares(kinship: Kinship, ram: Id, ewe: Id) -> List<Share> {
+  spec family = kinship.pedigree
+  spec is_exact = is_shallow(family, ram) and is_shallow(family, ewe)
+
   // Each is an ancestor of both, or one of the pair and an ancestor of the other, and is there
   // once.
-  claim every share in result {
-    are_behind(kinship.pedigree, ram, ewe, share.ancestor, share.ancestor)
-  }
+  claim every share in result { are_behind(family, ram, ewe, share.ancestor, share.ancestor) }
 
   claim result.all_distinct(share => share.ancestor)
   claim every at in 1..result.size { result[at - 1].inbreeding >= result[at].inbreeding }
 
-  spec family = kinship.pedigree
+  // For up to 30 generations, they account for all of the lamb's inbreeding, to the last unit.
+  claim if is_exact {
+    result.sum(share => share.inbreeding) == textbook.kinship(family, ram, ewe)
+  }
 
   // Moving the later gene first means that the two can't pass each other unnoticed.
   var pairs: Pairs = List.filled(max(ram, ewe) + 1, Map()), found = List<Share>()
-  add_pair(edit pairs, ram, ewe, certain)
+  proof {
+    tracing.none_are_worth_nothing(family, pairs, pairs.size)
+    halving.certain_halves()
+  }
+
+  add_pair(edit pairs, ram, ewe, certain, proof_only(family))
   for later in reverse 0..max(ram, ewe) + 1 {
     invariant pairs.size == max(ram, ewe) + 1 and are_traced(family, ram, ewe, pairs, later)
     invariant every share in found {
@@ -38,37 +49,110 @@ pub fn shares(kinship: Kinship, ram: Id, ewe: Id) -> List<Share> {
     }
 
     invariant found.all_distinct(share => share.ancestor)
+    invariant if is_exact {
+      all_have_places(family, pairs)
+        and pairs_worth(family, pairs, pairs.size) + certain * found.sum(share => share.inbreeding)
+          == certain * textbook.kinship(family, ram, ewe)
+    }
 
     if pairs[later].is_empty() { continue }
-    partners = replace(edit pairs[later], Map())
-    if partners.get(later) is some(there) {
+    spec before = pairs
+    var partners = replace(edit pairs[later], Map())
+    proof tracing.one_changes(family, before, pairs, later, pairs.size)
+    if partners.swap_remove(later) is some(there) {
+      proof if is_exact { tracing.meet(family, later, there) }
       inbreeding = chance.both(there, with_itself(kinship.inbreeding[later]))
       found.push(Share { ancestor: later, inbreeding })
     }
 
-    parents = kinship.pedigree.parents[later]
-    proof {
-      if parents.sire is some(sire) { stay_behind(family, ram, ewe, later, sire) }
-      if parents.dam is some(dam) { stay_behind(family, ram, ewe, later, dam) }
-    }
-
-    for earlier, there in partners {
-      invariant pairs.size == max(ram, ewe) + 1 and are_traced(family, ram, ewe, pairs, later)
-
-      if earlier == later { continue }
-      if parents.sire is some(sire) { add_pair(edit pairs, sire, earlier, there / 2) }
-      if parents.dam is some(dam) { add_pair(edit pairs, dam, earlier, there / 2) }
-    }
+    trace_back(edit pairs, kinship.pedigree, later, partners, proof_only(ram), proof_only(ewe))
   }
 
+  proof tracing.none_are_worth_nothing(family, pairs, pairs.size)
   found.sorted_by(share => -share.inbreeding)
 }
 
 // `pairs[later][earlier]` is the chance that the two genes were in those two animals.
 type Pairs = List<Map<Id, Chance>>
 
-fn add_pair(edit pairs: Pairs, a: Id, b: Id, there: Chance) {
-  pairs[max(a, b)].get_or_insert(min(a, b), 0) += there
+// Moves the gene that's in `later` to each of its parents, wherever the other gene is.
+fn trace_back(
+  edit pairs: Pairs,
+  family: Pedigree,
+  later: Id,
+  partners: Map<Id, Chance>,
+  ram: ProofOnly<Id>,
+  ewe: ProofOnly<Id>,
+) {
+  spec is_exact = all_have_places(family, old pairs)
+    and every earlier, there in partners { tracing.has_places(family, later, earlier, there) }
+
+  proved require later < pairs.size and are_traced(family, ram, ewe, pairs, later)
+  proved require every earlier, _ in partners {
+    earlier < later and are_behind(family, ram, ewe, later, earlier)
+  }
+
+  claim pairs.size == old pairs.size and are_traced(family, ram, ewe, pairs, later)
+  claim if is_exact {
+    all_have_places(family, pairs)
+      and pairs_worth(family, pairs, pairs.size)
+        == pairs_worth(family, old pairs, pairs.size)
+          + partners_worth(family, later, partners.entry_list())
+  }
+
+  parents = family.parents[later]
+  proof {
+    if parents.sire is some(sire) { stay_behind(family, ram, ewe, later, sire) }
+    if parents.dam is some(dam) { stay_behind(family, ram, ewe, later, dam) }
+  }
+
+  for at in 0..partners.size {
+    invariant pairs.size == old pairs.size and are_traced(family, ram, ewe, pairs, later)
+    invariant if is_exact { all_have_places(family, pairs) }
+    invariant if is_exact {
+      pairs_worth(family, pairs, pairs.size)
+        == pairs_worth(family, old pairs, pairs.size)
+          + partners_worth(family, later, partners.entry_list()[..at])
+    }
+
+    (earlier, there) = (partners.key_at(at), partners.value_at(at))
+    proof if is_exact { tracing.step_back(family, later, earlier, there) }
+    if parents.sire is some(sire) {
+      add_pair(edit pairs, sire, earlier, there / 2, proof_only(family))
+    }
+
+    if parents.dam is some(dam) {
+      add_pair(edit pairs, dam, earlier, there / 2, proof_only(family))
+    }
+  }
+}
+
+fn add_pair(edit pairs: Pairs, a: Id, b: Id, there: Chance, family: ProofOnly<Pedigree>) {
+  require max(a, b) < pairs.size
+
+  claim pairs_worth(family, pairs, pairs.size)
+    == pairs_worth(family, old pairs, pairs.size) + worth(family, a, b, there)
+  claim if all_have_places(family, old pairs) and tracing.has_places(family, a, b, there) {
+    all_have_places(family, pairs)
+  }
+
+  (later, earlier) = (max(a, b), min(a, b))
+  spec before = pairs
+  spec was = pairs[later].get(earlier) else 0
+  pairs[later].get_or_insert(earlier, 0) += there
+  proof {
+    tracing.one_changes(family, before, pairs, later, pairs.size)
+    textbook.is_symmetric(family, a, b)
+    prove worth(family, later, earlier, was + there)
+      == worth(family, later, earlier, was) + worth(family, a, b, there)
+    if tracing.has_places(family, a, b, was) and tracing.has_places(family, a, b, there) {
+      halving.sum_halves(
+        was,
+        there,
+        1 + textbook.generations(family, a) + textbook.generations(family, b),
+      )
+    }
+  }
 }
 
 // The ram descends from one of these two animals, and the ewe from the other.

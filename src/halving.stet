@@ -37,3 +37,41 @@ pub proof fn mean_halves(a: Int, b: Int, times: Int) {
 pub proof fn certain_halves() {
   claim halves(certain, 61) by { unfold halves(certain, 61) 62 }
 }
+
+// So nothing is lost when two chances like these are multiplied.
+pub proof fn product_is_exact(a: Int, a_times: Int, b: Int, b_times: Int) {
+  require halves(a, a_times),
+    halves(b, b_times),
+    a_times >= 0,
+    b_times >= 0,
+    a_times + b_times == 61
+  claim a * b % certain == 0
+
+  product_halves(a, a_times, b, b_times)
+  is_multiple(a * b, 61)
+}
+
+proof fn product_halves(a: Int, a_times: Int, b: Int, b_times: Int) {
+  require halves(a, a_times), halves(b, b_times), a_times >= 0, b_times >= 0
+  decreases a_times + b_times
+  claim halves(a * b, a_times + b_times)
+
+  if a_times > 0 {
+    product_halves(a / 2, a_times - 1, b, b_times)
+    prove a * b == 2 * (a / 2 * b)
+  } else if b_times > 0 {
+    product_halves(a, a_times, b / 2, b_times - 1)
+    prove a * b == 2 * (a * (b / 2))
+  }
+}
+
+proof fn is_multiple(number: Int, times: Int) {
+  require halves(number, times), times >= 0
+  decreases times
+  claim number % (1 << times) == 0
+
+  if times > 0 {
+    is_multiple(number / 2, times - 1)
+    prove number == (number / 2 / (1 << (times - 1))) * (1 << times)
+  }
+}
