@@ -84,3 +84,37 @@ test "30 generations of brother and sister add up too" {
   expect [shares(kinship, 60, 61).sum(share => share.inbreeding)]
     == kinship.lamb_inbreeding(60, [61])
 }
+
+// The proof stops at 30 generations. Beyond those, chances are rounded and some shares come to 0.
+fn check_deep(family: Pedigree) {
+  (kinship, ram, ewe) = (Kinship(family), family.parents.size - 2, family.parents.size - 1)
+  found = shares(kinship, ram, ewe)
+  missing = kinship.lamb_inbreeding(ram, [ewe])[0] - found.sum(share => share.inbreeding)
+  expect missing.abs() < certain / 1_000_000_000_000
+  for share in found.first_items(3) + found.last_items(3) {
+    lines = closest_lines(family, ram, ewe, share.ancestor)
+    expect is_line(family, lines.from_ram, ram, share.ancestor)
+    expect is_line(family, lines.from_ewe, ewe, share.ancestor)
+    expect lines.from_ram.filter(id => lines.from_ewe.has(id)) == [share.ancestor]
+  }
+}
+
+fn is_line(family: Pedigree, line: [Id], start: Id, end: Id) -> Bool {
+  line.first() == start
+    and line.last() == end
+    and every at in 1..line.size { family.parents[line[at - 1]].known().has(line[at]) }
+}
+
+test "deeper shares add up to twelve places, and have their lines" (choices: [(u8, u8); 200]) {
+  check_deep(pedigrees.drawn(choices, 200))
+}
+
+test "so do those of 150 generations of brother and sister" {
+  check_deep(pedigrees.sibling_matings(150))
+}
+
+test "an ancestor is listed even if his share is too small to count" {
+  // 0 is the ewe's sire, and is 70 generations above the ram.
+  line = List.filled_by(71, id => (id - 1, gap))
+  expect shares_of(line + [(0, gap)], 70, 71) == ["0: 0.000%"]
+}

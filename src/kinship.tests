@@ -119,6 +119,16 @@ test "deeper pedigrees are right to twelve places" {
   expect largest_error(pedigrees.sibling_matings(150)) < certain / 1_000_000_000_000
 }
 
+test "any deeper pedigree is right to twelve places" (choices: [(u8, u8); 120]) {
+  expect largest_error(pedigrees.drawn(choices, 120)) < certain / 1_000_000_000_000
+}
+
+test "one shared ancestor 30 generations back on both sides still shows" {
+  // Two separate lines come down from 0, one of odd animals and one of even.
+  lines = List.filled_by(60, at => (max(at - 1, 0), gap))
+  expect lamb_of([(gap, gap)] + lines, 59, 60) == "0.001%"
+}
+
 test "a line that's inbred for a thousand generations reaches 100% and no more" {
   expect chance.text(Kinship(pedigrees.sibling_matings(1000)).inbreeding[2001]) == "100.000%"
 }
