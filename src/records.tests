@@ -77,3 +77,17 @@ test "a missing column is refused" {
 test "broken CSV is refused" {
   expect problems_in(header + "A,,ewe,,,,,\n\"B,,ewe,,,,,\n") == ["3: a quote isn't closed"]
 }
+
+test "each sex and status is read, in any case" {
+  sexes = ["Ewe", "f", "FEMALE", "ram", "M", "male", "wether"]
+  expect sexes.map(word => read(header + "A,,{word},,,,,\n")[0].animal.sex)
+    == [:ewe, :ewe, :ewe, :ram, :ram, :ram, :wether]
+  statuses = ["", "Active", "unavailable", "SOLD", "culled", "dead"]
+  expect statuses.map(word => read(header + "A,,ram,,,,,{word}\n")[0].animal.status)
+    == [:active, :active, :unavailable, :sold, :culled, :dead]
+}
+
+test "former tags are split at each of their separators" {
+  expect read(header + "A,\"B;C,D|E\nF\r\nG\",ewe,,,,,\n")[0].animal.former_tags
+    == ["B", "C", "D", "E", "F", "G"]
+}

@@ -1,3 +1,4 @@
+import /src/flocks
 import /src/screens { after, down }
 
 // L1 with her own sire R1, whose dam D1 is also her dam's dam.
@@ -32,4 +33,18 @@ test "it says so if there's no shared ancestor" {
     "Some parents or grandparents are unknown, so it could be higher.",
     "They have no shared ancestor in the records.",
   ]
+}
+
+test "gaps are only mentioned if the ram or the ewe has one" {
+  // The ram and the ewe are full siblings, and either can be swapped for one with a gap.
+  (rams_dam, ewes_dam) = each(("D", "D"), ("", "D"), ("D", ""))
+  station = flocks.of([
+    "S,,ram,,A,B,,dead",
+    "D,,ewe,,C,F,,dead",
+    "R,,ram,,S,{rams_dam},,",
+    "E,,ewe,,S,{ewes_dam},,",
+  ])
+  has_gap = rams_dam != ewes_dam
+  expect after("g\r", station).any(row => row.contains("unknown")) == has_gap
+  expect after("g\r\r\r", station).any(row => row.contains("could be higher")) == has_gap
 }
