@@ -102,13 +102,12 @@ fn trace_back(
 
   parents = family.parents[later]
   proof {
-    if parents.sire is some(sire) { stay_behind(family, ram, ewe, later, sire) }
-    if parents.dam is some(dam) { stay_behind(family, ram, ewe, later, dam) }
+    textbook.line_goes_on(family, ram, later)
+    textbook.line_goes_on(family, ewe, later)
   }
 
   for at in 0..partners.size {
     invariant pairs.size == old pairs.size and are_traced(family, ram, ewe, pairs, later)
-    invariant if is_exact { all_have_places(family, pairs) }
     invariant if is_exact {
       pairs_worth(family, pairs, pairs.size)
         == pairs_worth(family, old pairs, pairs.size)
@@ -142,7 +141,6 @@ fn add_pair(edit pairs: Pairs, a: Id, b: Id, there: Chance, family: ProofOnly<Pe
   pairs[later].get_or_insert(earlier, 0) += there
   proof {
     tracing.one_changes(family, before, pairs, later, pairs.size)
-    textbook.is_symmetric(family, a, b)
     prove worth(family, later, earlier, was + there)
       == worth(family, later, earlier, was) + worth(family, a, b, there)
     if tracing.has_places(family, a, b, was) and tracing.has_places(family, a, b, there) {
@@ -168,16 +166,6 @@ spec fn are_traced(family: Pedigree, ram: Int, ewe: Int, pairs: Pairs, edge: Int
       earlier <= later < edge and are_behind(family, ram, ewe, later, earlier)
     }
   }
-}
-
-proof fn stay_behind(family: Pedigree, ram: Int, ewe: Int, id: Int, parent: Int) {
-  require parent != textbook.gap
-  require parent == textbook.sire(family, id) or parent == textbook.dam(family, id)
-  claim if descends(family, ram, id) { descends(family, ram, parent) }
-  claim if descends(family, ewe, id) { descends(family, ewe, parent) }
-
-  if descends(family, ram, id) { textbook.line_goes_on(family, ram, id, parent) }
-  if descends(family, ewe, id) { textbook.line_goes_on(family, ewe, id, parent) }
 }
 
 // Returns the shortest two lines that meet at this ancestor and nowhere before. It has to be one of

@@ -75,8 +75,6 @@ pub proof fn step_up(family: Pedigree, animal: Int, ancestor: Int, id: Int) {
     reaches_exactly(family, animal, ancestor, id)
     reaches_exactly(family, animal, ancestor, id + 1)
     reaches_exactly(family, animal, id, id + 1)
-    reaches_exactly(family, father, id, id + 1)
-    reaches_exactly(family, mother, id, id + 1)
   }
 }
 
@@ -107,9 +105,6 @@ proof fn step_down_undivided(family: Pedigree, animal: Int, id: Int) {
   if animal <= gap { return }
   if animal < id {
     textbook.is_never_rounded(family, id, animal)
-    textbook.is_symmetric(family, animal, id)
-    textbook.is_symmetric(family, animal, father)
-    textbook.is_symmetric(family, animal, mother)
   } else if animal == id {
     step_down_to_itself(family, id)
   } else {
@@ -130,11 +125,6 @@ proof fn step_down_to_itself(family: Pedigree, id: Int) {
   claim 2 * kinship(family, id, id)
     == 2 * variance(family, id) + kinship(family, id, father) + kinship(family, id, mother)
 
-  textbook.is_never_rounded(family, id, id)
-  if father != gap { textbook.is_never_rounded(family, id, father) }
-  if mother != gap { textbook.is_never_rounded(family, id, mother) }
-  textbook.is_symmetric(family, father, mother)
   textbook.places_left(family, father, father)
   textbook.places_left(family, mother, mother)
-  halving.mean_halves(kinship(family, father, father), kinship(family, mother, mother), 1)
 }

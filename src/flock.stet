@@ -122,14 +122,12 @@ fn link(rows: [Row]) -> Flock {
   var draft = Draft {}
   for number, row in rows {
     invariant draft.animals.size == number
-    invariant every done in 0..number { draft.animals[done] == rows[done].animal }
 
     draft.add(row.animal)
   }
 
   // This comes after all the tags are known, since a parent's row may follow its lamb's.
   for number, row in rows {
-    invariant draft.animals.size >= rows.size
     invariant every at, each in rows { draft.animals[at] == each.animal }
     invariant every done in 0..number { are_named(draft.animals, draft.parents[done], rows[done]) }
     invariant if draft.problems.is_empty() {
@@ -177,8 +175,6 @@ fn Draft.add(edit self, animal: Animal) {
 
   spec before = self
   for at, tag in [animal.tag] + animal.former_tags {
-    invariant @animals == before.animals and @parents == before.parents
-    invariant @problems.size >= before.problems.size
     invariant every other: Text {
       if before.tags.owner(other) is some(number) {
         @tags.owner(other) == some(number)

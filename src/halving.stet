@@ -30,13 +30,9 @@ pub proof fn sum_halves(a: Int, b: Int, times: Int) {
 pub proof fn mean_halves(a: Int, b: Int, times: Int) {
   require times >= 0, halves(a, times + 1), halves(b, times + 1)
   claim (a + b) % 2 == 0 and halves((a + b) / 2, times)
-
-  sum_halves(a, b, times + 1)
 }
 
-pub proof fn certain_halves() {
-  claim halves(certain, 61) by { unfold halves(certain, 61) 62 }
-}
+pub proof fn certain_halves() { claim halves(certain, 61) }
 
 // So nothing is lost when two chances like these are multiplied.
 pub proof fn product_is_exact(a: Int, a_times: Int, b: Int, b_times: Int) {
@@ -58,10 +54,8 @@ proof fn product_halves(a: Int, a_times: Int, b: Int, b_times: Int) {
 
   if a_times > 0 {
     product_halves(a / 2, a_times - 1, b, b_times)
-    prove a * b == 2 * (a / 2 * b)
   } else if b_times > 0 {
     product_halves(a, a_times, b / 2, b_times - 1)
-    prove a * b == 2 * (a * (b / 2))
   }
 }
 
@@ -70,8 +64,5 @@ proof fn is_multiple(number: Int, times: Int) {
   decreases times
   claim number % (1 << times) == 0
 
-  if times > 0 {
-    is_multiple(number / 2, times - 1)
-    prove number == (number / 2 / (1 << (times - 1))) * (1 << times)
-  }
+  if times > 0 { is_multiple(number / 2, times - 1) }
 }

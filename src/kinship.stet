@@ -48,7 +48,6 @@ pub fn Kinship.new(take pedigree: Pedigree) -> Kinship {
   matings = matings_by_sire(pedigree)
   for id, own_matings in matings {
     invariant variances.size == id and inbreeding.size == pedigree.parents.size
-    invariant are_variances(pedigree, variances)
     invariant every lamb, own in inbreeding {
       if textbook.sire(pedigree, lamb) < id or textbook.dam(pedigree, lamb) == textbook.gap {
         is_inbreeding(pedigree, lamb, own)
@@ -62,7 +61,6 @@ pub fn Kinship.new(take pedigree: Pedigree) -> Kinship {
     with_sire = with_first(pedigree, variances, last_dam + 1, id)
     spec before = inbreeding
     for at, (dam, lamb) in own_matings {
-      invariant inbreeding.size == pedigree.parents.size
       invariant every other, own in inbreeding {
         own == before[other]
           or (textbook.sire(pedigree, other) == id and is_inbreeding(pedigree, other, own))
@@ -133,7 +131,6 @@ fn with_first(family: Pedigree, variances: [Chance], count: Size, animal: Id) ->
 
   // Going down, each animal adds half of each parent's kinship to that part of its own.
   for id, parents in family.parents[..count] {
-    invariant chances.size == count
     invariant every done in 0..id { is_kinship(family, animal, done, chances[done]) }
     invariant every later in id..count { chances[later] == parts[later] }
 
@@ -167,7 +164,6 @@ fn own_parts(family: Pedigree, variances: [Chance], count: Size, animal: Id) -> 
   var chances = List<Chance>.filled(count, 0)
   chances[animal] = certain
   for id in reverse 0..animal + 1 {
-    invariant chances.size == count
     invariant every at, each in chances { each == 0 or textbook.descends(family, animal, at) }
     invariant if is_shallow(family, animal) {
       every at, each in chances {
@@ -188,16 +184,11 @@ fn own_parts(family: Pedigree, variances: [Chance], count: Size, animal: Id) -> 
 
     through = chances[id]
     if through == 0 { continue }
-    if family.parents[id].sire is some(sire) {
-      proof textbook.line_goes_on(family, animal, id, sire)
-      chances[sire] += through / 2
-    }
 
-    if family.parents[id].dam is some(dam) {
-      proof textbook.line_goes_on(family, animal, id, dam)
-      chances[dam] += through / 2
-    }
-
+    // Only the animal's ancestors are ever given a chance, and this one's parents are among them.
+    proof textbook.line_goes_on(family, animal, id)
+    if family.parents[id].sire is some(sire) { chances[sire] += through / 2 }
+    if family.parents[id].dam is some(dam) { chances[dam] += through / 2 }
     chances[id] = chance.both(through, variances[id])
   }
 

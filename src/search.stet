@@ -102,8 +102,6 @@ pub fn paddock_groups(station: Flock) -> List<Group> {
       }
     }
 
-    invariant groups.all_distinct(group => paddock_key(station, group.ewes[0]))
-
     name = if paddock.key.is_empty() {
       "No paddock"
     } else {
@@ -142,6 +140,16 @@ fn by_paddock(station: Flock) -> List<MapEntry<Text, List<Id>>> {
   }
 
   paddocks = station.listed.group_by(id => paddock_key(station, id))
+
+  // Every animal is listed, so each is in its own paddock's entry before they're sorted.
+  prove every id in 0..station.animals.size {
+    paddocks.get(paddock_key(station, id)) is some(animals) and animals.has(id)
+  }
+
+  prove every id in 0..station.animals.size {
+    any paddock in paddocks.entry_list() { paddock.value.has(id) }
+  }
+
   paddocks.entry_list().sorted_by(each => (each.key.is_empty(), each.key[..]))
 }
 

@@ -73,23 +73,18 @@ pub spec fn is_shallow(family: Pedigree, id: Int) -> Bool {
 }
 
 // An ancestor's known parents are ancestors too.
-pub proof fn line_goes_on(family: Pedigree, animal: Int, ancestor: Int, parent: Int) {
-  require descends(family, animal, ancestor), parent != gap
-  require parent == sire(family, ancestor) or parent == dam(family, ancestor)
+pub proof fn line_goes_on(family: Pedigree, animal: Int, ancestor: Int) {
   decreases animal + 1
-  claim descends(family, animal, parent)
-
-  if animal != ancestor {
-    if descends(family, sire(family, animal), ancestor) {
-      line_goes_on(family, sire(family, animal), ancestor, parent)
-    } else {
-      line_goes_on(family, dam(family, animal), ancestor, parent)
+  claim if descends(family, animal, ancestor) {
+    every parent in [sire(family, ancestor), dam(family, ancestor)] {
+      parent == gap or descends(family, animal, parent)
     }
   }
-}
 
-pub proof fn is_symmetric(family: Pedigree, a: Int, b: Int) {
-  claim kinship(family, a, b) == kinship(family, b, a)
+  if animal > gap {
+    line_goes_on(family, sire(family, animal), ancestor)
+    line_goes_on(family, dam(family, animal), ancestor)
+  }
 }
 
 // Each generation takes one of a Chance's places.

@@ -78,7 +78,6 @@ pub proof fn step_back(family: Pedigree, later: Int, earlier: Int, there: Int) {
     and has_places(family, mother, earlier, there / 2)
 
   textbook.is_never_rounded(family, later, earlier)
-  prove there == 2 * (there / 2)
 }
 
 pub proof fn meet(family: Pedigree, id: Int, there: Int) {
