@@ -26,6 +26,8 @@ None.
   pairing, then the file's order.
 - Percentages have three decimals and are rounded up, so the shares shown for a pairing can add up
   to a little more than its figure. A limit has at most three decimals, and isn't saved.
+- Beyond 30 generations of ancestors, figures are rounded far below what's shown. A line through
+  more than 61 animals is too faint to count, so its ancestor can be listed with 0.000%.
 - A shared ancestor is listed only if two separate lines first meet there. Half siblings list their
   sire, and not his parents. His own inbreeding is part of his share.
 - Tags ignore case and every kind of space, such as a tab or a no-break space. Former tags may be

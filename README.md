@@ -34,26 +34,61 @@ A CSV file in UTF-8, with these eight columns in any order. Other columns are ig
   ranked, and only active ewes are in a group.
 
 ## What's proved
-- Given each lamb's inbreeding, a ram is flagged exactly when one of his lambs is over the limit, and
-  his worst is that of his lambs. His list of pairings has the same figures.
-- Given those figures, a ram's average is their true average, rounded up to three decimals and no
-  further, for a group of any size. Printing it on the screen is only tested.
-- Every active ram is ranked once, and no other animal is. Given the same figures, the lower true
-  average comes first, even when two rams show the same one. The order of exact ties is only tested.
+Each of these is about a call that finishes. That it does finish, and doesn't panic, is only tested.
+
+**The figures.** "Within 30 generations" means that neither animal has a line of recorded ancestors
+that's longer than that. src/textbook.stet has the definition that they're held to.
+- Within 30 generations, a lamb's inbreeding is exactly the textbook's, which counts every line of
+  descent and the ancestors' own inbreeding. It's above 0 if the pair share any ancestor. An animal's
+  own inbreeding is exact too, if its parents are within 30 generations.
+- At any depth, a pair with no recorded ancestor in common have a figure of 0, whatever their gaps.
+- Within 30 generations, the shared ancestors' shares add up to exactly the lamb's inbreeding. How
+  it's split between them is only tested.
+- At any depth, an animal that's listed for a pairing is an ancestor of both, or is one of the pair
+  and an ancestor of the other. It's listed once, with the largest share first.
+
+**The ranking.** These hold at any depth, for the figures as they're worked out.
+- A ram is flagged exactly when one of his lambs is over the limit. His count of ewes is the number
+  of those lambs, and his worst is that of his lambs. His list of pairings has the same figures.
+- A ram's average is their true average, rounded up to three decimals and no further, for a group of
+  any size.
+- Every active ram is ranked once, and no other animal is. The lower true average comes first, even
+  when two rams show the same one. Exact ties go by the worst pairing, and then by the rows' line
+  numbers.
 - A figure, as it's rounded for the screen, is above the limit exactly when the unrounded one is.
-- A group has all the active ewes among the animals that it's made from, and none of the rest of them.
-- In the table of tags, a tag is never lost or passed to a second animal.
-- In a loaded pedigree, no animal is its own ancestor, and unknown parents never make siblings.
+
+**The groups.**
+- A group has each active ewe among the animals that it's made from once, and no other animal.
+- Each active ewe is in exactly one of the paddocks' groups, with the other active ewes of her
+  paddock and no others.
+
+**The records.** These start from the rows as they were read, and are about a file that's accepted.
+- Each row is one animal, and its sire and dam are the animals that have, or once had, the tags in
+  that row. An unknown parent stays a gap. Any other animal is `unlisted`, and has no parents.
+- No tag, old or new, belongs to two animals. A search for just that tag has its animal first, and no
+  search has an animal twice.
+- No sire is a ewe, every dam is, and no lamb was born in an earlier year than its parent.
+- Unknown parents never make siblings.
+
+## What's checked as it runs
+- No animal is its own ancestor, since each one's parents are checked to come before it as it's added
+  to the pedigree. Finding a loop earlier, so as to refuse the file with its line, is only tested.
+- Indexes and the ranges of numbers, where they aren't proved.
 
 ## What's only tested
-- **The inbreeding figures.** They're compared with a count of every way that genes can be handed
-  down, and with the textbook's table in big integers. They match exactly for 30 generations, and to
-  twelve places in the deeper pedigrees that were tried.
-- **The shared ancestors.** Their shares and lines are compared with a list of all Wright's paths.
-- Reading the file, linking parents by their tags, refusing bad records, searching, sorting ewes into
-  paddocks, and all the screens and keys.
-
-Indexes and the ranges of numbers are checked at run time where they aren't proved.
+- **Beyond 30 generations,** the figures and the shares are rounded. In the pedigrees that were
+  tried, of up to 150 generations, the figures match the textbook's table in big integers to twelve
+  places, and the shares add up to them as closely.
+- **That the textbook's definition is the chance of the same gene from both sides.** The figures are
+  compared with a count of every way that genes can be handed down.
+- **Each ancestor's share and lines,** which are compared with a list of all Wright's paths.
+- **That good records are accepted,** and that bad ones are refused with the right lines. Small files
+  are compared with a plain reading of the rules.
+- **Reading the file,** with its line numbers and its words for an unknown parent, and which spellings
+  count as the same tag or the same paddock.
+- Searching by part of a tag, by year or by paddock, and the names and order of the groups.
+- All the screens and keys. That includes printing the figures, and each page using the group, the
+  ram and the limit that were chosen.
 
 On 300,000 records over 30 years, loading takes under 2 seconds and 200 MB, and a ranking or a
 pairing about a quarter of a second. With 80 years of records, opening a pairing took 5 seconds.
