@@ -1,4 +1,3 @@
-import arrays
 import ./chance
 import ./flocks
 import ./pedigrees
@@ -160,13 +159,14 @@ fn is_own_ancestor(entries: [Entry], at: Size) -> Bool {
   above.has(at)
 }
 
+fn cell_for(tag: Tag?) -> Text { tag.map(number => "T{number}") else "" }
+
 type Entries = List<Entry> where it.size <= 4
 
 test "records are refused only if they can't be true, with the lines to mend" (entries: Entries) {
   var text: Text = flocks.header
   for at, entry in entries {
-    [was, sire, dam] =
-      arrays.map([entry.was, entry.sire, entry.dam], tag => tag.map(n => "T{n}") else "")
+    (was, sire, dam) = (cell_for(entry.was), cell_for(entry.sire), cell_for(entry.dam))
     born = entry.born.map(year => "{year}") else ""
     text.add("T{at},{was},{if entry.is_ewe { "ewe" } else { "ram" }},{born},{sire},{dam},,\n")
   }
