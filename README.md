@@ -77,8 +77,8 @@ that's longer than that. src/textbook.stet has the definition that they're held 
 
 ## What's only tested
 - **Beyond 30 generations,** the figures and the shares are rounded. In the pedigrees that were
-  tried, of up to 150 generations, the figures match the textbook's table in big integers to twelve
-  places, and the shares add up to them as closely.
+  tried, such as 150 generations of brother and sister, the figures match the textbook's table in big
+  integers to twelve places, and the shares add up to them as closely.
 - **That the textbook's definition is the chance of the same gene from both sides.** The figures are
   compared with a count of every way that genes can be handed down.
 - **Each ancestor's share and lines,** which are compared with a list of all Wright's paths.
@@ -90,5 +90,5 @@ that's longer than that. src/textbook.stet has the definition that they're held 
 - All the screens and keys. That includes printing the figures, and each page using the group, the
   ram and the limit that were chosen.
 
-On 300,000 records over 30 years, loading takes under 2 seconds and 200 MB, and a ranking or a
+On 300,000 records over 30 years, loading takes under 2 seconds and 300 MB, and a ranking or a
 pairing about a quarter of a second. With 80 years of records, opening a pairing took 5 seconds.
