@@ -182,3 +182,10 @@ test "records are refused only if they can't be true, with the lines to mend" (e
   in_loops = rows.filter(at => is_own_ancestor(entries, at))
   expect in_loops.is_empty() or in_loops.any(at => refused.has(at))
 }
+
+// Text that's pasted from a web page or a message can bring these with it.
+test "a sire's tag that looks the same as his own is his" {
+  tag = each("R-1\u{200b}", "\u{202a}R-1\u{202c}", "\u{feff}R-1", "R\u{2011}1", "R–1")
+  station = flocks.of(["R-1,,ram,,,,,", "E,,ewe,,{tag},,,"])
+  expect lamb_of(station, "R-1", "E") == "25.000%"
+}
