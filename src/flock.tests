@@ -2,6 +2,7 @@ import ./chance
 import ./flocks
 import ./pedigrees
 import ./records { Year }
+import ./spellings { Change, respelled }
 
 fn problems_in(rows: [Str]) -> List<Text> {
   _ = flocks.of(rows) catch e { return e.problems.map(each => "{each.line}: {each.message}") }
@@ -188,4 +189,13 @@ test "a sire's tag that looks the same as his own is his" {
   tag = each("R-1\u{200b}", "\u{202a}R-1\u{202c}", "\u{feff}R-1", "R\u{2011}1", "R–1")
   station = flocks.of(["R-1,,ram,,,,,", "E,,ewe,,{tag},,,"])
   expect lamb_of(station, "R-1", "E") == "25.000%"
+}
+
+test "however a tag is written, it means its one animal" (changes: [Change; 7]) {
+  tag = respelled("Ké 2-07", changes)
+  names = each("Ké 2-07,", "R,Ké 2-07")
+  station = flocks.of(["{names},ram,,,,,", "Ké 20-7,Ke 2-07,ram,,,,,", "E,,ewe,,\"{tag}\",,,"])
+  expect station.with_tag(tag) == station.listed[0]
+  expect station.parents(flocks.id(station, "E")).sire == station.listed[0]
+  expect problems_in(["{names},ram,,,,,", "\"{tag}\",,ewe,,,,,"]).size == 1
 }
