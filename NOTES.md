@@ -30,8 +30,8 @@ None.
   more than 61 animals is too faint to count, so its ancestor can be listed with 0.000%.
 - A shared ancestor is listed only if two separate lines first meet there. Half siblings list their
   sire, and not his parents. His own inbreeding is part of his share.
-- Tags ignore case and every kind of space, such as a tab or a no-break space. Former tags may be
-  separated by `;`, `,`, `|` or a line break.
+- Tags ignore case, every kind of space, such as a tab or a no-break space, and invisible characters.
+  Every kind of dash is the same. Former tags may be separated by `;`, `,`, `|` or a line break.
 - A parent is unknown if it's blank, is only `?`, dashes, dots or zeros, or is one of: unknown, unk,
   not known, not recorded, none, nil, null, na, n/a. None of those can be a tag, in any case or
   spacing.

@@ -1,15 +1,14 @@
 // Which animal each ear tag belongs to, whether it's worn now or has been replaced.
-import unicode
+import ./spelling
 
 pub type Tags { owners: Map<Text, Size> = Map() }
 
 pub data Taken { owner: Size }
 
-// Tags are the same if they differ only in case or spaces, as "982 0001" and "9820001" do. That
-// includes the no-break spaces that come with text that was pasted.
+// Tags are the same if they read alike apart from their spaces, as "982 0001" and "9820001" do.
 pub fn key(tag: Str) -> Text {
-  spaced = unicode.name_key(tag)
-  if spaced.chars.any(char => char.is_space()) { unicode.words(spaced).join("") } else { spaced }
+  spaced = spelling.key(tag)
+  if spaced.has(' ') { spaced.replace(" ", "") } else { spaced }
 }
 
 pub fn Tags.new() -> Tags { Tags {} }

@@ -1,0 +1,28 @@
+// When two names in the records are the same one.
+import unicode
+
+// The first and last code point of each range.
+const dashes: List<Int> = unicode.property_ranges("Dash") else panic("Unicode lists its dashes")
+
+// Names that read alike have the same key. It ignores case, the kind and number of spaces between
+// words, the kind of a dash, and the invisible characters that come with text that was pasted.
+pub fn key(name: Str) -> Text {
+  // Nearly every name is ASCII, and a search looks at all of them for each key that's typed.
+  spaced = if name.bytes.is_ascii() { name.lower_ascii() } else { unicode.name_key(as_seen(name)) }
+  if spaced.chars.any(char => char.is_space()) { unicode.words(spaced).join(" ") } else { spaced }
+}
+
+fn as_seen(name: Str) -> Text {
+  var seen = ""
+  for char in name.chars {
+    if not unicode.is_default_ignorable(char) {
+      seen.push_char(if is_dash(char) { '-' } else { char })
+    }
+  }
+
+  seen
+}
+
+fn is_dash(char: Char) -> Bool {
+  dashes.chunks(2).any(range => range is [first, last] and first <= Int(char) <= last)
+}
