@@ -146,3 +146,10 @@ test "rams that show the same average go by their true ones" {
     "2 R1 0.001% 12.500% OVER LIMIT with 3 ewes 5 of 6 unknown",
   ]
 }
+
+test "a ram is flagged for a ewe whose paddock is spaced differently" {
+  paddock = each("River  Flat", "River\u{a0}Flat")
+  station = flocks.of(["R1,,ram,,,,,", "E1,,ewe,,,,River Flat,", "E2,,ewe,,R1,,{paddock},"])
+  expect after(each("g\r", "priver flat\rr"), station)[4..]
+    == ["1 R1 12.500% 25.000% OVER LIMIT with 1 ewe 6 of 6 unknown"]
+}
