@@ -1,4 +1,5 @@
 import ./flocks
+import ./spellings { Change, respelled }
 
 fn station() -> Flock {
   flocks.of([
@@ -40,4 +41,33 @@ test "each active ewe is in her paddock's group" {
   })
 
   expect groups == ["Hill: B7", "River Flat: Y120 Y121", "No paddock: Y9"]
+}
+
+test "however a paddock is written, it's one group" (changes: [Change; 10]) {
+  herd = flocks.of([
+    "A,,ewe,,,,Côte-B 1 2,",
+    "B,,ewe,,,,Côte-B 12,",
+    "C,,ewe,,,,\"{respelled("Côte-B 1 2", changes)}\",",
+  ])
+  expect paddock_groups(herd).map(group => flocks.tags(herd, group.ewes)) == [["A", "C"], ["B"]]
+}
+
+test "however a search is written, it finds the same animals" (
+  written: [Change; 10],
+  typed: [Change; 10],
+) {
+  herd = flocks.of([
+    "Y-1,,ewe,2024,,,River Flat,",
+    "B-2,Y-2,ewe,2024,,,\"{respelled("River Flat", written)}\",",
+    "Y-3,,ewe,2024,,,River Bend,",
+    "Y-4,,ewe,2023,,,River Flat,",
+    "B-5,,ewe,2024,,,River Flat,",
+  ])
+  query = Query {
+    tag: respelled("Y-", typed),
+    year: respelled("2024", typed),
+    paddock: respelled("River Flat", typed),
+  }
+
+  expect flocks.tags(herd, find(herd, query)) == ["Y-1", "B-2"]
 }
