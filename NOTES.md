@@ -43,6 +43,7 @@ None.
   A wether may be a sire. `sex` may also be f, female, m or male.
 - A search matches any part of a tag or a paddock, and the start of a year. An exact tag comes
   first, and the rest are in the file's order.
-- Paddock names ignore case. Active ewes with no paddock make a group called "No paddock".
+- Paddock names are compared as tags are, except that a space between two words counts, whatever its
+  kind or length. Active ewes with no paddock make a group called "No paddock".
 - If the tags are too long for the screen, a list of animals drops its Was, Dam and Sire columns, in
   that order. The animal's own page still has them.

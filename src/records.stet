@@ -1,6 +1,7 @@
 // Reads the rows of a records file. src/flock.stet checks that they agree with each other.
 import csv
 import unicode
+import ./spelling
 import ./tags
 
 pub type Sex = ewe | ram | wether
@@ -51,7 +52,7 @@ pub fn read(text: Str) -> List<Row> {
 
 fn read_rows(text: Str) -> List<Row> {
   var reader = csv.named_reader(text, ',')
-  reader.rename_columns(name => unicode.name_key(name).replace(" ", "_"))
+  reader.rename_columns(name => spelling.key(name).replace(" ", "_"))
   var problems = columns.filter(name => not reader.names.has(name)).map(name => {
     Problem { line: 1, message: "there's no column called {name}" }
   })

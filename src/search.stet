@@ -1,8 +1,8 @@
 // Finds animals, and the groups of ewes that rams are ranked for.
-import unicode
 import ./flock { Flock }
 import ./pedigree { Id }
 import ./records { Animal }
+import ./spelling
 import ./tags
 
 // What the manager has typed. An animal has to match every part that isn't blank.
@@ -14,7 +14,7 @@ pub type Group { pub readonly name: Text, pub readonly ewes: List<Id> } where ew
 
 pub fn Query.description(self) -> Text {
   parts = [("tag", @tag[..]), ("year", @year[..]), ("paddock", @paddock[..])]
-    .filter(((_, typed)) => not typed.is_blank())
+    .filter(((_, typed)) => not spelling.key(typed).is_empty())
     .map(((name, typed)) => "{name} {typed.trim()}")
   if parts.is_empty() { "the whole flock" } else { parts.join(", ") }
 }
@@ -25,19 +25,20 @@ pub fn find(station: Flock, query: Query) -> List<Id> {
   claim result.all_distinct(id => id)
 
   // Whether a tag is worn now or was replaced, a search for it has that animal first.
-  claim if query.year.trim().is_empty() and unicode.name_key(query.paddock).is_empty() {
+  claim if spelling.key(query.year).is_empty() and spelling.key(query.paddock).is_empty() {
     every id, animal in station.animals {
       if flock.has_worn(animal, query.tag) { result.first() == some(id) }
     }
   }
 
-  (tag, year, paddock) = (tags.key(query.tag), query.year.trim(), unicode.name_key(query.paddock))
+  (tag, year, paddock) =
+    (tags.key(query.tag), spelling.key(query.year), spelling.key(query.paddock))
   prove appears_at(tag, tag, 0) and tag.contains(tag)
   var found = station.listed.filter(id => {
     animal = station.animals[id]
     (tag.is_empty() or has_tag(animal, each => each.contains(tag)))
       and (year.is_empty() or (animal.born is some(born) and "{born}".starts_with(year)))
-      and (paddock.is_empty() or unicode.name_key(animal.paddock).contains(paddock))
+      and (paddock.is_empty() or spelling.key(animal.paddock).contains(paddock))
   })
 
   if station.with_tag(query.tag) is some(exact) and found.find(exact) is some(at) {
@@ -153,4 +154,4 @@ fn by_paddock(station: Flock) -> List<MapEntry<Text, List<Id>>> {
   paddocks.entry_list().sorted_by(each => (each.key.is_empty(), each.key[..]))
 }
 
-fn paddock_key(station: Flock, id: Id) -> Text { unicode.name_key(station.animals[id].paddock) }
+fn paddock_key(station: Flock, id: Id) -> Text { spelling.key(station.animals[id].paddock) }
