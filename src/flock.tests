@@ -199,3 +199,9 @@ test "however a tag is written, it means its one animal" (changes: [Change; 7]) 
   expect station.parents(flocks.id(station, "E")).sire == station.listed[0]
   expect problems_in(["{names},ram,,,,,", "\"{tag}\",,ewe,,,,,"]).size == 1
 }
+
+test "a word for unknown relates nobody, however it's punctuated" {
+  word = each("#N/A", "N.A.", "unk.", "(unknown)", "? unknown", "not-known", "…", "*")
+  station = flocks.of(["R,,ram,,{word},,,", "E,,ewe,,{word},,,"])
+  expect station.animals.size == 2 and lamb_of(station, "R", "E") == "0.000%"
+}
