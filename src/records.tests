@@ -1,3 +1,5 @@
+import ./spellings { Change, respelled }
+
 const header = "tag,former_tags,sex,born,sire,dam,paddock,status\n"
 
 fn problems_in(text: Str) -> List<Text> {
@@ -90,4 +92,31 @@ test "each sex and status is read, in any case" {
 test "former tags are split at each of their separators" {
   expect read(header + "A,\"B;C,D|E\nF\r\nG\",ewe,,,,,\n")[0].animal.former_tags
     == ["B", "C", "D", "E", "F", "G"]
+}
+
+const marks: List<Char> = `!#$%&'()*+-./:<=>?@[\]^_~…–−“”¿×`.char_list()
+
+// Puts a mark, or none, before each character and at the end.
+fn punctuated(word: Str, choices: [u8?]) -> Text {
+  var text = ""
+  for at, char in "{word} ".char_list() {
+    if choices[at] is some(choice) { text.push_char(marks[choice % marks.size]) }
+    text.push_char(char)
+  }
+
+  text
+}
+
+test "a word for unknown is a gap with any marks, and a numbered one never is" (
+  choices: [u8?; 14],
+  changes: [Change; 8],
+) {
+  word = each("", "0", "unknown", "unk", "not known", "not recorded", "none", "nil", "null", "na")
+  gap = "\"{respelled(punctuated(word, choices), changes)}\""
+  animal = Animal { tag: "E1", sex: :ewe, status: :active, line: 2 }
+  expect read(header + "E1,{punctuated(word, choices)},ewe,{gap},{gap},{gap},,\n")
+    == [Row { animal, sire: none, dam: none }]
+
+  tag = punctuated("{word}7", choices)
+  expect read(header + "E1,,ewe,,{tag},,,\n") == [Row { animal, sire: tag.trim(), dam: none }]
 }
