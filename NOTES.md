@@ -32,9 +32,9 @@ None.
   sire, and not his parents. His own inbreeding is part of his share.
 - Tags ignore case, every kind of space, such as a tab or a no-break space, and invisible characters.
   Every kind of dash is the same. Former tags may be separated by `;`, `,`, `|` or a line break.
-- A parent is unknown if it's blank, is only `?`, dashes, dots or zeros, or is one of: unknown, unk,
-  not known, not recorded, none, nil, null, na, n/a. None of those can be a tag, in any case or
-  spacing.
+- A parent is unknown if it's blank, is only zeros, or is one of: unknown, unk, not known, not
+  recorded, none, nil, null, na. That ignores case, spaces, punctuation and symbols, so `?`, `--` and
+  `#N/A` are unknown too. None of those can be a tag.
 - A parent with no row of its own is still an animal, so its lambs are related. It has the status
   `unlisted`, is never ranked, and comes last in the list, where a mistyped tag can be spotted.
 - Two animals that share one parent are half siblings even if the other parent is unknown.

@@ -35,9 +35,9 @@ const columns: List<Text> = [
 ]
 
 // What people write for "not known". Taken for a tag, one of these would be a shared ancestor. They
-// have no spaces, since they're compared as tags are.
+// have no spaces or punctuation, since `known` ignores those.
 const placeholders: List<Text> = [
-  "unknown", "unk", "notknown", "notrecorded", "none", "nil", "null", "na", "n/a",
+  "unknown", "unk", "notknown", "notrecorded", "none", "nil", "null", "na",
 ]
 
 const tag_separators = ascii_set(";,|\n")
@@ -99,9 +99,13 @@ fn cell(reader: csv.Reader, column: Str) -> Text {
 }
 
 fn known(text: Str) -> Text? {
-  key = tags.key(text)
-  is_filler = key.chars.all(char => char is '?' | '-' | '–' | '—' | '.' | '0')
-  if is_filler or placeholders.has(key) { none } else { unicode.trim(text) }
+  word =
+    unicode.split_where(tags.key(text), char => unicode.is_punctuation_or_symbol(char)).join("")
+  if word.chars.all(char => char == '0') or placeholders.has(word) {
+    none
+  } else {
+    unicode.trim(text)
+  }
 }
 
 fn read_year(text: Str, line: Size) -> Year? {
