@@ -120,3 +120,13 @@ test "a word for unknown is a gap with any marks, and a numbered one never is" (
   tag = punctuated("{word}7", choices)
   expect read(header + "E1,,ewe,,{tag},,,\n") == [Row { animal, sire: tag.trim(), dam: none }]
 }
+
+test "other columns may share a heading" {
+  rows = read("Date,Weight,Date,Weight,{header}1 May,31,1 June,38,E1,,ewe,,,,,\n")
+  expect rows == read("{header}E1,,ewe,,,,,\n")
+}
+
+test "a missing column is reported on the line that has the headings" {
+  expect problems_in("\n\ntag,former_tags,sex,born,sire,dam,paddock\n")
+    == ["3: there's no column called status"]
+}
