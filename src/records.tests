@@ -130,3 +130,31 @@ test "a missing column is reported on the line that has the headings" {
   expect problems_in("\n\ntag,former_tags,sex,born,sire,dam,paddock\n")
     == ["3: there's no column called status"]
 }
+
+test "a row with too few or too many cells is refused" {
+  expect problems_in(header + each("A,,ewe,,,,\n", "A,B,C,ewe,,,,,\n", "A,,ewe,,,,,,\n"))
+    == ["2: a row has a different number of cells than the header"]
+}
+
+const other_headings: List<Text> = ["Notes", "notes", "", "Sire 2", "Weight"]
+
+type BlankLines = Int where 0 <= it <= 3
+
+test "other columns change nothing, unless one of the eight is repeated" (
+  others: [(u8, u8)],
+  blank_lines: BlankLines,
+) {
+  (above, row) = ("\n".repeat(blank_lines), "E1,Y7,ewe,2024,S1,D1,Hill,sold")
+  var headings = copy columns, cells = row.split(',').map(each => copy each)
+  for (place, choice) in others {
+    at = place % (headings.size + 1)
+    headings.insert(at, other_headings[choice % other_headings.size])
+    cells.insert(at, "other")
+  }
+
+  expect read("{above}{headings.join(",")}\n{cells.join(",")}") == read(above + header + row)
+
+  repeated = columns[each(0..8)]
+  expect problems_in("{above}{headings.join(",")},{repeated.upper_ascii()}\n")
+    == ["{blank_lines + 1}: there's more than one column called {repeated}"]
+}
