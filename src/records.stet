@@ -51,18 +51,13 @@ pub fn read(text: Str) -> List<Row> {
 }
 
 fn read_rows(text: Str) -> List<Row> {
-  var reader = csv.named_reader(text, ',')
-  reader.rename_columns(name => spelling.key(name).replace(" ", "_"))
-  var problems = columns.filter(name => not reader.names.has(name)).map(name => {
-    Problem { line: 1, message: "there's no column called {name}" }
-  })
-
-  if not problems.is_empty() { fail Invalid { problems } }
-
-  var rows = List<Row>()
+  // A `named_reader` would refuse a repeated heading, even over columns that are ignored.
+  var reader = csv.reader(text, ',')
+  headings = read_headings(edit reader)
+  var rows = List<Row>(), problems = List<Problem>()
   while reader.next() {
     if reader.row.all(each => each.is_blank()) { continue }
-    row = read_row(reader) catch problem {
+    row = read_row(Cells { headings, row: reader.row }, reader.line) catch problem {
       problems.push(problem)
       continue
     }
@@ -74,16 +69,46 @@ fn read_rows(text: Str) -> List<Row> {
   rows
 }
 
-fn read_row(reader: csv.Reader) -> Row {
-  line = reader.line
-  (sex, status) = (cell(reader, "sex"), cell(reader, "status"))
+fn read_headings(edit reader: csv.Reader) -> List<Text> {
+  headings: List<Text> = if reader.next() {
+    reader.row.map(name => spelling.key(name).replace(" ", "_"))
+  } else {
+    []
+  }
+
+  var problems = List<Problem>()
+  for name in columns {
+    count = headings.count(heading => heading == name)
+    if count == 1 { continue }
+    message = "there's {if count == 0 { "no" } else { "more than one" }} column called {name}"
+    problems.push(Problem { line: reader.line, message })
+  }
+
+  if not problems.is_empty() { fail Invalid { problems } }
+  headings
+}
+
+type Cells { headings: [Text], row: [Text] }
+
+fn Cells.under(self, heading: Str) -> Text {
+  unicode.trim(
+    @row[@headings.find_where(each => each == heading) else panic("the columns were checked")]
+  )
+}
+
+fn read_row(cells: Cells, line: Size) -> Row {
+  if cells.row.size != cells.headings.size {
+    fail Problem { line, message: "a row has a different number of cells than the header" }
+  }
+
+  (sex, status) = (cells.under("sex"), cells.under("status"))
   animal = Animal {
-    tag: known(cell(reader, "tag")) else fail Problem { line, message: "the animal has no tag" },
-    former_tags: cell(reader, "former_tags").split_in(tag_separators).filter_map(tag => known(tag)),
+    tag: known(cells.under("tag")) else fail Problem { line, message: "the animal has no tag" },
+    former_tags: cells.under("former_tags").split_in(tag_separators).filter_map(tag => known(tag)),
     sex: sex_named(sex.lower_ascii())
       else fail Problem { line, message: "the sex \"{sex}\" isn't ewe, ram or wether" },
-    born: read_year(cell(reader, "born"), line),
-    paddock: cell(reader, "paddock"),
+    born: read_year(cells.under("born"), line),
+    paddock: cells.under("paddock"),
     status: status_named(status.lower_ascii()) else fail Problem {
       line,
       message: "the status \"{status}\" isn't active, unavailable, sold, culled or dead",
@@ -91,11 +116,7 @@ fn read_row(reader: csv.Reader) -> Row {
     line,
   }
 
-  Row { animal, sire: known(cell(reader, "sire")), dam: known(cell(reader, "dam")) }
-}
-
-fn cell(reader: csv.Reader, column: Str) -> Text {
-  unicode.trim(reader.get(column) else panic("the columns were checked"))
+  Row { animal, sire: known(cells.under("sire")), dam: known(cells.under("dam")) }
 }
 
 fn known(text: Str) -> Text? {
