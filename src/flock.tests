@@ -205,3 +205,8 @@ test "a word for unknown relates nobody, however it's punctuated" {
   station = flocks.of(["R,,ram,,{word},,,", "E,,ewe,,{word},,,"])
   expect station.animals.size == 2 and lamb_of(station, "R", "E") == "0.000%"
 }
+
+test "a lamb isn't older than an ancestor, whatever years are missing between them" {
+  expect problems_in(["G,,ram,2024,,,,", "S,,ram,,G,,,", "L,,ewe,2015,S,,,", "M,,ewe,2024,S,,,"])
+    == ["4: L was born in 2015, before its ancestor G in 2024"]
+}
