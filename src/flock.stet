@@ -1,5 +1,6 @@
 // A station's animals, linked to their parents.
 import graph
+import ./births
 import ./kinship { Kinship }
 import ./pedigree { Id, Parents, Pedigree }
 import ./records { Animal, Invalid, Problem, Row }
@@ -89,6 +90,7 @@ spec fn can_have(parent: Animal, role: Role, lamb: Animal) -> Bool {
 // Fails with `Invalid` if the records can't be read, or can't all be true.
 pub fn Flock.read(text: Str) -> Flock {
   claim if succeeds and records.read(text) returns rows { result.is_made_of(rows) }
+  claim if succeeds { births.are_in_order(result.animals, result.kinship.pedigree) }
 
   link(records.read(text))
 }
