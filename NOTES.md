@@ -39,8 +39,8 @@ None.
   `unlisted`, is never ranked, and comes last in the list, where a mistyped tag can be spotted.
 - Two animals that share one parent are half siblings even if the other parent is unknown.
 - The whole file is refused, with exit code 1, for a row that can't be read, a tag on two animals, a
-  female sire or a male dam, a lamb born in an earlier year than its parent, or a loop of ancestors.
-  A wether may be a sire. `sex` may also be f, female, m or male.
+  female sire or a male dam, a lamb born in an earlier year than any of its ancestors, or a loop of
+  ancestors. A wether may be a sire. `sex` may also be f, female, m or male.
 - A search matches any part of a tag or a paddock, and the start of a year. An exact tag comes
   first, and the rest are in the file's order.
 - Paddock names are compared as tags are, except that a space between two words counts, whatever its

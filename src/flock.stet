@@ -92,7 +92,10 @@ pub fn Flock.read(text: Str) -> Flock {
   claim if succeeds and records.read(text) returns rows { result.is_made_of(rows) }
   claim if succeeds { births.are_in_order(result.animals, result.kinship.pedigree) }
 
-  link(records.read(text))
+  station = link(records.read(text))
+  problems = births.problems(station.animals, station.kinship.pedigree)
+  if not problems.is_empty() { fail Invalid { problems } }
+  station
 }
 
 // The animals are those of the rows, in order. Each one's parents are the animals that have worn

@@ -154,10 +154,16 @@ fn is_at_fault(entries: [Entry], at: Size) -> Bool {
   false
 }
 
-fn is_own_ancestor(entries: [Entry], at: Size) -> Bool {
+fn ancestors_in(entries: [Entry], at: Size) -> List<Int> {
   var above = parents_in(entries, at)
   for _ in entries { above += above.flat_map(each => parents_in(entries, each)) }
-  above.has(at)
+  above
+}
+
+fn is_own_ancestor(entries: [Entry], at: Size) -> Bool { ancestors_in(entries, at).has(at) }
+
+fn is_older_than_ancestor(entries: [Entry], at: Size) -> Bool {
+  ancestors_in(entries, at).any(each => (entries[each].born else 0) > (entries[at].born else 9999))
 }
 
 fn cell_for(tag: Tag?) -> Text { tag.map(number => "T{number}") else "" }
@@ -177,7 +183,11 @@ test "records are refused only if they can't be true, with the lines to mend" (e
 
   rows = List.filled_by(entries.size, at => Size(at))
   expect rows.all(at => refused.has(at) or not is_at_fault(entries, at))
-  expect refused.all(at => is_at_fault(entries, at) or is_own_ancestor(entries, at))
+  expect refused.all(at => {
+    is_at_fault(entries, at) or is_own_ancestor(entries, at) or is_older_than_ancestor(entries, at)
+  })
+
+  expect not refused.is_empty() or not rows.any(at => is_older_than_ancestor(entries, at))
 
   // One line is enough for a loop.
   in_loops = rows.filter(at => is_own_ancestor(entries, at))
