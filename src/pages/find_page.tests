@@ -41,3 +41,10 @@ test "long tags are shown whole, at the cost of other columns" {
     "982 123456789012 ewe 2022 Hill active 982 123456789013",
   ]
 }
+
+test "long former tags don't cut the current ones short" {
+  former = ["982 123456789011", "982 123456789012", "982 123456789013", "982 123456789014"]
+  station = flocks.of(["Y21-017,{former.join(";")},ewe,2022,R22-008,K24-007,Hill,"])
+  expect after("", station)[3] == "Y21-017 ewe 2022 Hill active R22-008 K24-007"
+  expect after("\r", station).join(" ").contains(former.join(", "))
+}
