@@ -1,3 +1,4 @@
+import unicode
 import /src/flocks
 import /src/screens { after, down, escape, selected_after }
 
@@ -47,4 +48,30 @@ test "long former tags don't cut the current ones short" {
   station = flocks.of(["Y21-017,{former.join(";")},ewe,2022,R22-008,K24-007,Hill,"])
   expect after("", station)[3] == "Y21-017 ewe 2022 Hill active R22-008 K24-007"
   expect after("\r", station).join(" ").contains(former.join(", "))
+}
+
+type Digits = Int where 0 <= it <= 18
+type FormerTags = List<Digits> where it.size <= 5
+type ScreenWidth = Int where 60 <= it <= 120
+
+test "a list shows a tag whole or not at all, and the animal's page has them all" (
+  digits: [Digits; 3],
+  former_digits: FormerTags,
+  width: ScreenWidth,
+) {
+  digit = each("7", "７")  // The second takes two cells.
+  former = former_digits.map(count => "F{digit.repeat(count / unicode.display_width(digit))}")
+  [tag, sire, dam] = List.filled_by(3, at => {
+    "{at + 1}{digit.repeat(digits[at] / unicode.display_width(digit))}"
+  }) else panic("there are three")
+
+  // There are enough rows for a scroll bar, which takes a cell too.
+  rows = ["{tag},{former.join(";")},wether,2022,{sire},{dam},Hill,unavailable"]
+    + List.filled_by(30, at => "E{at},,ewe,,,,,")
+  station = flocks.of(rows.map(row => row[..]))
+  list = screens.frame_after(station, "", (width, 24)).text().lines()[4..23].join("\n")
+  expect list.contains(tag) and not list.contains("…")
+
+  page = screens.frame_after(station, "\r", (width, 24)).text()
+  expect ([tag, sire, dam] + former).all(each => page.contains(each))
 }
