@@ -44,6 +44,8 @@ const tag_separators = ascii_set(";,|\n")
 
 pub fn Animal.is_active(self, sex: Sex) -> Bool { @sex == sex and @status is :active }
 
+pub fn Animal.former_tags_text(self) -> Text { @former_tags.join(", ") }
+
 pub fn read(text: Str) -> List<Row> {
   read_rows(text) catch csv.ParseError(e) {
     fail Invalid { problems: [Problem { line: e.line, message: "{e.kind.message()}" }] }

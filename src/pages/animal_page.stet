@@ -80,8 +80,8 @@ fn AnimalPage.show_tabs(edit self) {
 
 fn heading(station: Flock, id: Id) {
   animal = station.animals[id]
-  was = if animal.former_tags.is_empty() { "" } else { " (was {animal.former_tags.join(", ")})" }
-  ui.label(animal.tag + was, style: widgets.heading)
+  was = if animal.former_tags.is_empty() { "" } else { " (was {animal.former_tags_text()})" }
+  ui.text(animal.tag + was, style: widgets.heading)
 
   var facts: List<Text> = [animal.sex.name]
   facts.push(animal.born.map(year => "born {year}") else "birth year unknown")

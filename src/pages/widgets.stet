@@ -59,7 +59,8 @@ pub fn animal_table(station: Flock, details: [Detail], ids: [Id], selected: Size
 // About how many cells a column needs.
 fn Detail.width(self, station: Flock) -> Int {
   match self {
-    :tag | :former | :sire | :dam => station.longest_tag
+    :tag | :sire | :dam => max(station.widest_tag, @title.size)
+    :former => max(station.widest_former_tags, @title.size)
     :sex | :status => 6
     :born => 4
     :paddock => 10
@@ -70,7 +71,7 @@ pub fn Detail.show(self, station: Flock, id: Id) {
   animal = station.animals[id]
   match self {
     :tag => ui.label(animal.tag)
-    :former => ui.label(animal.former_tags.join(", "))
+    :former => ui.label(animal.former_tags_text())
     :sex => ui.label(animal.sex.name)
     :born => if animal.born is some(year) { ui.label("{year}") } else { gap() }
     :paddock => ui.label(animal.paddock)
