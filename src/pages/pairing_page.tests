@@ -48,3 +48,24 @@ test "gaps are only mentioned if the ram or the ewe has one" {
   expect after("g\r", station).any(row => row.contains("unknown")) == has_gap
   expect after("g\r\r\r", station).any(row => row.contains("could be higher")) == has_gap
 }
+
+// The ram and the ewe are each this many generations below Top, and have electronic tags.
+fn distant_cousins(generations: Size) -> Flock {
+  var rows = List<Text>()
+  for side, sex in ["ram", "ewe"] {
+    var sire: Text = "Top"
+    for n in 1..=generations {
+      tag = "982 12345678{side}{n.zero_pad(3)}"
+      rows.push(
+        if n == generations { "{tag},,{sex},,{sire},,," } else { "{tag},,ram,,{sire},,,dead" }
+      )
+      sire = tag
+    }
+  }
+
+  flocks.of(rows.map(row => row[..]))
+}
+
+test "long lines leave room for the shared ancestor" {
+  expect after("g\r\r\r", distant_cousins(25)).has("Top ram ? 0.001% 0.000%")
+}
