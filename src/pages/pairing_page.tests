@@ -69,3 +69,24 @@ fn distant_cousins(generations: Size) -> Flock {
 test "long lines leave room for the shared ancestor" {
   expect after("g\r\r\r", distant_cousins(25)).has("Top ram ? 0.001% 0.000%")
 }
+
+type Generations = Int where 1 <= it <= 60
+type ScreenWidth = Int where 60 <= it <= 120
+type ScreenHeight = Int where 12 <= it <= 50
+
+test "any pairing shows its figure and its ancestor, and its whole lines if there's room" (
+  generations: Generations,
+  width: ScreenWidth,
+  height: ScreenHeight,
+) {
+  station = distant_cousins(generations)
+  rows = screens.frame_after(station, "g\r\r\r", (width, height))
+    .text()
+    .lines()
+    .map(row => copy row.trim())
+  expect rows.any(row => row.starts_with("Lamb's inbreeding: "))
+  expect rows.any(row => row.starts_with("Top ") and row.contains("%"))
+
+  tall = screens.frame_after(station, "g\r\r\r", (width, 12 + 2 * generations)).text()
+  expect tall.count("→") == 2 * generations
+}
