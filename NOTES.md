@@ -30,6 +30,7 @@ None.
   more than 61 animals is too faint to count, so its ancestor can be listed with 0.000%.
 - A shared ancestor is listed only if two separate lines first meet there. Half siblings list their
   sire, and not his parents. His own inbreeding is part of his share.
+- A pairing's lines of descent are cut short if they'd leave no room to list three ancestors.
 - Tags ignore case, every kind of space, such as a tab or a no-break space, and invisible characters.
   Every kind of dash is the same. Former tags may be separated by `;`, `,`, `|` or a line break.
 - A parent is unknown if it's blank, is only zeros, or is one of: unknown, unk, not known, not

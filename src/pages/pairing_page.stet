@@ -26,6 +26,9 @@ const columns = [
   ui.TableColumn { title: "" },
 ]
 
+// However long the lines are, they leave room for the titles and three ancestors.
+const fewest_table_rows = 4
+
 pub fn PairingPage.new(station: Flock, ram: Id, pairing: Pairing) -> PairingPage {
   shares = Frozen.of(ancestors.shares(station.kinship, ram, pairing.ewe))
   var page = PairingPage { ram, pairing, shares }
@@ -46,6 +49,15 @@ pub fn PairingPage.show(edit self, station: Flock, limit: Percent) -> Link? {
     return none
   }
 
+  ui.with_size((_, rows) => {
+    @show_ancestors(station)
+    ui.column(height: :at_most(max(rows - fewest_table_rows, 0)), () => @show_lines(station))
+  })
+
+  if ui.is_pressed(:enter, help: "open") { :animal(@shares[@selected].ancestor) } else { none }
+}
+
+fn PairingPage.show_ancestors(edit self, station: Flock) {
   selected = ui.table_list("ancestors", columns, @shares.size, @selected, (row, column) => {
     share = @shares[row]
     match column {
@@ -59,15 +71,15 @@ pub fn PairingPage.show(edit self, station: Flock, limit: Percent) -> Link? {
   })
 
   if selected != @selected { @select(station, selected) }
-  ancestor = @shares[@selected].ancestor
-  if @lines is some(lines) {
-    ui.separator()
-    ui.label("Closest lines that meet at {station.animals[ancestor].tag}", style: widgets.heading)
-    ui.text("Ram {line_text(station, lines.from_ram)}")
-    ui.text("Ewe {line_text(station, lines.from_ewe)}")
-  }
+}
 
-  if ui.is_pressed(:enter, help: "open") { :animal(ancestor) } else { none }
+fn PairingPage.show_lines(self, station: Flock) {
+  lines = @lines else return
+  ancestor = station.animals[@shares[@selected].ancestor]
+  ui.separator()
+  ui.label("Closest lines that meet at {ancestor.tag}", style: widgets.heading)
+  ui.text("Ram {line_text(station, lines.from_ram)}")
+  ui.text("Ewe {line_text(station, lines.from_ewe)}")
 }
 
 fn PairingPage.heading(self, station: Flock, limit: Percent) {
