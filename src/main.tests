@@ -69,3 +69,11 @@ test "a limit that isn't a percentage is refused" {
   Env.arguments = ["flock.csv", "--limit={each("101", "-1", "six", "1.5625")}"]
   expect main() == 2 and Stdout.out.is_empty()
 }
+
+// Keys arrive together if they're typed during a long ranking, or over a slow link.
+test "Esc and a key that comes with it both count" {
+  run_as_written()
+  Stdin.after(1s, "g\x1bq")
+  Stdin.after(2s, "\x03")
+  expect main() == 0
+}
