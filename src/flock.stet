@@ -12,7 +12,7 @@ pub type Flock {
   pub readonly animals: List<Animal>,
   pub readonly kinship: Kinship,
   // Every animal, in the file's order. Parents that have no row come last.
-  pub readonly listed: List<Id>,
+  pub readonly listed: Frozen<List<Id>>,
   pub readonly unlisted_count: Size,
   // These are in cells on a screen. The second is for all of one animal's former tags together.
   pub readonly widest_tag: Int,
@@ -302,8 +302,8 @@ fn Draft.into_flock(take self, order: [Size], row_count: Size) -> Flock {
   Flock {
     animals: order.map(number => @animals[number]),
     kinship: Kinship(family),
-    listed: ids,
     unlisted_count: ids.size - row_count,
+    listed: Frozen.of(ids),
     widest_tag: widest(@animals, animal => animal.tag),
     widest_former_tags: widest(@animals, animal => animal.former_tags_text()),
     tags: @tags,

@@ -17,7 +17,7 @@ pub fn FindPage.new(station: Flock) -> FindPage {
   // Every page is kept for Esc to go back to, so a new search mustn't copy the flock's list.
   claim cost.memory() <= 1024
 
-  FindPage { found: Frozen.of(station.listed) }
+  FindPage { found: station.listed }
 }
 
 pub fn FindPage.show(edit self, station: Flock) -> Link? {
