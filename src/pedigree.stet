@@ -49,9 +49,11 @@ pub fn Pedigree.siblings(self, a: Id, b: Id) -> Siblings? {
       and ((@parents[a].sire is some(sire) and @parents[b].sire == some(sire))
         or (@parents[a].dam is some(dam) and @parents[b].dam == some(dam))))
 
-  claim if result == some(:full) {
-    @parents[a] == @parents[b] and @parents[a].sire is not none and @parents[a].dam is not none
-  }
+  claim (result == some(:full))
+    == (a != b
+      and @parents[a] == @parents[b]
+      and @parents[a].sire is not none
+      and @parents[a].dam is not none)
 
   if a == b { return none }
   (first, second) = (@parents[a], @parents[b])
