@@ -31,21 +31,53 @@ pub fn find(station: Flock, query: Query) -> List<Id> {
     }
   }
 
-  (tag, year, paddock) =
-    (tags.key(query.tag), spelling.key(query.year), spelling.key(query.paddock))
+  // A search for a paddock leaves out no animal that's in it, so no ram is cleared on part of it.
+  claim if tags.key(query.tag).is_empty() and spelling.key(query.year).is_empty() {
+    every id in 0..station.animals.size {
+      if paddock_key(station, id) == spelling.key(query.paddock) { result.has(id) }
+    }
+  }
+
+  var found =
+    matching(station, tags.key(query.tag), spelling.key(query.year), spelling.key(query.paddock))
+  if station.with_tag(query.tag) is some(exact) { move_to_front(edit found, exact) }
+  found
+}
+
+// The tag, the year and the paddock are keys, and an empty one matches every animal.
+fn matching(station: Flock, tag: Str, year: Str, paddock: Str) -> List<Id> {
+  claim result.all_distinct(id => id)
+  claim every id, animal in station.animals {
+    if year.is_empty()
+        and (tag.is_empty()
+          or tags.key(animal.tag) == tag
+          or animal.former_tags.any(each => tags.key(each) == tag))
+        and (paddock.is_empty() or paddock_key(station, id) == paddock) {
+      result.has(id)
+    }
+  }
+
   prove appears_at(tag, tag, 0) and tag.contains(tag)
-  var found = station.listed.filter(id => {
+  prove appears_at(paddock, paddock, 0) and paddock.contains(paddock)
+  station.listed.filter(id => {
     animal = station.animals[id]
     (tag.is_empty() or has_tag(animal, each => each.contains(tag)))
       and (year.is_empty() or (animal.born is some(born) and "{born}".starts_with(year)))
-      and (paddock.is_empty() or spelling.key(animal.paddock).contains(paddock))
+      and (paddock.is_empty() or paddock_key(station, id).contains(paddock))
   })
+}
 
-  if station.with_tag(query.tag) is some(exact) and found.find(exact) is some(at) {
-    found.insert(0, found.remove(at))
+fn move_to_front(edit ids: List<Id>, first: Id) {
+  proved require ids.all_distinct(id => id)
+
+  claim ids.all_distinct(id => id) and every id in old ids { ids.has(id) }
+  claim if (old ids).has(first) { ids.first() == some(first) }
+
+  at = ids.find(first) else return
+  ids.insert(0, ids.remove(at))
+  prove every place, id in old ids {
+    ids[if place == at { 0 } else if place < at { place + 1 } else { place }] == id
   }
-
-  found
 }
 
 fn has_tag(animal: Animal, matches: fn(Str) -> Bool) -> Bool {
