@@ -72,6 +72,7 @@ test "a list shows a tag whole or not at all, and the animal's page has them all
   list = screens.frame_after(station, "", (width, 24)).text().lines()[4..23].join("\n")
   expect list.contains(tag) and not list.contains("…")
 
-  page = screens.frame_after(station, "\r", (width, 24)).text()
+  // The heading may wrap partway through a tag.
+  page = screens.frame_after(station, "\r", (width, 24)).text().words().list().join("")
   expect ([tag, sire, dam] + former).all(each => page.contains(each))
 }
