@@ -164,6 +164,7 @@ fn own_parts(family: Pedigree, variances: [Chance], count: Size, animal: Id) -> 
   var chances = List<Chance>.filled(count, 0)
   chances[animal] = certain
   for id in reverse 0..animal + 1 {
+    // This holds at any depth, and is why gaps never relate two animals.
     invariant every at, each in chances { each == 0 or textbook.descends(family, animal, at) }
     invariant if is_shallow(family, animal) {
       every at, each in chances {

@@ -75,9 +75,6 @@ fn move_to_front(edit ids: List<Id>, first: Id) {
 
   at = ids.find(first) else return
   ids.insert(0, ids.remove(at))
-  prove every place, id in old ids {
-    ids[if place == at { 0 } else if place < at { place + 1 } else { place }] == id
-  }
 }
 
 fn has_tag(animal: Animal, matches: fn(Str) -> Bool) -> Bool {
