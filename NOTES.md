@@ -1,7 +1,18 @@
 # Notes
 
 ## Open questions about the spec
-None.
+1. Should a sire that lists several rams, such as `R1;R2`, be refused, or count against each of
+   them? Today it's one new `unlisted` animal, so neither ram is flagged for that ewe.
+2. Are `0123` and `123` the same tag? A spreadsheet may drop the zero. Today they're two animals, so
+   ram `0123` isn't flagged for a ewe by `123`. Joining them would refuse a station that uses both.
+3. Does the station have other words for an unknown parent, such as `N/K` or `Syndicate`? Today each
+   is one `unlisted` animal, whose lambs are half siblings. They could join the words below.
+4. Should a birth year in the future be refused? Today any year up to 9999 is accepted.
+5. Should rule 2 hold for a line through more than 61 animals? Today it counts as nothing, so it
+   doesn't flag a ram even at a limit of 0. Counting it needs larger and slower numbers.
+6. Will thousands of rams ever be active at once, as they are if `status` is left blank? Today no key
+   is answered until they're all ranked, not even Ctrl-C. README.md has the times. The ranking could
+   show its progress and be canceled instead.
 
 ## Rules that must always hold
 1. A ram who is over my limit with even one ewe is flagged, however good his average, and no other
@@ -46,5 +57,7 @@ None.
   first, and the rest are in the file's order.
 - Paddock names are compared as tags are, except that a space between two words counts, whatever its
   kind or length. Active ewes with no paddock make a group called "No paddock".
+- A lamb that's older than a grandparent, or an ancestor further back, is only reported once the
+  file has no other problems.
 - If the tags are too long for the screen, a list of animals drops its Was, Dam and Sire columns, in
   that order. The animal's own page still has them.

@@ -61,14 +61,16 @@ that's longer than that. src/textbook.stet has the definition that they're held 
 - A group has each active ewe among the animals that it's made from once, and no other animal.
 - Each active ewe is in exactly one of the paddocks' groups, with the other active ewes of her
   paddock and no others.
+- A search for just a paddock's whole name finds every animal in it. It can find others too.
 
 **The records.** These start from the rows as they were read, and are about a file that's accepted.
 - Each row is one animal, and its sire and dam are the animals that have, or once had, the tags in
   that row. An unknown parent stays a gap. Any other animal is `unlisted`, and has no parents.
 - No tag, old or new, belongs to two animals. A search for just that tag has its animal first, and no
   search has an animal twice.
-- No sire is a ewe, every dam is, and no lamb was born in an earlier year than its parent.
-- Unknown parents never make siblings.
+- No sire is a ewe, every dam is, and no lamb was born in an earlier year than any of its ancestors.
+- Unknown parents never make siblings. Two animals are full siblings exactly when they have the same
+  known sire and dam.
 
 ## What's checked as it runs
 - No animal is its own ancestor, since each one's parents are checked to come before it as it's added
@@ -86,9 +88,13 @@ that's longer than that. src/textbook.stet has the definition that they're held 
   are compared with a plain reading of the rules.
 - **Reading the file,** with its line numbers and its words for an unknown parent, and which spellings
   count as the same tag or the same paddock.
-- Searching by part of a tag, by year or by paddock, and the names and order of the groups.
+- Searching by year or by part of a tag or a paddock, and the names and order of the groups.
 - All the screens and keys. That includes printing the figures, and each page using the group, the
   ram and the limit that were chosen.
 
-On 300,000 records over 30 years, loading takes under 2 seconds and 300 MB, and a ranking or a
-pairing about a quarter of a second. With 80 years of records, opening a pairing took 5 seconds.
+On 300,000 records over 30 years, with 2,000 sires, loading takes under 2 seconds and 300 MB, and
+ranking 280 rams or opening a pairing about a quarter of a second. These take longer:
+- With 29,000 sires, loading took 6 seconds.
+- With 5,000 active rams, a ranking took 3 seconds, and so did each change of the limit. With all
+  300,000 animals active, it took over 2 minutes.
+- With 80 years of records, opening a pairing took 5 to 8 seconds.
