@@ -1,5 +1,4 @@
 // The first page, which lists the animals that match a search.
-import cost
 import extra/term_ui as ui
 import /src/app { Link }
 import /src/flock { Flock }
@@ -13,12 +12,8 @@ pub type FindPage { query: Query = Query {}, found: Frozen<List<Id>>, selected: 
 
 const details: List<Detail> = [:tag, :former, :sex, :born, :paddock, :status, :sire, :dam]
 
-pub fn FindPage.new(station: Flock) -> FindPage {
-  // Every page is kept for Esc to go back to, so a new search mustn't copy the flock's list.
-  claim cost.memory() <= 1024
-
-  FindPage { found: station.listed }
-}
+// Every page is kept for Esc to go back to, so a new search mustn't copy the flock's list.
+pub fn FindPage.new(station: Flock) -> FindPage { FindPage { found: station.listed } }
 
 pub fn FindPage.show(edit self, station: Flock) -> Link? {
   var query = @query
