@@ -77,3 +77,23 @@ test "Esc and a key that comes with it both count" {
   Stdin.after(2s, "\x03")
   expect main() == 0
 }
+
+test "every lamb with several sires or dams in one cell is refused" {
+  rows = """
+    R1,,ram,2020,,,Rams,active
+    R2,,ram,2020,,,Rams,active
+    E1,,ewe,2023,R1;R2,,Flat,active
+    E2,,ewe,2023,R1,"D1,D2",Flat,active
+    E3,,ewe,2023,R1,,Flat,active
+    E4,,ewe,2023,R1;R2,,Flat,active
+    """
+  Fs.files["flock.csv"] = concat([flocks.header, rows])
+  run_as_written()
+  Stdin.after(1s, "q")
+  expect main() == 1 and Stdout.out.is_empty()
+  expect Log.lines == [
+    `flock: line 4: the sire "R1;R2" lists several tags: give one tag or leave it blank`,
+    `flock: line 5: the dam "D1,D2" lists several tags: give one tag or leave it blank`,
+    `flock: line 7: the sire "R1;R2" lists several tags: give one tag or leave it blank`,
+  ]
+}

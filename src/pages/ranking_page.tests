@@ -153,3 +153,18 @@ test "a ram is flagged for a ewe whose paddock is spaced differently" {
   expect after(each("g\r", "priver flat\rr"), station)[4..]
     == ["1 R1 12.500% 25.000% OVER LIMIT with 1 ewe 6 of 6 unknown"]
 }
+
+test "a parent with a separator may be a gap, or an animal that has a row" {
+  station = flocks.of([
+    "A|B,,ram,2020,,,Rams,active",
+    "E1,,ewe,2023,21/045,?;?,Flat,active",
+    "E2,,ewe,2023,A|B,,Flat,active",
+  ])
+  expect after("", station)[3..] == [
+    "A|B ram 2020 Rams active ? ?",
+    "E1 ewe 2023 Flat active 21/045 ?",
+    "E2 ewe 2023 Flat active A|B ?",
+    "21/045 ram ? unlisted ? ?",
+  ]
+  expect rams_shown(station) == ["1 A|B 12.500% 25.000% OVER LIMIT with 1 ewe 6 of 6 unknown"]
+}
