@@ -220,3 +220,56 @@ test "a lamb isn't older than an ancestor, whatever years are missing between th
   expect problems_in(["G,,ram,2024,,,,", "S,,ram,,G,,,", "L,,ewe,2015,S,,,", "M,,ewe,2024,S,,,"])
     == ["4: L was born in 2015, before its ancestor G in 2024"]
 }
+
+const list_marks: List<Text> = [
+  ";",
+  ",",
+  "|",
+  " ; ",
+  ", ",
+  "\n",
+  "\r\n",
+  "\r",
+  "\u{b}",
+  "\u{c}",
+  "\u{85}",
+  "\u{2028}",
+  "\u{2029}",
+]
+
+// These can't be told from part of a tag.
+const other_marks: List<Text> = ["/", " or ", "?", " ", "-", "+", "&", "\t"]
+
+type TagCount = Int where 2 <= it <= 4
+
+test "a list of parents is refused on each lamb's line, unless it's the tag of a row" (
+  mark: u8,
+  count: TagCount,
+  has_row: Bool,
+  changes: [Change; 2],
+) {
+  is_list = each(true, false)
+  marks = if is_list { list_marks[..] } else { other_marks[..] }
+  tag = List.filled_by(count, at => "P{at}").join(marks[mark % marks.size])
+  (sex, before, after) = each(("ram", "", ","), ("ewe", ",", ""))
+
+  // The first lamb's parent differs from a list of lines only in its spaces. It has no row either.
+  rows = [
+    "A,,ewe,,{before}{List.filled_by(count, at => "P{at}").join(" ")}{after},,",
+    "B,,ewe,,{before}\"{tag}\"{after},,",
+    "C,,ewe,,{before}\"{respelled(tag[..2], changes)}{tag[2..]}\"{after},,",
+    "\"{if has_row { tag[..] } else { "P0" }}\",,{sex},,,,,",
+  ]
+
+  station = flocks.of(rows.map(row => row[..])) catch e {
+    expect is_list and not has_row
+    expect e.problems.map(each => each.line) == [3, 4 + tag.count("\n")]
+    expect e.problems[0].message.contains("\"{tag}\"")
+    return
+  }
+
+  expect has_row or not is_list
+  parent = flocks.id(station, tag)
+  expect ["B", "C"].all(lamb => station.parents(flocks.id(station, lamb)).known() == [parent])
+  expect (station.animals[parent].status is :unlisted) == not has_row
+}
