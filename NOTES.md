@@ -1,8 +1,6 @@
 # Notes
 
 ## Open questions about the spec
-1. Should a sire that lists several rams, such as `R1;R2`, be refused, or count against each of
-   them? Today it's one new `unlisted` animal, so neither ram is flagged for that ewe.
 2. Are `0123` and `123` the same tag? A spreadsheet may drop the zero. Today they're two animals, so
    ram `0123` isn't flagged for a ewe by `123`. Joining them would refuse a station that uses both.
 3. Does the station have other words for an unknown parent, such as `N/K` or `Syndicate`? Today each
@@ -27,6 +25,7 @@
    line to mend.
 8. The average that I'm shown is the true average of that ram's pairings with the group, rounded up
    to three decimals and no further, whatever the group's size.
+9. A parent that lists several tags never loads as a new, unrelated animal.
 
 ## Other rules that a user would notice
 - A group is the active ewes of one paddock, the active ewes that a search found, or one ewe.
@@ -49,6 +48,8 @@
   `#N/A` are unknown too. None of those can be a tag.
 - A parent with no row of its own is still an animal, so its lambs are related. It has the status
   `unlisted`, is never ranked, and comes last in the list, where a mistyped tag can be spotted.
+- Any kind of line break inside a sire or dam makes it a list, but one at either end of the cell is
+  ignored, as a space is.
 - Two animals that share one parent are half siblings even if the other parent is unknown.
 - The whole file is refused, with exit code 1, for a row that can't be read, a tag on two animals, a
   female sire or a male dam, a lamb born in an earlier year than any of its ancestors, or a loop of

@@ -33,6 +33,11 @@ A CSV file in UTF-8, with these eight columns in any order. Other columns are ig
 - `status` is active, unavailable, sold, culled or dead. Blank means active. Only active rams are
   ranked, and only active ewes are in a group.
 
+A parent with no row becomes an `unlisted` animal. The file is refused instead, with each such lamb's
+line, if that parent:
+- has `;`, `,`, `|` or a line break in it, as `R1;R2` does, and isn't a word for unknown. Give one
+  tag or leave it blank.
+
 ## What's proved
 Each of these is about a call that finishes. That it does finish, and doesn't panic, is only tested.
 

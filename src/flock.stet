@@ -136,10 +136,10 @@ fn link(rows: [Row]) -> Flock {
   // This comes after all the tags are known, since a parent's row may follow its lamb's.
   for number, row in rows {
     invariant every at, each in rows { draft.animals[at] == each.animal }
-    invariant every done in 0..number { are_named(draft.animals, draft.parents[done], rows[done]) }
     invariant if draft.problems.is_empty() {
       every done in 0..number {
-        are_possible(draft.animals, rows[done].animal, draft.parents[done])
+        are_named(draft.animals, draft.parents[done], rows[done])
+          and are_possible(draft.animals, rows[done].animal, draft.parents[done])
       }
     }
 
@@ -207,10 +207,11 @@ fn Draft.add(edit self, animal: Animal) {
 }
 
 // A parent with no row, such as another stud's ram, is added, since its lambs are still related.
-fn Draft.find_parent(edit self, lamb: Animal, role: Role, tag: Str) -> Size {
-  claim result < @animals.size and has_worn(@animals[result], tag)
+// One that may stand for other animals is refused, since it would hide their lambs.
+fn Draft.find_parent(edit self, lamb: Animal, role: Role, tag: Str) -> Size? {
+  claim if result is some(number) { number < @animals.size and has_worn(@animals[number], tag) }
   claim if @problems.is_empty() {
-    (old @problems).is_empty() and can_have(@animals[result], role, lamb)
+    (old @problems).is_empty() and result is some(number) and can_have(@animals[number], role, lamb)
   }
 
   claim (old @animals).is_prefix_of(@animals) and (old @parents).is_prefix_of(@parents)
@@ -218,7 +219,15 @@ fn Draft.find_parent(edit self, lamb: Animal, role: Role, tag: Str) -> Size {
     @animals[at].status is :unlisted and @parents[at] == Parents {}
   }
 
-  number = @tags.owner(tag) else {
+  // An unlisted owner doesn't excuse a tag, since "R1 R2" is the same tag as those on two lines.
+  owner = @tags.owner(tag)
+  has_row = owner is some(number) and @animals[number].status is not :unlisted
+  if not has_row and tags.lists_several(tag) {
+    @report(lamb, "the {role.name} \"{tag}\" lists several tags: give one tag or leave it blank")
+    return none
+  }
+
+  number = owner else {
     @add(Animal {
       tag,
       sex: if role is :sire { :ram } else { :ewe },

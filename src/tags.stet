@@ -11,6 +11,11 @@ pub fn key(tag: Str) -> Text {
   if spaced.has(' ') { spaced.replace(" ", "") } else { spaced }
 }
 
+// Says whether there's a `;`, a `,`, a `|` or any kind of line break in what should be one tag.
+pub fn lists_several(cell: Str) -> Bool {
+  cell.chars.any(char => char is ';' | ',' | '|' | '\n'..='\r' | '\u{85}' | '\u{2028}' | '\u{2029}')
+}
+
 pub fn Tags.new() -> Tags { Tags {} }
 
 pub fn Tags.owner(self, tag: Str) -> Size? { @owners.get(key(tag)) }
