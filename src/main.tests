@@ -97,3 +97,22 @@ test "every lamb with several sires or dams in one cell is refused" {
     `flock: line 7: the sire "R1;R2" lists several tags: give one tag or leave it blank`,
   ]
 }
+
+test "every lamb whose parent has lost or gained leading zeros is refused" {
+  rows = """
+    0123,,ram,2020,,,Rams,active
+    D1,77,ewe,2019,,,,sold
+    E1,,ewe,2023,123,,Flat,active
+    E2,,ewe,2023,,0077,Flat,active
+    E3,,ewe,2023,1230,,Flat,active
+    """
+  Fs.files["flock.csv"] = concat([flocks.header, rows])
+  run_as_written()
+  Stdin.after(1s, "q")
+  expect main() == 1 and Stdout.out.is_empty()
+  advice = "only in its leading zeros: correct the tag or give that parent its own row"
+  expect Log.lines == [
+    "flock: line 4: the sire 123 differs from 0123 {advice}",
+    "flock: line 5: the dam 0077 differs from 77 {advice}",
+  ]
+}

@@ -168,3 +168,13 @@ test "a parent with a separator may be a gap, or an animal that has a row" {
   ]
   expect rams_shown(station) == ["1 A|B 12.500% 25.000% OVER LIMIT with 1 ewe 6 of 6 unknown"]
 }
+
+test "tags that differ in their leading zeros are two animals if both have rows" {
+  station = flocks.of([
+    "123,,ram,2020,,,Rams,active", "0123,,ram,2020,,,Rams,active", "E1,,ewe,2023,123,,Flat,active",
+  ])
+  expect rams_shown(station) == [
+    "1 0123 0.000% 0.000% 6 of 6 unknown",
+    "2 123 25.000% 25.000% OVER LIMIT with 1 ewe 6 of 6 unknown",
+  ]
+}
