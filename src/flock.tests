@@ -273,3 +273,60 @@ test "a list of parents is refused on each lamb's line, unless it's the tag of a
   expect ["B", "C"].all(lamb => station.parents(flocks.id(station, lamb)).known() == [parent])
   expect (station.animals[parent].status is :unlisted) == not has_row
 }
+
+// Only the first three are numbers, and they differ from each other in more than leading zeros.
+const stems: List<Text> = ["12", "120", "102", "12A", "1-2"]
+
+type Stem = Int where 0 <= it < 5
+type Zeros = Int where 0 <= it <= 2
+data Padded { zeros: Zeros, stem: Stem }
+
+fn Padded.text(self) -> Text { "0".repeat(@zeros) + stems[@stem] }
+
+data Lamb { parent: Padded, changes: [Change; 3], is_spaced: Bool }
+
+type Worn = List<(Padded, Bool)> where it.size <= 4
+type Lambs = List<Lamb> where 1 <= it.size <= 4
+
+test "a parent with no row is refused just when it's a row's number with other zeros" (
+  drawn: Worn,
+  lambs: Lambs,
+) {
+  (sex, before, after) = each(("ram", "", ","), ("ewe", ",", ""))
+  var rows = lambs.map(lamb => {
+    tag = lamb.parent.text()
+    spaced: Text = if lamb.is_spaced { "{tag[..1]} {tag[1..]}" } else { tag }
+    "ewe,,{before}\"{respelled(spaced, lamb.changes)}\"{after},,"
+  })
+
+  for at, edit row in rows { row = "L{at},,{row}" }
+
+  // The parents' rows come after their lambs', and each tag is a current or a former one.
+  var worn = List<Padded>()
+  for at, (tag, is_former) in drawn {
+    if worn.has(tag) { continue }
+    worn.push(tag)
+    rows.push(
+      if is_former { "P{at},X{at};{tag.text()},{sex},,,,," } else { "{tag.text()},,{sex},,,,," }
+    )
+  }
+
+  at_fault = List.filled_by(lambs.size, at => at).filter(at => {
+    parent = lambs[at].parent
+    parent.stem < 3 and not worn.has(parent) and worn.any(each => each.stem == parent.stem)
+  })
+
+  station = flocks.of(rows.map(row => row[..])) catch e {
+    expect e.problems.map(each => each.line - 2) == at_fault
+    for problem in e.problems {
+      stem = lambs[problem.line - 2].parent.stem
+      expect worn.any(each => each.stem == stem and problem.message.contains("from {each.text()} "))
+    }
+
+    return
+  }
+
+  expect at_fault == []
+  rowless = Set.of(lambs.map(lamb => lamb.parent).filter(parent => not worn.has(parent)))
+  expect station.unlisted_count == rowless.size
+}
