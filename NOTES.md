@@ -1,8 +1,6 @@
 # Notes
 
 ## Open questions about the spec
-2. Are `0123` and `123` the same tag? A spreadsheet may drop the zero. Today they're two animals, so
-   ram `0123` isn't flagged for a ewe by `123`. Joining them would refuse a station that uses both.
 3. Does the station have other words for an unknown parent, such as `N/K` or `Syndicate`? Today each
    is one `unlisted` animal, whose lambs are half siblings. They could join the words below.
 4. Should a birth year in the future be refused? Today any year up to 9999 is accepted.
@@ -25,7 +23,8 @@
    line to mend.
 8. The average that I'm shown is the true average of that ram's pairings with the group, rounded up
    to three decimals and no further, whatever the group's size.
-9. A parent that lists several tags never loads as a new, unrelated animal.
+9. A parent that lists several tags, or that is a row's tag with leading zeros lost or gained, never
+   loads as a new, unrelated animal.
 
 ## Other rules that a user would notice
 - A group is the active ewes of one paddock, the active ewes that a search found, or one ewe.

@@ -37,6 +37,16 @@ A parent with no row becomes an `unlisted` animal. The file is refused instead, 
 line, if that parent:
 - has `;`, `,`, `|` or a line break in it, as `R1;R2` does, and isn't a word for unknown. Give one
   tag or leave it blank.
+- is only digits, spaces aside, and differs only in its leading zeros from a current or former tag in
+  a row, as `123` does from `0123`. Correct the tag or give that parent its own row. If both have
+  rows, they're two animals.
+
+**Those rules miss other mistakes, and that can leave a ram unflagged.** `R1/R2`, `R1 or R2` and `R1?`
+can't be told from a tag such as `21/045`, so each is one unlisted animal, unrelated to R1. So is a
+mistyped tag, or `A123` for `A0123`. If neither `123` nor `0123` has a row, they're two animals.
+
+Look for such parents on the first page, which counts the parents with no row and lists them last.
+Press End to reach them, and Enter and then `o` to see one's lambs.
 
 ## What's proved
 Each of these is about a call that finishes. That it does finish, and doesn't panic, is only tested.

@@ -134,6 +134,7 @@ fn link(rows: [Row]) -> Flock {
   }
 
   // This comes after all the tags are known, since a parent's row may follow its lamb's.
+  numbered = numbered_tags(rows)
   for number, row in rows {
     invariant every at, each in rows { draft.animals[at] == each.animal }
     invariant if draft.problems.is_empty() {
@@ -148,8 +149,8 @@ fn link(rows: [Row]) -> Flock {
     }
 
     draft.parents[number] = Parents {
-      sire: if row.sire is some(tag) { draft.find_parent(row.animal, :sire, tag) } else { none },
-      dam: if row.dam is some(tag) { draft.find_parent(row.animal, :dam, tag) } else { none },
+      sire: draft.find_parent(row.animal, :sire, row.sire, numbered),
+      dam: draft.find_parent(row.animal, :dam, row.dam, numbered),
     }
   }
 
@@ -163,6 +164,29 @@ fn link(rows: [Row]) -> Flock {
   }
 
   draft.into_flock(order, rows.size)
+}
+
+// Returns the rows' tags that are only digits, old and new, by the number that each one is.
+fn numbered_tags(rows: [Row]) -> Map<Text, Text> {
+  var numbered = Map<Text, Text>()
+  for row in rows {
+    for tag in [row.animal.tag] + row.animal.former_tags {
+      if tags.as_number(tag) is some(number) { numbered[number] = tag }
+    }
+  }
+
+  numbered
+}
+
+// Says why a parent that has no row can't be taken for a new animal, and how to mend it.
+fn doubt_about(tag: Str, numbered: Map<Text, Text>) -> Text? {
+  if tags.lists_several(tag) {
+    return "\"{tag}\" lists several tags: give one tag or leave it blank"
+  }
+
+  similar = try numbered.get(try tags.as_number(tag))
+  "{tag} differs from {similar} only in its leading zeros: "
+    + "correct the tag or give that parent its own row"
 }
 
 // Returns the animal that has this tag, or once had it.
@@ -208,10 +232,19 @@ fn Draft.add(edit self, animal: Animal) {
 
 // A parent with no row, such as another stud's ram, is added, since its lambs are still related.
 // One that may stand for other animals is refused, since it would hide their lambs.
-fn Draft.find_parent(edit self, lamb: Animal, role: Role, tag: Str) -> Size? {
-  claim if result is some(number) { number < @animals.size and has_worn(@animals[number], tag) }
+fn Draft.find_parent(
+  edit self,
+  lamb: Animal,
+  role: Role,
+  written: Text?,
+  numbered: Map<Text, Text>,
+) -> Size? {
   claim if @problems.is_empty() {
-    (old @problems).is_empty() and result is some(number) and can_have(@animals[number], role, lamb)
+    (old @problems).is_empty() and is_named(@animals, result, written)
+  }
+
+  claim if @problems.is_empty() and result is some(number) {
+    can_have(@animals[number], role, lamb)
   }
 
   claim (old @animals).is_prefix_of(@animals) and (old @parents).is_prefix_of(@parents)
@@ -219,11 +252,13 @@ fn Draft.find_parent(edit self, lamb: Animal, role: Role, tag: Str) -> Size? {
     @animals[at].status is :unlisted and @parents[at] == Parents {}
   }
 
+  tag = try written
+
   // An unlisted owner doesn't excuse a tag, since "R1 R2" is the same tag as those on two lines.
   owner = @tags.owner(tag)
   has_row = owner is some(number) and @animals[number].status is not :unlisted
-  if not has_row and tags.lists_several(tag) {
-    @report(lamb, "the {role.name} \"{tag}\" lists several tags: give one tag or leave it blank")
+  if not has_row and doubt_about(tag, numbered) is some(doubt) {
+    @report(lamb, "the {role.name} {doubt}")
     return none
   }
 

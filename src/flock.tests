@@ -293,13 +293,12 @@ test "a parent with no row is refused just when it's a row's number with other z
   lambs: Lambs,
 ) {
   (sex, before, after) = each(("ram", "", ","), ("ewe", ",", ""))
-  var rows = lambs.map(lamb => {
+  cells = lambs.map(lamb => {
     tag = lamb.parent.text()
-    spaced: Text = if lamb.is_spaced { "{tag[..1]} {tag[1..]}" } else { tag }
-    "ewe,,{before}\"{respelled(spaced, lamb.changes)}\"{after},,"
+    respelled(if lamb.is_spaced { "{tag[..1]} {tag[1..]}" } else { tag }, lamb.changes)
   })
 
-  for at, edit row in rows { row = "L{at},,{row}" }
+  var rows = List.filled_by(lambs.size, at => "L{at},,ewe,,{before}\"{cells[at]}\"{after},,")
 
   // The parents' rows come after their lambs', and each tag is a current or a former one.
   var worn = List<Padded>()
@@ -311,14 +310,17 @@ test "a parent with no row is refused just when it's a row's number with other z
     )
   }
 
+  // A space that's drawn may be a line break, which makes the cell a list.
+  is_list = cells.map(cell => list_marks.any(mark => unicode.trim(cell).contains(mark)))
   at_fault = List.filled_by(lambs.size, at => at).filter(at => {
     parent = lambs[at].parent
-    parent.stem < 3 and not worn.has(parent) and worn.any(each => each.stem == parent.stem)
+    not worn.has(parent)
+      and (is_list[at] or (parent.stem < 3 and worn.any(each => each.stem == parent.stem)))
   })
 
   station = flocks.of(rows.map(row => row[..])) catch e {
     expect e.problems.map(each => each.line - 2) == at_fault
-    for problem in e.problems {
+    for problem in e.problems.filter(each => not is_list[each.line - 2]) {
       stem = lambs[problem.line - 2].parent.stem
       expect worn.any(each => each.stem == stem and problem.message.contains("from {each.text()} "))
     }

@@ -16,6 +16,12 @@ pub fn lists_several(cell: Str) -> Bool {
   cell.chars.any(char => char is ';' | ',' | '|' | '\n'..='\r' | '\u{85}' | '\u{2028}' | '\u{2029}')
 }
 
+// Returns a tag without its leading zeros, as a spreadsheet would write it, if it's only digits.
+pub fn as_number(tag: Str) -> Text? {
+  digits = key(tag)
+  if digits.bytes.all(byte => byte.is_digit()) { digits.trim_start_chars("0") } else { none }
+}
+
 pub fn Tags.new() -> Tags { Tags {} }
 
 pub fn Tags.owner(self, tag: Str) -> Size? { @owners.get(key(tag)) }
