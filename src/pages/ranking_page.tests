@@ -178,3 +178,14 @@ test "tags that differ in their leading zeros are two animals if both have rows"
     "2 123 25.000% 25.000% OVER LIMIT with 1 ewe 6 of 6 unknown",
   ]
 }
+
+test "sires that aren't known relate nobody, but a numbered syndicate is one animal" {
+  (sire, row) = each(
+    ("N/K", "1 R1 0.000% 0.000% 6 of 6 unknown"),
+    ("n.k.", "1 R1 0.000% 0.000% 6 of 6 unknown"),
+    ("SYNDICATE", "1 R1 0.000% 0.000% 6 of 6 unknown"),
+    ("Syndicate 2", "1 R1 12.500% 12.500% OVER LIMIT with 1 ewe 5 of 6 unknown"),
+  )
+  station = flocks.of(["R1,,ram,2020,{sire},,Rams,active", "E1,,ewe,2023,{sire},,Flat,active"])
+  expect rams_shown(station) == [row]
+}
