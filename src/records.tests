@@ -111,7 +111,20 @@ test "a word for unknown is a gap with any marks, and a numbered one never is" (
   choices: [u8?; 14],
   changes: [Change; 8],
 ) {
-  word = each("", "0", "unknown", "unk", "not known", "not recorded", "none", "nil", "null", "na")
+  word = each(
+    "",
+    "0",
+    "unknown",
+    "unk",
+    "not known",
+    "not recorded",
+    "none",
+    "nil",
+    "null",
+    "na",
+    "nk",
+    "syndicate",
+  )
   gap = "\"{respelled(punctuated(word, choices), changes)}\""
   animal = Animal { tag: "E1", sex: :ewe, status: :active, line: 2 }
   expect read(header + "E1,{punctuated(word, choices)},ewe,{gap},{gap},{gap},,\n")
