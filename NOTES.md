@@ -1,8 +1,6 @@
 # Notes
 
 ## Open questions about the spec
-3. Does the station have other words for an unknown parent, such as `N/K` or `Syndicate`? Today each
-   is one `unlisted` animal, whose lambs are half siblings. They could join the words below.
 4. Should a birth year in the future be refused? Today any year up to 9999 is accepted.
 5. Should rule 2 hold for a line through more than 61 animals? Today it counts as nothing, so it
    doesn't flag a ram even at a limit of 0. Counting it needs larger and slower numbers.
@@ -43,8 +41,8 @@
 - Tags ignore case, every kind of space, such as a tab or a no-break space, and invisible characters.
   Every kind of dash is the same. Former tags may be separated by `;`, `,`, `|` or a line break.
 - A parent is unknown if it's blank, is only zeros, or is one of: unknown, unk, not known, not
-  recorded, none, nil, null, na. That ignores case, spaces, punctuation and symbols, so `?`, `--` and
-  `#N/A` are unknown too. None of those can be a tag.
+  recorded, none, nil, null, na, nk, syndicate. That ignores case, spaces, punctuation and symbols,
+  so `?`, `#N/A` and `N/K` are unknown too. None of those can be a tag, but `Syndicate 2` is one.
 - A parent with no row of its own is still an animal, so its lambs are related. It has the status
   `unlisted`, is never ranked, and comes last in the list, where a mistyped tag can be spotted.
 - Any kind of line break inside a sire or dam makes it a list, but one at either end of the cell is

@@ -37,7 +37,7 @@ const columns: List<Text> = [
 // What people write for "not known". Taken for a tag, one of these would be a shared ancestor. They
 // have no spaces or punctuation, since `known` ignores those.
 const placeholders: List<Text> = [
-  "unknown", "unk", "notknown", "notrecorded", "none", "nil", "null", "na",
+  "unknown", "unk", "notknown", "notrecorded", "none", "nil", "null", "na", "nk", "syndicate",
 ]
 
 const tag_separators = ascii_set(";,|\n")
