@@ -25,4 +25,4 @@ pub fn selected_after(keys: Str) -> Text {
   squeezed(ui.highlighted_text(frame_after(flocks.station(), keys)))
 }
 
-fn squeezed(row: Str) -> Text { row.words().list().join(" ") }
+pub fn squeezed(row: Str) -> Text { row.words().list().join(" ") }

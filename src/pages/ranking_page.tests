@@ -1,3 +1,4 @@
+import extra/tui
 import /src/flocks
 import /src/screens { after, down }
 
@@ -188,4 +189,23 @@ test "sires that aren't known relate nobody, but a numbered syndicate is one ani
   )
   station = flocks.of(["R1,,ram,2020,{sire},,Rams,active", "E1,,ewe,2023,{sire},,Flat,active"])
   expect rams_shown(station) == [row]
+}
+
+fn squeezed_rows(frame: tui.Frame) -> List<Text> {
+  frame.text().replace("┃", "").lines().map(row => screens.squeezed(row))
+}
+
+test "a narrow ranking has its tags, figures and flags whole" {
+  tags = List.filled_by(12, at => "982 0001234560{(at + 1).zero_pad(2)}")
+  rows =
+    tags.map(tag => "{tag},,ram,,,,,") + List.filled_by(120, at => "E{at},,ewe,,{tags[0]},,Flat,")
+  station = flocks.of(rows.map(row => row[..]))
+
+  narrow = squeezed_rows(screens.frame_after(station, "g\r", (60, 24)))
+  expect narrow[2].ends_with("Flagged: 1 of 12")
+  expect narrow[4] == "# Ram Average Worst Flag"
+  expect narrow[5..16] == List.filled_by(11, at => "{at + 1} {tags[at + 1]} 0.000% 0.000%")
+  expect narrow[16] == "12 982 000123456001 25.000% 25.000% OVER LIMIT"
+  expect rams_shown(station).last()
+    == "12 982 000123456001 25.000% 25.000% OVER LIMIT with 120 ewes 6 of 6 unknown"
 }
