@@ -1,6 +1,9 @@
+import extra/term_ui as ui
 import extra/tui
+import /src/app { App, default_limit }
 import /src/flocks
 import /src/screens { after, down }
+import /src/view
 
 test "the groups are the paddocks with active ewes" {
   expect after("g") == ["Choose a group of ewes", "Paddock Ewes", "Hill 1", "River Flat 3"]
@@ -208,4 +211,80 @@ test "a narrow ranking has its tags, figures and flags whole" {
   expect narrow[16] == "12 982 000123456001 25.000% 25.000% OVER LIMIT"
   expect rams_shown(station).last()
     == "12 982 000123456001 25.000% 25.000% OVER LIMIT with 120 ewes 6 of 6 unknown"
+}
+
+type TagWidth = Int where 2 <= it <= 20
+type Daughters = Int where 0 <= it <= 12
+
+// A ram whose pedigree isn't known has no parents, and one whose is has no gaps.
+data Ram { tag_width: TagWidth, daughters: Daughters, is_pedigree_known: Bool }
+
+type Rams = List<Ram> where 1 <= it.size <= 14
+type ScreenWidth = Int where 60 <= it <= 85
+type ScreenHeight = Int where 8 <= it <= 20
+
+fn flock_with(rams: [Ram], filler: Str) -> Flock {
+  var rows: List<Text> = ["S,,ram,,SS,SD,,sold", "D,,ewe,,DS,DD,,sold", "E,,ewe,,,,,"]
+  for at, ram in rams {
+    tag = "R{at.hex(1)}{filler.repeat((ram.tag_width - 2) / tui.display_width(filler))}"
+    rows.push("{tag},,ram,,{if ram.is_pedigree_known { "S,D" } else { "," }},,")
+    for ewe in 0..ram.daughters { rows.push("E{at}-{ewe},,ewe,,{tag},,,") }
+  }
+
+  flocks.of(rows.map(row => row[..]))
+}
+
+// Takes the table from a screen that has room for all of it, and leaves out no more than it must
+// for each row to fit in this many cells.
+fn rows_that_fit(wide: tui.Frame, room: Int) -> List<Text> {
+  whole = wide.text().lines()[4..].filter(row => row.starts_with(" ") and not row.is_blank())
+  without_gaps = whole.map(row => {
+    List
+        .filled_by(7, count => "{count} of 6 unknown")
+        .filter_map(gaps => row.strip_suffix(gaps))
+        .first()
+      else row.trim_suffix("Gaps")
+  })
+
+  without_count = without_gaps.map(row => row.cut_text(" with ").0)
+  fitting = [whole, without_gaps, without_count].first_where(rows => {
+    rows.all(row => tui.display_width(row[1..].trim_end()) <= room)
+  }) else panic("the tags are too long")
+
+  fitting.map(row => screens.squeezed(row))
+}
+
+test "any ranking leaves out just what has no room, and cuts nothing short" (
+  rams: Rams,
+  is_double_width: Bool,
+  steps: [(ScreenWidth, ScreenHeight, Bool); 3],
+) {
+  station = flock_with(rams, if is_double_width { "７" } else { "7" })
+  var app = App.new(station, default_limit), session = ui.Session.new((80, 24))
+  session.send_keys("g\r")
+
+  // The page stays open while the screen's size and the limit change.
+  for (width, height, has_flags) in steps {
+    set_limit = if has_flags { "l5\r" } else { "l30\r" }
+    session.resize((width, height))
+    session.send_keys("{set_limit}\x1b[H")
+    wide = screens.frame_after(station, "{set_limit}g\r", (120, 24))
+    for place in 1..=rams.size {
+      frame = session.render((edit provider) => with ui.View = edit provider {
+        view.show(edit app, station)
+      })
+
+      session.send_keys(down)
+
+      // The page has a margin on each side.
+      room = width - 2 - if frame.text().contains("┃") { 1 } else { 0 }
+      (expected, shown) = (rows_that_fit(wide, room), squeezed_rows(frame))
+      expect shown[4] == expected[0] and shown.has(expected[place])
+
+      summary = squeezed_rows(wide)[2]
+      flagged = if has_flags { rams.count(ram => ram.daughters > 0) } else { 0 }
+      expect shown[2].ends_with("Flagged: {flagged} of {rams.size}")
+      expect shown[2] == summary or summary.size > width - 2
+    }
+  }
 }
