@@ -59,3 +59,7 @@
   file has no other problems.
 - If the tags are too long for the screen, a list of animals drops its Was, Dam and Sire columns, in
   that order. The animal's own page still has them.
+- From 60 columns up, with tags up to 20 cells wide, a ranking shows each ram's tag, both figures, any
+  `OVER LIMIT` and the number of flagged rams, all whole. If any ram's row has no room, even one that's
+  scrolled out of sight, it drops the Gaps column, and then the flag's count of ewes. The words before
+  the number of flagged rams are shortened if they must be.

@@ -32,7 +32,7 @@ pub fn RamPage.show(edit self, station: Flock, limit: Percent) -> Link? {
       0 => ui.label(station.animals[pairing.ewe].tag, style: style)
       1 => ui.label(chance.text(pairing.inbreeding), style: style, align: :right)
       2 => ui.label(if is_over { "OVER LIMIT" } else { "" }, style: style)
-      else => widgets.gaps(station, pairing.ewe)
+      else => ui.label(widgets.gaps_text(station, pairing.ewe), style: widgets.gap_style)
     }
   })
 

@@ -1,5 +1,6 @@
 // The available rams, ranked for one group of ewes.
 import extra/term_ui as ui
+import extra/tui
 import /src/app { Link }
 import /src/chance { Percent }
 import /src/flock { Flock }
@@ -12,8 +13,15 @@ pub type RankingPage {
   // The limit that `rams` was worked out with.
   limit: Percent,
   rams: Frozen<List<Candidate>>,
+  widths: Widths,
   selected: Size = 0,
 }
+
+// The cells that the table needs for all the rams, and not just those on the screen. `before_flag`
+// is for the first four columns, with a space after each.
+data Widths { before_flag: Int, flag: Int, gaps: Int }
+
+const flag_words = "OVER LIMIT"
 
 table Column | title: Str | align: ui.Align {
   place      | "#"        | :right
@@ -26,13 +34,14 @@ table Column | title: Str | align: ui.Align {
 
 pub fn RankingPage.new(station: Flock, take group: Group, limit: Percent) -> RankingPage {
   rams = Frozen.of(ranking.rank(station, group.ewes, limit))
-  RankingPage { group: Frozen.of(group), limit, rams }
+  RankingPage { group: Frozen.of(group), limit, widths: Widths(station, rams.value), rams }
 }
 
 pub fn RankingPage.show(edit self, station: Flock, limit: Percent) -> Link? {
   // The order doesn't depend on the limit, so the same ram stays selected.
   if limit != @limit {
     (@limit, @rams) = (limit, Frozen.of(ranking.rank(station, @group.ewes, limit)))
+    @widths = Widths(station, @rams.value)
   }
 
   ewes = @group.ewes.size.with_noun("ewe", "ewes")
@@ -42,22 +51,20 @@ pub fn RankingPage.show(edit self, station: Flock, limit: Percent) -> Link? {
     return none
   }
 
-  flagged = @rams.count(ram => ram.is_flagged())
-  ui.label("Ranked by their lambs' average inbreeding. Flagged: {flagged} of {@rams.size}")
+  flagged = "Flagged: {@rams.count(ram => ram.is_flagged())} of {@rams.size}"
+  ui.with_size(height: :fixed(1), (width, _) => {
+    summary = "Ranked by their lambs' average inbreeding. {flagged}"
+    ui.label(
+      if summary.size <= width { summary } else { "Ranked by average inbreeding. {flagged}" }
+    )
+  })
+
   with_gaps = @group.ewes.count(ewe => station.kinship.pedigree.gaps(ewe) > 0)
   if with_gaps > 0 {
     ui.label("Ewes with an unknown parent or grandparent: {with_gaps}", style: widgets.gap_style)
   }
 
-  columns = Column.all.map(each => ui.TableColumn {
-    title: each.title,
-    width: if each is :gaps { :fill } else { :fit },
-    align: each.align,
-  })
-
-  @selected = ui.table_list("rams", columns, @rams.size, @selected, (row, column) => {
-    Column.all[column].show(station, row + 1, @rams[row])
-  })
+  ui.with_size((width, _) => @show_table(station, width))
 
   ram = @rams[@selected].ram
   if ui.is_pressed(:enter, help: "his pairings") { return :ram(ram, @group.value) }
@@ -65,16 +72,65 @@ pub fn RankingPage.show(edit self, station: Flock, limit: Percent) -> Link? {
   none
 }
 
-fn Column.show(self, station: Flock, place: Int, candidate: Candidate) {
-  over = candidate.ewes_over_limit.with_noun("ewe", "ewes")
-  text: Text = match self {
+// Electronic tags differ only in their last digits, so on a narrow screen, this leaves out the Gaps
+// column, and then the flag's count of ewes, in preference to cutting anything short.
+fn RankingPage.show_table(edit self, station: Flock, width: Size) {
+  // The table keeps one cell for its scroll bar, even if that isn't shown.
+  room = width - 1 - @widths.before_flag
+  has_gaps = @widths.flag + 1 + @widths.gaps <= room
+  has_count = @widths.flag <= room
+
+  // A column that's fitted never narrows by itself, even if its flags have since been shortened.
+  widest_flag: Size = if has_gaps { room - 1 - @widths.gaps } else { max(room, flag_words.size) }
+  shown = Column.all.filter(each => has_gaps or each is not :gaps)
+  columns = shown.map(each => ui.TableColumn {
+    title: each.title,
+    width: match each {
+      :flag => :at_most(widest_flag)
+      :gaps => :fill
+      else => :fit
+    },
+    align: each.align,
+  })
+
+  @selected = ui.table_list("rams", columns, @rams.size, @selected, (row, at) => {
+    (column, candidate) = (shown[at], @rams[row])
+    style = if column is :gaps {
+      widgets.gap_style
+    } else {
+      widgets.flagged_if(candidate.is_flagged())
+    }
+
+    ui.label(column.cell(station, row + 1, candidate, has_count), style: style, align: column.align)
+  })
+}
+
+fn Widths.new(station: Flock, rams: [Candidate]) -> Widths {
+  Widths {
+    before_flag: [Column.place, :ram, :average, :worst].sum(each => each.width(station, rams) + 1),
+    flag: Column.flag.width(station, rams),
+    gaps: Column.gaps.width(station, rams),
+  }
+}
+
+fn Column.width(self, station: Flock, rams: [Candidate]) -> Int {
+  var widest = @title.size
+  for row, candidate in rams {
+    widest = max(widest, tui.display_width(@cell(station, row + 1, candidate, has_count: true)))
+  }
+
+  widest
+}
+
+fn Column.cell(self, station: Flock, place: Int, candidate: Candidate, has_count: Bool) -> Text {
+  match self {
     :place => "{place}"
     :ram => station.animals[candidate.ram].tag
     :average => "{candidate.average}%"
     :worst => chance.text(candidate.worst)
-    :flag => if candidate.is_flagged() { "OVER LIMIT with {over}" } else { "" }
-    :gaps => return widgets.gaps(station, candidate.ram)
+    :flag if not candidate.is_flagged() => ""
+    :flag if not has_count => flag_words
+    :flag => "{flag_words} with {candidate.ewes_over_limit.with_noun("ewe", "ewes")}"
+    :gaps => widgets.gaps_text(station, candidate.ram)
   }
-
-  ui.label(text, style: widgets.flagged_if(candidate.is_flagged()), align: @align)
 }

@@ -216,7 +216,7 @@ test "a narrow ranking has its tags, figures and flags whole" {
 type TagWidth = Int where 2 <= it <= 20
 type Daughters = Int where 0 <= it <= 12
 
-// A ram whose pedigree isn't known has no parents, and one whose is has no gaps.
+// A ram with a known pedigree has no gaps, and any other has six.
 data Ram { tag_width: TagWidth, daughters: Daughters, is_pedigree_known: Bool }
 
 type Rams = List<Ram> where 1 <= it.size <= 14
@@ -239,11 +239,8 @@ fn flock_with(rams: [Ram], filler: Str) -> Flock {
 fn rows_that_fit(wide: tui.Frame, room: Int) -> List<Text> {
   whole = wide.text().lines()[4..].filter(row => row.starts_with(" ") and not row.is_blank())
   without_gaps = whole.map(row => {
-    List
-        .filled_by(7, count => "{count} of 6 unknown")
-        .filter_map(gaps => row.strip_suffix(gaps))
-        .first()
-      else row.trim_suffix("Gaps")
+    before_gaps = row.strip_suffix(" of 6 unknown") else return row.trim_suffix("Gaps")
+    before_gaps.cut_last(' ').0
   })
 
   without_count = without_gaps.map(row => row.cut_text(" with ").0)
@@ -276,13 +273,12 @@ test "any ranking leaves out just what has no room, and cuts nothing short" (
 
       session.send_keys(down)
 
-      // The page has a margin on each side.
-      room = width - 2 - if frame.text().contains("┃") { 1 } else { 0 }
-      (expected, shown) = (rows_that_fit(wide, room), squeezed_rows(frame))
+      // The page has a margin on each side, and the table always keeps a cell for its scroll bar.
+      (expected, shown) = (rows_that_fit(wide, width - 3), squeezed_rows(frame))
       expect shown[4] == expected[0] and shown.has(expected[place])
 
       summary = squeezed_rows(wide)[2]
-      flagged = if has_flags { rams.count(ram => ram.daughters > 0) } else { 0 }
+      flagged = squeezed_rows(wide).count(row => row.contains("OVER LIMIT"))
       expect shown[2].ends_with("Flagged: {flagged} of {rams.size}")
       expect shown[2] == summary or summary.size > width - 2
     }

@@ -26,9 +26,9 @@ pub fn flagged_if(is_flagged: Bool) -> Style {
 
 // Says how many of an animal's parents and grandparents are unknown, since its figures may then be
 // too low.
-pub fn gaps(station: Flock, id: Id) {
+pub fn gaps_text(station: Flock, id: Id) -> Text {
   count = station.kinship.pedigree.gaps(id)
-  ui.label(if count == 0 { "" } else { "{count} of 6 unknown" }, style: gap_style)
+  if count == 0 { "" } else { "{count} of 6 unknown" }
 }
 
 // Draws a table with a row for each animal, and returns the row that's selected.
