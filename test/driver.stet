@@ -38,6 +38,18 @@ pub fn Driver.press(edit self, keys: Str) {
 
 pub fn Driver.text(self) -> Text { @screen.frame(0).text() }
 
+// Returns how many bytes of memory the program is using now.
+pub fn Driver.memory(self) -> Int {
+  status = io.read_text("/proc/{Exec.pid(@child)}/status")
+  for line in status.lines() {
+    if line.words().list() is ["VmRSS:", size, "kB"] and size.to_int() is some(kb) {
+      return kb * 1024
+    }
+  }
+
+  panic("its memory isn't in {status}")
+}
+
 pub fn Driver.wait_for(edit self, text: Str) {
   while not @text().contains(text) {
     output = @next_output() catch _ { none }

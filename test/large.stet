@@ -1,5 +1,5 @@
-// Runs the built program on thirty years of a 10,000-ewe station's lambs, and checks one pairing
-// against the textbook's recursion.
+// Runs the built program on thirty years of a 10,000-ewe station's lambs, and checks the memory
+// that new searches take, and one pairing against the textbook's recursion.
 import random
 import ./driver
 
@@ -55,10 +55,23 @@ fn number_of(tag: Str) -> Int {
   tag.trim_prefix("T").to_int() else panic("{tag} isn't a tag")
 }
 
+// Each f opens another search, and the earlier ones are kept for Esc to go back to.
+fn check_new_searches(edit flock: driver.Driver) {
+  before = flock.memory()
+
+  // The dialog shows that every key before it has been read.
+  flock.press("f".repeat(300) + "l")
+  flock.wait_for("Inbreeding limit")
+  added = flock.memory() - before
+  if added >= 50_000_000 { panic("300 new searches took {added / 1_000_000} MB") }
+  flock.press("\r")
+}
+
 fn main() {
   parents = breed()
   driver.run(to_csv(parents), (edit flock) => {
     flock.wait_for("300,000 of 300,000 animals")
+    check_new_searches(edit flock)
     flock.press("told290000\r\r")
     flock.wait_for("T290000 (was old290000)")
     flock.press("g\r")

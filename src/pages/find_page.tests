@@ -1,3 +1,4 @@
+import sim
 import unicode
 import /src/flocks
 import /src/screens { after, down, escape, selected_after }
@@ -75,4 +76,15 @@ test "a list shows a tag whole or not at all, and the animal's page has them all
   // The heading may wrap partway through a tag.
   page = screens.frame_after(station, "\r", (width, 24)).text().words().list().join("")
   expect ([tag, sire, dam] + former).all(each => page.contains(each))
+}
+
+fn bytes_for_new_search(flock_size: Size) -> Int {
+  rows = List.filled_by(flock_size, at => "E{at},,ewe,,,,,")
+  station = flocks.of(rows.map(row => row[..]))
+  sim.bytes_allocated(() => { _ = FindPage(station) })
+}
+
+// test/large.stet measures the built program too.
+test "a new search takes no more memory for a larger flock" {
+  expect bytes_for_new_search(2_000) == bytes_for_new_search(1)
 }
