@@ -19,7 +19,8 @@ be over the limit, which starts at 6.25%.
 | A ranking, or a ram's pairings | `a` opens the selected animal's family |
 
 An unknown parent is shown as `?` and counts as unrelated, so a figure can be too low. The Gaps
-column says how many of an animal's six parents and grandparents are unknown.
+column says how many of an animal's six parents and grandparents are unknown. A ranking leaves it out
+if the screen is too narrow.
 
 ## The records
 A CSV file in UTF-8, with these eight columns in any order. Other columns are ignored.
@@ -81,6 +82,8 @@ that's longer than that. src/textbook.stet has the definition that they're held 
 **The records.** These start from the rows as they were read, and are about a file that's accepted.
 - Each row is one animal, and its sire and dam are the animals that have, or once had, the tags in
   that row. An unknown parent stays a gap. Any other animal is `unlisted`, and has no parents.
+- A sire or dam that isn't the tag of a row is never a list of tags, and is never the same number as
+  a row's tag, old or new. Telling a list or a number from other tags is only tested.
 - No tag, old or new, belongs to two animals. A search for just that tag has its animal first, and no
   search has an animal twice.
 - No sire is a ewe, every dam is, and no lamb was born in an earlier year than any of its ancestors.
@@ -105,7 +108,8 @@ that's longer than that. src/textbook.stet has the definition that they're held 
   count as the same tag or the same paddock.
 - Searching by year or by part of a tag or a paddock, and the names and order of the groups.
 - All the screens and keys. That includes printing the figures, and each page using the group, the
-  ram and the limit that were chosen.
+  ram and the limit that were chosen, and what a narrow ranking leaves out.
+- That a new search takes little memory. On 300,000 records, 300 of them add less than 50 MB.
 
 On 300,000 records over 30 years, with 2,000 sires, loading takes under 2 seconds and 300 MB, and
 ranking 280 rams or opening a pairing about a quarter of a second. These take longer:

@@ -93,6 +93,11 @@ spec fn can_have(parent: Animal, role: Role, lamb: Animal) -> Bool {
 pub fn Flock.read(text: Str) -> Flock {
   claim if succeeds and records.read(text) returns rows { result.is_made_of(rows) }
   claim if succeeds { births.are_in_order(result.animals, result.kinship.pedigree) }
+  claim if succeeds and records.read(text) returns rows {
+    every row in rows {
+      hides_no_parent(rows, row.sire) and hides_no_parent(rows, row.dam)
+    }
+  }
 
   station = link(records.read(text))
   problems = births.problems(station.animals, station.kinship.pedigree)
@@ -123,8 +128,25 @@ spec fn is_named(animals: [Animal], parent: Id?, written: Text?) -> Bool {
   parent is some(id) and id < animals.size and has_worn(animals[id], tag)
 }
 
+// Either this is the tag of a row, or it's one tag, and not a row's number with other zeros.
+spec fn hides_no_parent(rows: [Row], written: Text?) -> Bool {
+  tag = written else return true
+  (any row in rows { has_worn(row.animal, tag) })
+    or (not tags.lists_several(tag) and every row in rows { not has_number(row.animal, tag) })
+}
+
+spec fn has_number(animal: Animal, tag: Str) -> Bool {
+  tags.as_number(tag) is some(number)
+    and any worn in all_tags(animal) { tags.as_number(worn) == some(number) }
+}
+
 fn link(rows: [Row]) -> Flock {
   claim if succeeds { result.is_made_of(rows) }
+  claim if succeeds {
+    every row in rows {
+      hides_no_parent(rows, row.sire) and hides_no_parent(rows, row.dam)
+    }
+  }
 
   var draft = Draft {}
   for number, row in rows {
@@ -141,6 +163,12 @@ fn link(rows: [Row]) -> Flock {
       every done in 0..number {
         are_named(draft.animals, draft.parents[done], rows[done])
           and are_possible(draft.animals, rows[done].animal, draft.parents[done])
+      }
+    }
+
+    invariant if draft.problems.is_empty() {
+      every done in 0..number {
+        hides_no_parent(rows, rows[done].sire) and hides_no_parent(rows, rows[done].dam)
       }
     }
 
@@ -168,6 +196,12 @@ fn link(rows: [Row]) -> Flock {
 
 // Returns the rows' tags that are only digits, old and new, by the number that each one is.
 fn numbered_tags(rows: [Row]) -> Map<Text, Text> {
+  claim every row in rows {
+    every tag in all_tags(row.animal) {
+      if tags.as_number(tag) is some(number) { result.has(number) }
+    }
+  }
+
   var numbered = Map<Text, Text>()
   for row in rows {
     for tag in [row.animal.tag] + row.animal.former_tags {
@@ -245,6 +279,13 @@ fn Draft.find_parent(
 
   claim if @problems.is_empty() and result is some(number) {
     can_have(@animals[number], role, lamb)
+  }
+
+  claim if written is some(tag)
+      and result is some(number)
+      and @animals[number].status is :unlisted {
+    not tags.lists_several(tag)
+      and not (tags.as_number(tag) is some(digits) and numbered.has(digits))
   }
 
   claim (old @animals).is_prefix_of(@animals) and (old @parents).is_prefix_of(@parents)
