@@ -1,17 +1,13 @@
 # Notes
 
 ## Open questions about the spec
-4. Should a birth year in the future be refused? Today any year up to 9999 is accepted.
-5. Should rule 2 hold for a line through more than 61 animals? Today it counts as nothing, so it
-   doesn't flag a ram even at a limit of 0. Counting it needs larger and slower numbers.
-6. Will thousands of rams ever be active at once, as they are if `status` is left blank? Today no key
-   is answered until they're all ranked, not even Ctrl-C. README.md has the times. The ranking could
-   show its progress and be canceled instead.
+None.
 
 ## Rules that must always hold
 1. A ram who is over my limit with even one ewe is flagged, however good his average, and no other
    ram is.
-2. A lamb's inbreeding counts every recorded line of descent, and the ancestors' own inbreeding.
+2. A lamb's inbreeding counts every recorded line of descent, and the ancestors' own inbreeding. The
+   one exception is a line through more than 61 animals, which counts as nothing.
 3. Every available ram is ranked once, and no other animal is. Of two rams, the one with the lower
    true average comes first, even when both show the same figure.
 4. The shared ancestors of a pairing account for all of its inbreeding.
@@ -31,10 +27,12 @@
 - The limit starts at 6.25%, and a pairing exactly at the limit isn't over it.
 - A flagged ram keeps his place in the ranking. Rams with the same true average go by the worst
   pairing, then the file's order.
+- A ranking shows no progress and can't be canceled, so no key is answered until it's done.
 - Percentages have three decimals and are rounded up, so the shares shown for a pairing can add up
   to a little more than its figure. A limit has at most three decimals, and isn't saved.
 - Beyond 30 generations of ancestors, figures are rounded far below what's shown. A line through
-  more than 61 animals is too faint to count, so its ancestor can be listed with 0.000%.
+  more than 61 animals is too faint to count, so its ancestor can be listed with 0.000%, and it
+  flags no ram even at a limit of 0.
 - A shared ancestor is listed only if two separate lines first meet there. Half siblings list their
   sire, and not his parents. His own inbreeding is part of his share.
 - A pairing's lines of descent are cut short if they'd leave no room to list three ancestors.
@@ -46,11 +44,13 @@
 - A parent with no row of its own is still an animal, so its lambs are related. It has the status
   `unlisted`, is never ranked, and comes last in the list, where a mistyped tag can be spotted.
 - Any kind of line break inside a sire or dam makes it a list, but one at either end of the cell is
-  ignored, as a space is.
+  ignored, as a space is. So is one inside a row's tag: `R1` and `R2` on two lines mean `R1R2`, if
+  that has a row.
 - Two animals that share one parent are half siblings even if the other parent is unknown.
 - The whole file is refused, with exit code 1, for a row that can't be read, a tag on two animals, a
   female sire or a male dam, a lamb born in an earlier year than any of its ancestors, or a loop of
   ancestors. A wether may be a sire. `sex` may also be f, female, m or male.
+- A birth year may be in the future.
 - A search matches any part of a tag or a paddock, and the start of a year. An exact tag comes
   first, and the rest are in the file's order.
 - Paddock names are compared as tags are, except that a space between two words counts, whatever its
@@ -63,3 +63,4 @@
   `OVER LIMIT` and the number of flagged rams, all whole. If any ram's row has no room, even one that's
   scrolled out of sight, it drops the Gaps column, and then the flag's count of ewes. The words before
   the number of flagged rams are shortened if they must be.
+- Starting a new search takes little memory, whatever the flock's size.
