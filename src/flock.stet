@@ -273,6 +273,7 @@ fn Draft.find_parent(
   written: Text?,
   numbered: Map<Text, Text>,
 ) -> Size? {
+  claim if result is not none { is_named(@animals, result, written) }
   claim if @problems.is_empty() {
     (old @problems).is_empty() and is_named(@animals, result, written)
   }
