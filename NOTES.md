@@ -44,8 +44,7 @@ None.
 - A parent with no row of its own is still an animal, so its lambs are related. It has the status
   `unlisted`, is never ranked, and comes last in the list, where a mistyped tag can be spotted.
 - Any kind of line break inside a sire or dam makes it a list, but one at either end of the cell is
-  ignored, as a space is. So is one inside a row's tag: `R1` and `R2` on two lines mean `R1R2`, if
-  that has a row.
+  ignored, as a space is.
 - Two animals that share one parent are half siblings even if the other parent is unknown.
 - The whole file is refused, with exit code 1, for a row that can't be read, a tag on two animals, a
   female sire or a male dam, a lamb born in an earlier year than any of its ancestors, or a loop of

@@ -49,6 +49,9 @@ mistyped tag, or `A123` for `A0123`. If neither `123` nor `0123` has a row, they
 Look for such parents on the first page, which counts the parents with no row and lists them last.
 Press End to reach them, and Enter and then `o` to see one's lambs.
 
+One such mistake isn't in that list. A tag's spaces and line breaks are ignored, so `1` and `2` on two
+lines of a cell mean the animal `12`, if it has a row. That lamb is shown among 12's offspring.
+
 ## What's proved
 Each of these is about a call that finishes. That it does finish, and doesn't panic, is only tested.
 
