@@ -1,7 +1,10 @@
 # Notes
 
 ## Open questions about the spec
-None.
+- Does a mob's count of ewes "out" include those that are held? For now it doesn't: a ewe who leaves
+  is counted under Out or under Held, and never both.
+- Should `q` ask if only the limit has changed since the plan was saved? For now it doesn't, as the
+  ticket says, though the saved drafts are then those of the old limit, which the file doesn't name.
 
 ## Rules that must always hold
 1. A ram who is over my limit with even one ewe is flagged, however good his average, and no other
@@ -19,6 +22,10 @@ None.
    to three decimals and no further, whatever the group's size.
 9. A parent that lists several tags, or that is a row's tag with leading zeros lost or gained, never
    loads as a new, unrelated animal.
+10. No ewe runs with a ram who is over my limit with her, and none is held while a mob with rams suits
+    her.
+11. Every active ewe is in exactly one mob or held, and no ram is in two mobs.
+12. A saved plan opens with the same rams in the same mobs, and my records never change.
 
 ## Other rules that a user would notice
 - A group is the active ewes of one paddock, the active ewes that a search found, or one ewe.
@@ -59,7 +66,37 @@ None.
 - If the tags are too long for the screen, a list of animals drops its Was, Dam and Sire columns, in
   that order. The animal's own page still has them.
 - From 60 columns up, with tags up to 20 cells wide, a ranking shows each ram's tag, both figures, any
-  `OVER LIMIT` and the number of flagged rams, all whole. If any ram's row has no room, even one that's
-  scrolled out of sight, it drops the Gaps column, and then the flag's count of ewes. The words before
-  the number of flagged rams are shortened if they must be.
+  `OVER LIMIT`, his mark in the plan and the number of flagged rams, all whole. If any ram's row has no
+  room, even one that's scrolled out of sight, it drops the Gaps column, and then the flag's count of
+  ewes. The words before the number of flagged rams are shortened if they must be.
 - Starting a new search takes little memory, whatever the flock's size.
+
+### The mating plan
+- The mobs are the `g` page's groups, in its order. A mob suits a ewe if none of its rams is over the
+  limit with her.
+- `j` in a mob's ranking joins any ram to it, even one who's flagged or in another mob, or frees him if
+  he's there. A ranking's figures, order and flags ignore the plan. A ranking for a search or one ewe
+  has no `j` and no marks, even if it has just one mob's ewes.
+- A ewe stays if her own mob suits her. The others are taken in the records' order, across all mobs.
+  Each goes to the mob with the fewest ewes per ram, of those that have rams and suit her, counting all
+  who stay and those drafted so far. Ties go by mob order. If there's none, she's held.
+- Every page follows each change of rams or limit, even one that Esc goes back to.
+- A mob's average is the true one of all its rams with all its ewes after drafting, rounded up as in a
+  ranking. Ewes per ram is shown to the nearest tenth.
+- A mob's list has its rams, and the ewes that leave it, in the records' order. If two rams are equally
+  bad for a ewe, the earlier one in the records is shown as her worst.
+- `s` moves no placed ram. Each new place goes to the mob with the fewest rams per ewe before drafting,
+  then the larger mob, then by mob order, until each has a ram per 50 ewes or the rams run out. No swap
+  of two rams that were free, even with one who's still free, would let more ewes stay. The same start
+  gives the same suggestion.
+- A saved plan has `join` rows by the mob joined, and then `draft` and `hold` rows together, by the mob
+  left. Within a mob they're in the records' order. Tags are current, and lines end in LF.
+- The "No paddock" mob is blank in a plan, so a join with a blank `to` is to that mob, if there is one.
+- A plan's tags and paddocks are matched as in the records. Its header and actions ignore case and
+  spaces around them, and blank rows are skipped.
+- A plan is refused, with exit code 1 and each line, for another header or action, a joined tag that
+  isn't an active ram's, a ram joined twice, even to one mob, a join to no mob, or a row that isn't four
+  cells of CSV. A file with nothing in it has no header, so it's refused too.
+- A failed save says why, leaves the old file whole, and doesn't count as saved.
+- `q` asks first if the rams' places differ from those last loaded or saved, or, with no plan file, if
+  any ram is placed. Ctrl-C doesn't ask.
