@@ -8,6 +8,7 @@ import ./pages/pairing_page { PairingPage }
 import ./pages/ram_page { RamPage }
 import ./pages/ranking_page { RankingPage }
 import ./pedigree { Id }
+import ./plan { Mob, Plan }
 import ./ranking { Pairing }
 import ./search { Group }
 
@@ -23,7 +24,14 @@ pub type Page =
   | pairing(PairingPage)
 
 // What a page can lead to.
-pub type Link = find | animal(Id) | groups | ranking(Group) | ram(Id, Group) | pairing(Id, Pairing)
+pub type Link =
+  | find
+  | animal(Id)
+  | groups
+  | ranking(Group)
+  | mob_ranking(Mob)
+  | ram(Id, Group)
+  | pairing(Id, Pairing)
 
 pub data LimitForm { typed: Text = "", was_refused: Bool = false }
 
@@ -31,20 +39,22 @@ pub type App {
   pub page: Page,
   pub readonly earlier: List<Page> = [],
   pub limit: Percent,
+  pub plan: Plan,
   // This is open while the manager is typing a new limit.
   pub limit_form: LimitForm? = none,
 }
 
 pub fn App.new(station: Flock, limit: Percent) -> App {
-  App { page: :find(FindPage(station)), limit }
+  App { page: :find(FindPage(station)), limit, plan: Plan(station) }
 }
 
 pub fn App.open(edit self, station: Flock, link: Link) {
   page: Page = match link {
     :find => :find(FindPage(station))
     :animal(id) => :animal(AnimalPage(station, id))
-    :groups => :groups(GroupsPage(station))
+    :groups => :groups(GroupsPage(@plan))
     :ranking(group) => :ranking(RankingPage(station, group, @limit))
+    :mob_ranking(mob) => :ranking(RankingPage(station, @plan.mobs[mob], @limit, mob))
     :ram(ram, group) => :ram(RamPage(station, ram, group))
     :pairing(ram, pairing) => :pairing(PairingPage(station, ram, pairing))
   }

@@ -26,3 +26,20 @@ pub const station_rows: List<Text> = [
 ]
 
 pub fn station() -> Flock { of(station_rows.map(row => row[..])) }
+
+// The station that the tests of the mating plan use. Its mobs are Flat, Hill and Top.
+pub const three_mobs_rows: List<Text> = [
+  "R1,Y9,ram,2020,,,Rams,active",
+  "R2,,ram,2020,,,Rams,active",
+  "R3,,ram,2020,,,Rams,active",
+  "R4,,ram,2019,,,,sold",
+  "E1,,ewe,2023,R1,,Flat,active",
+  "E2,,ewe,2023,R1,,Flat,active",
+  "E3,,ewe,2023,R2,,Flat,active",
+  "E4,,ewe,2023,R2,,Hill,active",
+  "E5,,ewe,2023,R3,,Hill,active",
+  "E6,,ewe,2025,R3,E1,Top,active",
+  "E7,,ewe,2025,,,Top,active",
+]
+
+pub fn three_mobs() -> Flock { of(three_mobs_rows.map(row => row[..])) }

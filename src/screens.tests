@@ -26,3 +26,10 @@ pub fn selected_after(keys: Str) -> Text {
 }
 
 pub fn squeezed(row: Str) -> Text { row.words().list().join(" ") }
+
+// These keys press j on one ram in one ranking of `flocks.three_mobs`.
+pub const r1_in_flat = "g\r{down}{down}j"
+pub const r2_in_flat = "g\r{down}j"
+pub const r2_in_hill = "g{down}\r{down}j"
+pub const r3_in_top = "g{down}{down}\r{down}{down}j"
+pub const a_ram_in_each = "{r1_in_flat}{r2_in_hill}{r3_in_top}"

@@ -21,7 +21,7 @@ pub fn show(edit app: App, station: Flock) {
       :find(page) => page.show(station)
       :animal(page) => page.show(station)
       :groups(page) => page.show()
-      :ranking(page) => page.show(station, app.limit)
+      :ranking(page) => page.show(station, app.limit, edit app.plan)
       :ram(page) => page.show(station, app.limit)
       :pairing(page) => page.show(station, app.limit)
     }

@@ -1,7 +1,7 @@
 // The groups of ewes to choose from, with one for each paddock.
 import extra/term_ui as ui
 import /src/app { Link }
-import /src/flock { Flock }
+import /src/plan { Plan }
 import /src/search { Group }
 import ./widgets
 
@@ -13,9 +13,7 @@ const columns = [
   ui.TableColumn { title: "" },
 ]
 
-pub fn GroupsPage.new(station: Flock) -> GroupsPage {
-  GroupsPage { groups: Frozen.of(search.paddock_groups(station)) }
-}
+pub fn GroupsPage.new(mating: Plan) -> GroupsPage { GroupsPage { groups: mating.mobs } }
 
 pub fn GroupsPage.show(edit self) -> Link? {
   ui.label("Choose a group of ewes", style: widgets.heading)
@@ -29,5 +27,5 @@ pub fn GroupsPage.show(edit self) -> Link? {
     if column == 1 { ui.label("{@groups[row].ewes.size}", align: :right) }
   })
 
-  if ui.is_pressed(:enter, help: "rank the rams") { :ranking(@groups[@selected]) } else { none }
+  if ui.is_pressed(:enter, help: "rank the rams") { :mob_ranking(@selected) } else { none }
 }

@@ -2,7 +2,7 @@ import extra/term_ui as ui
 import extra/tui
 import /src/app { App, default_limit }
 import /src/flocks
-import /src/screens { after, down }
+import /src/screens { a_ram_in_each, after, down, escape, r1_in_flat, r2_in_flat, r2_in_hill }
 import /src/view
 
 test "the groups are the paddocks with active ewes" {
@@ -18,6 +18,7 @@ test "choosing a group ranks the rams, and flags one whose average is good" {
     "1 R3 0.000% 0.000% 6 of 6 unknown",
     "2 R1 4.167% 12.500% OVER LIMIT with 1 ewe 5 of 6 unknown",
     "3 R2 6.250% 6.250% 5 of 6 unknown",
+    "R3 is free (* this mob, + another)",
   ]
 }
 
@@ -70,7 +71,8 @@ fn two_lines(ewes: [Ewe]) -> Flock {
 
 // Returns the rams' rows in the ranking for the first paddock, after these keys.
 fn rams_shown(station: Flock, keys: Str = "") -> List<Text> {
-  copy after("{keys}g\r", station)[4..]
+  rows = after("{keys}g\r", station)
+  copy rows[4..rows.size - 1]
 }
 
 test "the lower average comes first, however little lower it is" {
@@ -154,8 +156,8 @@ test "rams that show the same average go by their true ones" {
 test "a ram is flagged for a ewe whose paddock is spaced differently" {
   paddock = each("River  Flat", "River\u{a0}Flat")
   station = flocks.of(["R1,,ram,,,,,", "E1,,ewe,,,,River Flat,", "E2,,ewe,,R1,,{paddock},"])
-  expect after(each("g\r", "priver flat\rr"), station)[4..]
-    == ["1 R1 12.500% 25.000% OVER LIMIT with 1 ewe 6 of 6 unknown"]
+  expected: List<Text> = ["1 R1 12.500% 25.000% OVER LIMIT with 1 ewe 6 of 6 unknown"]
+  expect rams_shown(station) == expected and after("priver flat\rr", station)[4..] == expected
 }
 
 test "a parent with a separator may be a gap, or an animal that has a row" {
@@ -237,7 +239,7 @@ fn flock_with(rams: [Ram], filler: Str) -> Flock {
 // Takes the table from a screen that has room for all of it, and leaves out no more than it must
 // for each row to fit in this many cells.
 fn rows_that_fit(wide: tui.Frame, room: Int) -> List<Text> {
-  whole = wide.text().lines()[4..].filter(row => row.starts_with(" ") and not row.is_blank())
+  whole = wide.text().lines()[4..wide.rows - 2].filter(row => not row.is_blank())
   without_gaps = whole.map(row => {
     before_gaps = row.strip_suffix(" of 6 unknown") else return row.trim_suffix("Gaps")
     before_gaps.cut_last(' ').0
@@ -254,18 +256,20 @@ fn rows_that_fit(wide: tui.Frame, room: Int) -> List<Text> {
 test "any ranking leaves out just what has no room, and cuts nothing short" (
   rams: Rams,
   is_double_width: Bool,
+  has_marks: Bool,
   steps: [(ScreenWidth, ScreenHeight, Bool); 3],
 ) {
   station = flock_with(rams, if is_double_width { "７" } else { "7" })
   var app = App.new(station, default_limit), session = ui.Session.new((80, 24))
-  session.send_keys("g\r")
+  open_ranking = if has_marks { "g\rj" } else { "r" }
+  session.send_keys(open_ranking)
 
   // The page stays open while the screen's size and the limit change.
   for (width, height, has_flags) in steps {
     set_limit = if has_flags { "l5\r" } else { "l30\r" }
     session.resize((width, height))
     session.send_keys("{set_limit}\x1b[H")
-    wide = screens.frame_after(station, "{set_limit}g\r", (120, 24))
+    wide = screens.frame_after(station, "{set_limit}{open_ranking}", (120, 24))
     for place in 1..=rams.size {
       frame = session.render((edit provider) => with ui.View = edit provider {
         view.show(edit app, station)
@@ -283,4 +287,56 @@ test "any ranking leaves out just what has no room, and cuts nothing short" (
       expect shown[2] == summary or summary.size > width - 2
     }
   }
+}
+
+test "a mob's ranking marks its own rams and other mobs', and is otherwise the same" {
+  expect after("{r2_in_hill}{r1_in_flat}", flocks.three_mobs()) == [
+    "Rams for Flat (3 ewes)",
+    "Ranked by their lambs' average inbreeding. Flagged: 2 of 3",
+    "Ewes with an unknown parent or grandparent: 3",
+    "# Ram Average Worst Flag Gaps",
+    "1 R3 0.000% 0.000% 6 of 6 unknown",
+    "2 + R2 8.334% 25.000% OVER LIMIT with 1 ewe 6 of 6 unknown",
+    "3 * R1 16.667% 25.000% OVER LIMIT with 2 ewes 6 of 6 unknown",
+    "R1 is in Flat (* this mob, + another)",
+  ]
+}
+
+test "j moves a ram from another mob, and then frees him" {
+  (keys, row, place) = each(
+    ("g\r{down}", "2 + R2 ", "R2 is in Hill "),
+    (r2_in_flat, "2 * R2 ", "R2 is in Flat "),
+    ("{r2_in_flat}j", "2 R2 ", "R2 is free "),
+  )
+  rows = after("{a_ram_in_each}{keys}", flocks.three_mobs())
+  expect rows[5].starts_with(row) and rows[7].starts_with(place)
+  expect rows[4].starts_with("1 + R3 ") and rows[6].starts_with("3 * R1 ")
+}
+
+test "a ranking that Esc goes back to follows the plan" {
+  rows = after("{r2_in_hill}{r2_in_flat}{escape}{escape}", flocks.three_mobs())
+  expect rows[0] == "Rams for Hill (2 ewes)" and rows[5].starts_with("2 + R2 ")
+  expect rows[7].starts_with("R2 is in Flat ")
+}
+
+test "a ranking for a search or one ewe has no j, and no marks" {
+  (station, keys) = (flocks.three_mobs(), each("fpflat\rr", "ftE1\r\rr"))
+  expect after("{a_ram_in_each}{keys}j", station) == after(keys, station)
+  expect after("{keys}jg\r", station) == after("g\r", station)
+}
+
+test "the marks fit beside the longest tags at 60 columns" {
+  tags = List.filled_by(133, at => "982 {at.zero_pad(16)}")
+  rows = tags.map(tag => "{tag},,ram,,S,,,")
+    + ["E1,,ewe,,S,,Flat,", "E2,,ewe,,S,,The Long Paddock By The River,"]
+  station = flocks.of(rows.map(row => row[..]))
+
+  keys = "g\r\x1b[Fjg{down}\r\x1b[F\x1b[Aj"
+  narrow = squeezed_rows(screens.frame_after(station, keys, (60, 24)))
+  expect narrow[2].ends_with("Flagged: 133 of 133")
+  expect narrow[20..23] == [
+    "132 * {tags[131]} 12.500% 12.500% OVER LIMIT",
+    "133 + {tags[132]} 12.500% 12.500% OVER LIMIT",
+    "{tags[131]} is in The Long Paddock By The River",
+  ]
 }

@@ -1,0 +1,27 @@
+// Which rams the manager has joined to which mobs.
+import ./flock { Flock }
+import ./pedigree { Id }
+import ./search { Group }
+
+// A mob's position among a plan's mobs.
+pub type Mob = Size
+
+// The mob of each ram that's placed. Any other ram is free. A key has one value, so no ram can be
+// in two mobs.
+pub type Places = Map<Id, Mob>
+
+pub type Plan { pub readonly mobs: Frozen<List<Group>>, pub readonly places: Places = Map() }
+
+// Returns a plan in which every ram is free.
+pub fn Plan.new(station: Flock) -> Plan { Plan { mobs: Frozen.of(search.paddock_groups(station)) } }
+
+// A ram who was in another mob leaves it.
+pub fn Plan.join(edit self, ram: Id, mob: Mob) {
+  require mob < @mobs.size
+
+  @places[ram] = mob
+}
+
+pub fn Plan.join_or_free(edit self, ram: Id, mob: Mob) {
+  if @places.get(ram) == some(mob) { @places.swap_remove(ram) } else { @join(ram, mob) }
+}
