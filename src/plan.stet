@@ -25,3 +25,9 @@ pub fn Plan.join(edit self, ram: Id, mob: Mob) {
 pub fn Plan.join_or_free(edit self, ram: Id, mob: Mob) {
   if @places.get(ram) == some(mob) { @places.swap_remove(ram) } else { @join(ram, mob) }
 }
+
+// Returns each mob's rams, in the records' order.
+pub fn Plan.rams_by_mob(self, station: Flock) -> List<List<Id>> {
+  placed = @places.keys().sorted_by(ram => station.animals[ram].line)
+  List.filled_by(@mobs.size, mob => placed.filter(ram => @places.get(ram) == some(mob)))
+}

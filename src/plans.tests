@@ -1,0 +1,64 @@
+// Plans and generated stations for other tests to use.
+import random
+import ./chance { Percent }
+import ./flock { Flock }
+import ./flocks
+import ./pedigree { Id }
+import ./plan { Plan }
+
+// Joins each ram to the mob with this name.
+pub fn of(station: Flock, joins: [(Str, Str)]) -> Plan {
+  var mating = Plan(station)
+  for (tag, name) in joins {
+    mob = mating.mobs.find_where(group => group.name == name) else panic("there's no {name}")
+    mating.join(flocks.id(station, tag), mob)
+  }
+
+  mating
+}
+
+// Turns any numbers into a station of this many rams and ewes, and a plan that places about a third
+// of the rams. The paddocks' rows are mixed, and one mob has no paddock. Each ewe is by one of the
+// rams, and may be out of a ewe on a later row, so the records' order isn't the pedigree's.
+pub fn drawn(seed: u32, rams: Size, ewes: Size) -> (Flock, Plan) {
+  require rams > 0
+
+  var rng = random.new(u64(seed)), rows = List<Text>()
+  for at in 0..rams {
+    status = if rng.below(8) == 0 { "sold" } else { "active" }
+    rows.push("R{at},Old{at},ram,,S{rng.below(rams)},,Rams,{status}")
+  }
+
+  for at in 0..ewes {
+    dam = if rng.below(2) == 0 { "E{at + 1 + rng.below(5)}" } else { "" }
+    paddock = ["Top", "Flat", "FLAT", "Hill", ""][rng.below(5)]
+    status = if rng.below(8) == 0 { "sold" } else { "active" }
+    rows.push("E{at},,ewe,,R{rng.below(rams)},{dam},{paddock},{status}")
+  }
+
+  station = flocks.of(rows.map(row => row[..]))
+  var mating = Plan(station)
+  for ram in active_rams(station).reversed() {
+    if mating.mobs.size > 0 and rng.below(3) == 0 { mating.join(ram, rng.below(mating.mobs.size)) }
+  }
+
+  (station, mating)
+}
+
+pub fn active_rams(station: Flock) -> List<Id> {
+  station.listed.filter(id => station.animals[id].is_active(:ram))
+}
+
+// Says whether none of a mob's rams is over the limit with this ewe, by looking at each pairing.
+pub fn suits(station: Flock, places: plan.Places, mob: Int, ewe: Id, limit: Percent) -> Bool {
+  places.all((ram, his_mob) => {
+    his_mob != mob or chance.percent(station.kinship.lamb_inbreeding(ram, [ewe])[0]) <= limit
+  })
+}
+
+// These are the figures that related animals most often have, so many pairings are at the limit.
+pub table Limit | percent: Percent {
+  strict        | 0
+  cousins       | 6.25
+  half_siblings | 12.5
+}
