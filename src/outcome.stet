@@ -1,0 +1,85 @@
+// What a plan comes to for each mob, once its ewes are drafted.
+import ./chance { Percent }
+import ./drafting { Posting }
+import ./flock { Flock }
+import ./pedigree { Id }
+import ./plan { Mob, Places, Plan }
+import ./ranking { Pairing }
+
+pub type Outcome {
+  // These two are what `mobs` was worked out from.
+  places: Places,
+  limit: Percent,
+  pub readonly mobs: List<Tally>,
+}
+
+// One mob after drafting. Its lists are in the records' order.
+pub data Tally {
+  name: Text,
+  rams: List<Id>,
+  ewes: List<Id>,
+  drafted_in: Size,
+  leavers: List<Leaver>,
+  // This is rounded up, as it's shown. It's none if there are no rams or no ewes.
+  average: Percent?,
+}
+
+// A ewe who is drafted to another mob, or is held if `to` is none. The pairing is hers with the
+// worst ram of her own mob.
+pub data Leaver { to: Mob?, worst_ram: Id, pairing: Pairing }
+
+pub fn Outcome.new(station: Flock, mating: Plan, limit: Percent) -> Outcome {
+  postings = drafting.draft(station, mating, limit)
+  var mobs = List<Tally>()
+  for mob, rams in mating.rams_by_mob(station) {
+    mobs.push(tally(station, mob, mating.mobs[mob].name, rams, postings))
+  }
+
+  Outcome { places: mating.places, limit, mobs }
+}
+
+pub fn Outcome.is_for(self, mating: Plan, limit: Percent) -> Bool {
+  @places == mating.places and @limit == limit
+}
+
+pub fn Tally.drafted_out(self) -> Size { @leavers.count(each => each.to is not none) }
+
+pub fn Tally.held(self) -> Size { @leavers.count(each => each.to is none) }
+
+fn tally(station: Flock, mob: Mob, name: Str, rams: [Id], postings: [Posting]) -> Tally {
+  running = postings.filter(each => each.to == some(mob))
+  ewes = running.map(each => each.ewe)
+  Tally {
+    name,
+    rams: copy rams,
+    drafted_in: running.count(each => each.leaves()),
+    leavers: leavers(station, rams, postings.filter(each => each.from == mob and each.leaves())),
+    average: average(station, rams, ewes),
+    ewes,
+  }
+}
+
+// Of two rams who are equally bad for a ewe, the first is taken as her worst.
+fn leavers(station: Flock, rams: [Id], leaving: [Posting]) -> List<Leaver> {
+  ewes = leaving.map(each => each.ewe)
+  var found = leaving.map(each => {
+    Leaver { to: each.to, worst_ram: rams[0], pairing: Pairing { ewe: each.ewe, inbreeding: 0 } }
+  })
+
+  for ram in rams {
+    for at, lamb in station.kinship.lamb_inbreeding(ram, ewes) {
+      edit leaver = found[at]
+      if lamb > leaver.pairing.inbreeding {
+        (leaver.worst_ram, leaver.pairing.inbreeding) = (ram, lamb)
+      }
+    }
+  }
+
+  found
+}
+
+fn average(station: Flock, rams: [Id], ewes: [Id]) -> Percent? {
+  if rams.is_empty() or ewes.is_empty() { return none }
+  total = rams.sum(ram => station.kinship.lamb_inbreeding(ram, ewes).sum(lamb => i128(lamb)))
+  chance.average_percent(total, rams.size * ewes.size)
+}
