@@ -1,10 +1,12 @@
 // The page that's open, and those that led to it. Each page keeps its own state in src/pages/.
 import ./chance { Percent }
 import ./flock { Flock }
+import ./outcome
 import ./pages/animal_page { AnimalPage }
 import ./pages/find_page { FindPage }
 import ./pages/groups_page { GroupsPage }
 import ./pages/pairing_page { PairingPage }
+import ./pages/plan_page { PlanPage }
 import ./pages/ram_page { RamPage }
 import ./pages/ranking_page { RankingPage }
 import ./pedigree { Id }
@@ -22,6 +24,7 @@ pub type Page =
   | ranking(RankingPage)
   | ram(RamPage)
   | pairing(PairingPage)
+  | plan(PlanPage)
 
 // What a page can lead to.
 pub type Link =
@@ -32,6 +35,7 @@ pub type Link =
   | mob_ranking(Mob)
   | ram(Id, Group)
   | pairing(Id, Pairing)
+  | plan
 
 pub data LimitForm { typed: Text = "", was_refused: Bool = false }
 
@@ -40,6 +44,7 @@ pub type App {
   pub readonly earlier: List<Page> = [],
   pub limit: Percent,
   pub plan: Plan,
+  pub outcomes: outcome.Cache = outcome.Cache.new(),
   // This is open while the manager is typing a new limit.
   pub limit_form: LimitForm? = none,
 }
@@ -57,6 +62,7 @@ pub fn App.open(edit self, station: Flock, link: Link) {
     :mob_ranking(mob) => :ranking(RankingPage(station, @plan.mobs[mob], @limit, mob))
     :ram(ram, group) => :ram(RamPage(station, ram, group))
     :pairing(ram, pairing) => :pairing(PairingPage(station, ram, pairing))
+    :plan => :plan(PlanPage())
   }
 
   @earlier.push(replace(edit @page, page))

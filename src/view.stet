@@ -9,9 +9,9 @@ const title_bar = Style { color: :white, background: :blue }
 
 // This runs again after every key, so the state is changed only in answer to one.
 pub fn show(edit app: App, station: Flock) {
-  ui.row(gap: 3, padding: (1, 0), style: title_bar, () => {
+  ui.row(gap: 2, padding: (1, 0), style: title_bar, () => {
     ui.label("Flock Pedigree Browser", style: Style { bold: true }, width: :fill)
-    ui.label("f find   g groups   l limit {app.limit}%   q quit")
+    ui.label("f find   g groups   m plan   l limit {app.limit}%   q quit")
   })
 
   // Each page is a component of its own, so that it doesn't inherit the last one's focus.
@@ -24,11 +24,13 @@ pub fn show(edit app: App, station: Flock) {
       :ranking(page) => page.show(station, app.limit, edit app.plan)
       :ram(page) => page.show(station, app.limit)
       :pairing(page) => page.show(station, app.limit)
+      :plan(page) => page.show(app.outcomes.get(station, app.plan, app.limit).value)
     }
   }))
 
   if ui.is_pressed(:char('f')) { link = :find }
   if ui.is_pressed(:char('g')) { link = :groups }
+  if ui.is_pressed(:char('m')) { link = :plan }
   if link is some(chosen) { app.open(station, chosen) }
   if not app.earlier.is_empty() and ui.is_pressed(:escape, help: "back") { app.go_back() }
   if ui.is_pressed(:char('q')) { ui.quit() }

@@ -1,0 +1,65 @@
+// The mating plan, with a row for each mob as it will be after drafting.
+import extra/term_ui as ui
+import /src/app { Link }
+import /src/outcome { Outcome, Tally }
+import ./widgets
+
+pub type PlanPage { selected: Size = 0 }
+
+table Column  | title: Str | align: ui.Align {
+  mob         | "Mob"      | :left
+  rams        | "Rams"     | :right
+  ewes        | "Ewes"     | :right
+  per_ram     | "Per ram"  | :right
+  drafted_in  | "In"       | :right
+  drafted_out | "Out"      | :right
+  held        | "Held"     | :right
+  average     | "Average"  | :right
+}
+
+pub fn PlanPage.new() -> PlanPage { PlanPage {} }
+
+pub fn PlanPage.show(edit self, drafted: Outcome) -> Link? {
+  ui.label("Mating plan, after drafting", style: widgets.heading)
+  if drafted.mobs.is_empty() {
+    ui.label("The records have no active ewes.")
+    return none
+  }
+
+  @show_table(drafted.mobs)
+  none
+}
+
+// The names take what's left, so that no figure is cut short.
+fn PlanPage.show_table(edit self, mobs: [Tally]) {
+  columns = Column.all.map(each => ui.TableColumn {
+    title: each.title,
+    width: if each is :mob { :fill } else { :fit },
+    align: each.align,
+  })
+
+  @selected = ui.table_list("mobs", columns, mobs.size, @selected, (row, at) => {
+    (column, mob) = (Column.all[at], mobs[row])
+    needs_attention =
+      (column is :rams and mob.rams.is_empty()) or (column is :held and mob.held() > 0)
+    ui.label(column.cell(mob), style: widgets.flagged_if(needs_attention), align: column.align)
+  })
+}
+
+fn Column.cell(self, mob: Tally) -> Text {
+  match self {
+    :mob => mob.name
+    :rams if mob.rams.is_empty() => "NO RAM"
+    :rams => "{mob.rams.size}"
+    :ewes => "{mob.ewes.size}"
+    :per_ram if mob.rams.is_empty() => ""
+    :per_ram => {
+      tenths = (20 * mob.ewes.size + mob.rams.size) / (2 * mob.rams.size)
+      "{tenths / 10}.{tenths % 10}"
+    }
+    :drafted_in => "{mob.drafted_in}"
+    :drafted_out => "{mob.drafted_out()}"
+    :held => "{mob.held()}"
+    :average => mob.average.map(percent => "{percent}%") else ""
+  }
+}
