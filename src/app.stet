@@ -5,6 +5,7 @@ import ./outcome
 import ./pages/animal_page { AnimalPage }
 import ./pages/find_page { FindPage }
 import ./pages/groups_page { GroupsPage }
+import ./pages/mob_page { MobPage }
 import ./pages/pairing_page { PairingPage }
 import ./pages/plan_page { PlanPage }
 import ./pages/ram_page { RamPage }
@@ -25,6 +26,7 @@ pub type Page =
   | ram(RamPage)
   | pairing(PairingPage)
   | plan(PlanPage)
+  | mob(MobPage)
 
 // What a page can lead to.
 pub type Link =
@@ -36,6 +38,7 @@ pub type Link =
   | ram(Id, Group)
   | pairing(Id, Pairing)
   | plan
+  | mob(Mob)
 
 pub data LimitForm { typed: Text = "", was_refused: Bool = false }
 
@@ -63,6 +66,7 @@ pub fn App.open(edit self, station: Flock, link: Link) {
     :ram(ram, group) => :ram(RamPage(station, ram, group))
     :pairing(ram, pairing) => :pairing(PairingPage(station, ram, pairing))
     :plan => :plan(PlanPage())
+    :mob(mob) => :mob(MobPage(mob))
   }
 
   @earlier.push(replace(edit @page, page))

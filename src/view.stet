@@ -25,6 +25,7 @@ pub fn show(edit app: App, station: Flock) {
       :ram(page) => page.show(station, app.limit)
       :pairing(page) => page.show(station, app.limit)
       :plan(page) => page.show(app.outcomes.get(station, app.plan, app.limit).value)
+      :mob(page) => page.show(station, app.outcomes.get(station, app.plan, app.limit).value)
     }
   }))
 

@@ -27,7 +27,7 @@ pub fn PlanPage.show(edit self, drafted: Outcome) -> Link? {
   }
 
   @show_table(drafted.mobs)
-  none
+  if ui.is_pressed(:enter, help: "rams and drafts") { :mob(@selected) } else { none }
 }
 
 // The names take what's left, so that no figure is cut short.
