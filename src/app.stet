@@ -65,7 +65,7 @@ pub fn App.open(edit self, station: Flock, link: Link) {
     :mob_ranking(mob) => :ranking(RankingPage(station, @plan.mobs[mob], @limit, mob))
     :ram(ram, group) => :ram(RamPage(station, ram, group))
     :pairing(ram, pairing) => :pairing(PairingPage(station, ram, pairing))
-    :plan => :plan(PlanPage())
+    :plan => :plan(PlanPage(station))
     :mob(mob) => :mob(MobPage(mob))
   }
 

@@ -24,7 +24,7 @@ pub fn show(edit app: App, station: Flock) {
       :ranking(page) => page.show(station, app.limit, edit app.plan)
       :ram(page) => page.show(station, app.limit)
       :pairing(page) => page.show(station, app.limit)
-      :plan(page) => page.show(app.outcomes.get(station, app.plan, app.limit).value)
+      :plan(page) => page.show(station, app.limit, edit app.plan, edit app.outcomes)
       :mob(page) => page.show(station, app.outcomes.get(station, app.plan, app.limit).value)
     }
   }))

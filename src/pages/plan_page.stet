@@ -1,10 +1,14 @@
 // The mating plan, with a row for each mob as it will be after drafting.
 import extra/term_ui as ui
 import /src/app { Link }
-import /src/outcome { Outcome, Tally }
+import /src/chance { Percent }
+import /src/flock { Flock }
+import /src/outcome { Tally }
+import /src/plan { Plan }
+import /src/suggestion
 import ./widgets
 
-pub type PlanPage { selected: Size = 0 }
+pub type PlanPage { active_rams: Size, selected: Size = 0 }
 
 table Column  | title: Str | align: ui.Align {
   mob         | "Mob"      | :left
@@ -17,16 +21,30 @@ table Column  | title: Str | align: ui.Align {
   average     | "Average"  | :right
 }
 
-pub fn PlanPage.new() -> PlanPage { PlanPage {} }
+pub fn PlanPage.new(station: Flock) -> PlanPage {
+  PlanPage { active_rams: station.animals.count(animal => animal.is_active(:ram)) }
+}
 
-pub fn PlanPage.show(edit self, drafted: Outcome) -> Link? {
+pub fn PlanPage.show(
+  edit self,
+  station: Flock,
+  limit: Percent,
+  edit mating: Plan,
+  edit outcomes: outcome.Cache,
+) -> Link? {
+  drafted = outcomes.get(station, mating, limit)
   ui.label("Mating plan, after drafting", style: widgets.heading)
   if drafted.mobs.is_empty() {
     ui.label("The records have no active ewes.")
     return none
   }
 
+  ui.label("Rams placed: {mating.places.size} of {@active_rams}")
   @show_table(drafted.mobs)
+  if ui.is_pressed(:char('s'), help: "suggest") {
+    suggestion.place_free_rams(station, edit mating, limit)
+  }
+
   if ui.is_pressed(:enter, help: "rams and drafts") { :mob(@selected) } else { none }
 }
 
