@@ -1,0 +1,109 @@
+// A plan as the CSV that's printed for the yards, and read again at the next start.
+import csv
+import unicode
+import ./flock { Flock }
+import ./outcome { Outcome }
+import ./pedigree { Id }
+import ./plan { Mob, Plan }
+import ./records { Invalid, Problem }
+import ./spelling
+
+const header: List<Text> = ["tag", "action", "from", "to"]
+
+type Action = join | draft | hold
+
+pub fn write(station: Flock, mating: Plan, drafted: Outcome) -> Text {
+  // Each cell is as it is in the records, with no marks for a spreadsheet, so that it reads back.
+  var out = csv.Writer.for_programs(',', line_ending: :lf)
+  out.write_row(header)
+  for mob, tally in drafted.mobs {
+    for ram in tally.rams {
+      out.write_row(row(station, ram, :join, paddock(station, mating, mob)))
+    }
+  }
+
+  for tally in drafted.mobs {
+    for leaver in tally.leavers {
+      out.write_row(match leaver.to {
+        some(mob) => row(station, leaver.pairing.ewe, :draft, paddock(station, mating, mob))
+        none => row(station, leaver.pairing.ewe, :hold, "")
+      })
+    }
+  }
+
+  out.take_text()
+}
+
+fn row(station: Flock, id: Id, action: Action, to: Str) -> List<Text> {
+  [station.animals[id].tag, action.name, station.animals[id].paddock, to]
+}
+
+// The mob with no paddock has a name on the screen, but a real paddock could have that name too.
+fn paddock(station: Flock, mating: Plan, mob: Mob) -> Text {
+  group = mating.mobs[mob]
+  if spelling.key(station.animals[group.ewes[0]].paddock).is_empty() { "" } else { group.name }
+}
+
+// Uses only the tag and the mob of each join. Fails with `Invalid`, which has each row that's
+// wrong.
+pub fn read(station: Flock, text: Str) -> Plan {
+  var reader = csv.reader(text, ','), mating = Plan(station)
+  var named = Set<Id>(), problems = List<Problem>()
+  mobs = List.filled_by(mating.mobs.size, mob => spelling.key(paddock(station, mating, mob)))
+  {
+    if not reader.next() or reader.row.map(name => spelling.key(name)) != header {
+      fail Problem { line: reader.line, message: "the header isn't {header.join(",")}" }
+    }
+
+    while reader.next() {
+      if reader.row.all(each => each.is_blank()) { continue }
+      join = read_join(station, mobs, edit named, reader.row, reader.line) catch problem {
+        problems.push(problem)
+        continue
+      }
+
+      if join is some((ram, mob)) { mating.join(ram, mob) }
+    }
+  } catch e {
+    problems.push(match e {
+      Problem(problem) => problem
+      csv.ParseError(error) => Problem { line: error.line, message: "{error.kind.message()}" }
+    })
+  }
+
+  if not problems.is_empty() { fail Invalid { problems } }
+  mating
+}
+
+// Returns none for a draft or a hold. `mobs` has the key of each mob's paddock, and `named` has the
+// rams of the joins so far, even those that were refused.
+fn read_join(
+  station: Flock,
+  mobs: [Text],
+  edit named: Set<Id>,
+  cells: [Text],
+  line: Size,
+) -> (Id, Mob)? {
+  [tag, word, _, to] = cells.map(cell => unicode.trim(cell))
+    else fail Problem { line, message: "a row has a different number of cells than the header" }
+  action = Action.from_name(word.lower_ascii())
+    else fail Problem { line, message: "the action \"{word}\" isn't join, draft or hold" }
+  if action is not :join { return none }
+
+  ram = station.with_tag(tag) else fail Problem { line, message: "no animal has the tag \"{tag}\"" }
+  if not station.animals[ram].is_active(:ram) {
+    fail Problem { line, message: "{tag} isn't an active ram" }
+  }
+
+  if not named.add(ram) {
+    fail Problem { line, message: "{station.animals[ram].tag} is joined more than once" }
+  }
+
+  place = if to.is_empty() { "without a paddock" } else { "in {to}" }
+  mob = mobs.find(spelling.key(to)) else fail Problem {
+    line,
+    message: "{tag} is joined to no mob: there are no active ewes {place}",
+  }
+
+  (ram, mob)
+}

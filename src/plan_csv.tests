@@ -1,0 +1,117 @@
+import ./flocks
+import ./plans { Limit }
+import ./chance
+
+const top = "tag,action,from,to\n"
+
+fn text_of(station: Flock, mating: Plan, limit: chance.Percent = 6.25) -> Text {
+  write(station, mating, Outcome(station, mating, limit))
+}
+
+fn problems_in(text: Str) -> List<Text> {
+  _ = read(flocks.three_mobs(), text) catch invalid {
+    return invalid.problems.map(each => "{each.line}: {each.message}")
+  }
+
+  []
+}
+
+test "only the tag and the mob of a join are read, and drafts are worked out afresh" {
+  station = flocks.three_mobs()
+  mating = read(station, "{top}y9,join,,FLAT\nE3,draft,Flat,Hill\n")
+  expect mating == plans.of(station, [("R1", "Flat")])
+  expect text_of(station, mating) == "{top}R1,join,Rams,Flat\nE1,hold,Flat,\nE2,hold,Flat,\n"
+}
+
+test "rows go by mob, and then by the records' order" {
+  station = flocks.of([
+    "Z,,ram,,,,,", "Y,,ram,,,,Shed,", "X,,ram,,,,,", "W,,ram,,,,,",
+    "B1,,ewe,,W,,b,", "A2,,ewe,,Y,,a,", "A1,,ewe,,Y,B1,A,", "A3,,ewe,,Z,A1,A,", "N,,ewe,,X,B1,,",
+  ])
+  mating = plans.of(station, [("X", "No paddock"), ("W", "b"), ("Y", "a"), ("Z", "a")])
+  expect text_of(station, mating, 0).lines()[1..] == [
+    "Z,join,,a", "Y,join,Shed,a", "W,join,,b", "X,join,,",
+    "A2,draft,a,b", "A1,draft,A,", "A3,draft,A,", "B1,draft,b,a", "N,draft,,a",
+  ]
+}
+
+test "a plan may have been through a spreadsheet" {
+  station = flocks.three_mobs()
+  text =
+    "\u{feff}Tag, Action,From,To\r\n,,,\r\n\r\n\" r 2\", JOIN ,Elsewhere, hill \r\n?,Hold,,?\r\n"
+  expect read(station, text) == plans.of(station, [("R2", "Hill")])
+}
+
+test "another header is refused, and nothing else is" {
+  text = each("", "tag,action,to,from\n", "tag,action,from\n", "tag,action,from,to,note\nR9,mate\n")
+  expect problems_in(text) == ["1: the header isn't tag,action,from,to"]
+}
+
+test "each wrong row is refused, even after another, and up to a row that isn't CSV" {
+  rows = """
+    R1,join,Rams,No paddock
+    R1,join,Rams,Flat
+    R2,join,Rams,
+    R3,join,Rams,Top
+    R3,join,Rams,Top
+    ,join,,Top
+    E1,draft,Flat,HillR2,join,Rams,Top
+    "R2,join
+    """
+  found = problems_in(top + rows)
+  expect found[..6] == [
+    "2: R1 is joined to no mob: there are no active ewes in No paddock",
+    "3: R1 is joined more than once",
+    "4: R2 is joined to no mob: there are no active ewes without a paddock",
+    "6: R3 is joined more than once",
+    `7: no animal has the tag ""`,
+    "8: a row has a different number of cells than the header",
+  ]
+  expect found.size == 7 and found[6].starts_with("9: ")
+}
+
+type RamCount = Int where 1 <= it <= 20
+
+test "any saved plan opens the same" (seed: u32, rams: RamCount, limit: Limit) {
+  (station, mating) = plans.drawn(seed, rams, ewes: 20)
+  expect read(station, text_of(station, mating, limit.percent)) == mating
+}
+
+const awkward: List<Text> = [
+  "No paddock",
+  "",
+  ",",
+  "\"",
+  "\n",
+  "\r",
+  " ",
+  "=",
+  "'",
+  "-",
+  "0",
+  "É",
+  "\u{feff}",
+  "\u{a0}",
+  "x",
+]
+
+fn cell(choices: [u8]) -> Text {
+  choices.map(choice => awkward[choice % awkward.size]).join("").replace("\"", "\"\"")
+}
+
+test "a saved plan opens the same, whatever its tags and paddocks" (
+  names: [([u8; 2], [u8; 2]); 4],
+) {
+  var rows: List<Text> = ["A,,ewe,,,,,", "B,,ewe,,,,No paddock,"]
+  for at, (tag, name) in names {
+    rows.push("\"{cell(tag)}R{at}{cell(name)}\",,ram,,,,\"{cell(tag)}\",")
+    rows.push("E{at},,ewe,,,,\"{cell(name)}\",")
+  }
+
+  station = flocks.of(rows.map(row => row[..]))
+  for first in 0..Plan(station).mobs.size {
+    var mating = Plan(station)
+    for at, ram in plans.active_rams(station) { mating.join(ram, (first + at) % mating.mobs.size) }
+    expect read(station, text_of(station, mating)) == mating
+  }
+}
