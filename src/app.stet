@@ -12,6 +12,7 @@ import ./pages/ram_page { RamPage }
 import ./pages/ranking_page { RankingPage }
 import ./pedigree { Id }
 import ./plan { Mob, Plan }
+import ./plan_file { Paths, PlanFile }
 import ./ranking { Pairing }
 import ./search { Group }
 
@@ -47,13 +48,19 @@ pub type App {
   pub readonly earlier: List<Page> = [],
   pub limit: Percent,
   pub plan: Plan,
+  pub plan_file: PlanFile,
   pub outcomes: outcome.Cache = outcome.Cache.new(),
   // This is open while the manager is typing a new limit.
   pub limit_form: LimitForm? = none,
 }
 
-pub fn App.new(station: Flock, limit: Percent) -> App {
-  App { page: :find(FindPage(station)), limit, plan: Plan(station) }
+pub fn App.new(
+  station: Flock,
+  limit: Percent,
+  take mating: Plan,
+  take paths: Paths? = none,
+) -> App {
+  App { page: :find(FindPage(station)), limit, plan: mating, plan_file: PlanFile(paths) }
 }
 
 pub fn App.open(edit self, station: Flock, link: Link) {

@@ -1,4 +1,4 @@
-// flock FILE
+// flock FILE [--plan FILE]
 //
 // Loads a station's breeding records, and browses them on the terminal until the user quits.
 import cli
@@ -10,6 +10,8 @@ import extra/term_ui as ui
 import ./app { App }
 import ./chance { Percent }
 import ./flock { Flock }
+import ./plan { Plan }
+import ./plan_file
 import ./records
 import ./view
 
@@ -17,9 +19,12 @@ import ./view
 data Options {
   file: cli.File,                      // the breeding records, as CSV
   limit: Percent = app.default_limit,  // flag a ram if any lamb would be more inbred than this
+  plan: cli.File?,                     // the mating plan to open and save, as CSV
 }
 
-Options is cli.Cli { file as "FILE", limit as "--limit PERCENT" }
+Options is cli.Cli {
+  file as "FILE", limit as "--limit PERCENT", plan as "--plan FILE"
+}
 
 // How long the program has to finish after a signal such as SIGTERM.
 const time_to_stop = 5s
@@ -39,18 +44,34 @@ fn run_on_screen(edit app: App, station: Flock) -> ui.Ending {
   ending
 }
 
+// Prints each problem, and returns the exit code.
+fn refuse(prefix: LogLine, invalid: records.Invalid) -> u8 {
+  for problem in invalid.problems {
+    Log.line("flock: {prefix} {problem.line}: {system.unquoted_line(problem.message)}")
+  }
+
+  1
+}
+
 fn main() -> u8 {
   options = cli.read<Options>("flock") catch e { return cli.report(e) }
   text = io.read_text(options.file.path()) catch e { return io.report(1, "flock: {e}") }
-  station = Flock.read(text) catch records.Invalid(invalid) {
-    for problem in invalid.problems {
-      Log.line("flock: line {problem.line}: {system.unquoted_line(problem.message)}")
-    }
+  station = Flock.read(text) catch records.Invalid(invalid) { return refuse("line", invalid) }
 
-    return 1
+  paths =
+    options.plan.map(file => plan_file.Paths { plan: file.path(), records: options.file.path() })
+  mating = (if paths is some(named) {
+    plan_file.load(station, named.plan)
+  } else {
+    Plan(station)
+  }) catch e {
+    return match e {
+      records.Invalid(invalid) => refuse("plan line", invalid)
+      io.Error(error) => io.report(1, "flock: can't read the plan: {error}")
+    }
   }
 
-  var app = App.new(station, options.limit)
+  var app = App.new(station, options.limit, mating, paths)
   ending = run_on_screen(edit app, station) catch e {
     return io.report(1, "flock: can't use the terminal: {e}")
   }

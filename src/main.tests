@@ -2,7 +2,9 @@
 import sockets { FakeSignals }
 import system { FakeDisk, FakeEnv, FakeLog, FakeStdin, FakeStdout }
 import unix { FakeTerminal }
+import extra/tui
 import ./flocks
+import ./screens { a_ram_in_each, r1_in_flat, r2_in_flat }
 
 fn disk_with_records() -> FakeDisk {
   var disk = FakeDisk.new()
@@ -11,7 +13,7 @@ fn disk_with_records() -> FakeDisk {
 }
 
 with Env = FakeEnv { vars: Map(), arguments: ["flock.csv"] },
-  Fs, Disk = disk_with_records(),
+  Fs, Disk, FileInfo, FileControl = disk_with_records(),
   Log = FakeLog.new(),
   Signals = FakeSignals.new(),
   Stdin = FakeStdin { input: [], stays_open: true },
@@ -115,4 +117,118 @@ test "every lamb whose parent has lost or gained leading zeros is refused" {
     "flock: line 4: the sire 123 differs from 0123 {advice}",
     "flock: line 5: the dam 0077 differs from 77 {advice}",
   ]
+}
+
+const three_mobs = flocks.header + flocks.three_mobs_rows.join("\n")
+
+const saved_plan = """
+  tag,action,from,to
+  R1,join,Rams,Flat
+  R2,join,Rams,Hill
+  R3,join,Rams,Top
+  E1,draft,Flat,Hill
+  E2,draft,Flat,Top
+  E4,draft,Hill,Flat
+  E6,draft,Top,Hill
+
+  """
+
+fn use_plan(name: Str, contents: Str? = none) {
+  run_as_written()
+  Fs.files["flock.csv"] = copy three_mobs.bytes
+  if contents is some(text) { Fs.files[name] = copy text.bytes }
+  Env.arguments = ["flock.csv", "--plan", name]
+}
+
+// Types the keys, and returns the exit code. That's Ctrl-C's, 130, if they didn't end the program.
+fn run_with(keys: Str) -> u8 {
+  Stdin.after(1s, keys)
+  Stdin.after(9s, "\x03")
+  main()
+}
+
+// Returns what was on the screen when the program ended.
+fn last_screen() -> Text {
+  var pane = tui.Pane.new(80, 24, 0)
+  _ = pane.push(Stdout.out.cut_bytes("\x1b[?1049l").0)
+  screens.squeezed(pane.frame(0).text())
+}
+
+fn file_text(name: Str) -> Text? { Fs.files.get(name).map(bytes => bytes.utf8_lossy()) }
+
+test "w saves a new plan, and leaves the records alone" {
+  use_plan("plan.csv")
+  expect run_with("{a_ram_in_each}mwq") == 0
+  expect file_text("plan.csv") == saved_plan and file_text("flock.csv") == three_mobs
+}
+
+test "nothing is saved without w on the plan page" {
+  use_plan("plan.csv")
+  expect run_with("w{r1_in_flat}wm\rw") == 130 and Fs.files.keys() == ["flock.csv"]
+}
+
+test "a saved plan opens with the same rams, and is drafted at the new limit" {
+  use_plan("plan.csv", saved_plan)
+  expect run_with("l12.5\rmw") == 130
+  expect last_screen().contains("Flat 1 3 3.0 2 2 0 4.167%")
+  expect last_screen().contains("Saved the plan in plan.csv")
+  expect file_text("plan.csv") == saved_plan.replace("E6,draft,Top,Hill", "E6,draft,Top,Flat")
+}
+
+test "the page stops saying that the plan is saved once it has changed" {
+  use_plan("plan.csv", saved_plan)
+  expect run_with("mw{each("l5\r", "{r2_in_flat}m")}") == 130
+  expect last_screen().contains("Mating plan") and not last_screen().contains("Saved")
+}
+
+test "a bad plan is refused, with a line for each problem" {
+  use_plan(
+    "plan.csv",
+    """
+      tag,action,from,to
+      R1,join,Rams,Flat
+      Y9,join,Rams,Hill
+      R4,join,,Hill
+      E1,join,Flat,Hill
+      R9,join,Rams,Hill
+      R2,join,Rams,Rams
+      R3,mate,Rams,Top
+      """,
+  )
+  expect main() == 1 and Stdout.out.is_empty()
+  expect Log.lines == [
+    "flock: plan line 3: R1 is joined more than once",
+    "flock: plan line 4: R4 isn't an active ram",
+    "flock: plan line 5: E1 isn't an active ram",
+    `flock: plan line 6: no animal has the tag "R9"`,
+    "flock: plan line 7: R2 is joined to no mob: there are no active ewes in Rams",
+    `flock: plan line 8: the action "mate" isn't join, draft or hold`,
+  ]
+}
+
+test "a plan that can't be read isn't taken for an empty one" {
+  use_plan("plan.csv", saved_plan)
+  Fs.denied = ["plan.csv"]
+  expect main() == 1 and Log.lines.size == 1 and Log.lines[0].contains("can't read the plan")
+}
+
+test "the records are refused as a plan" {
+  use_plan("flock.csv")
+  expect main() == 1 and Log.lines == ["flock: plan line 1: the header isn't tag,action,from,to"]
+  expect file_text("flock.csv") == three_mobs
+}
+
+test "a save to a folder that isn't there says why, and keeps the plan" {
+  use_plan("nowhere/plan.csv")
+  expect run_with("{r1_in_flat}mw") == 130
+  expect last_screen()
+    .contains("Couldn't save the plan: \"nowhere/plan.csv\": no such file or folder")
+  expect last_screen().contains("Flat 1 1 1.0 0 0 2 0.000%")
+}
+
+test "a save to a full disk leaves the old file whole" {
+  use_plan("plan.csv", saved_plan)
+  Fs.free_bytes = each(0, 30)
+  expect run_with("{r2_in_flat}mw") == 130 and last_screen().contains("Couldn't save the plan")
+  expect file_text("plan.csv") == saved_plan
 }

@@ -24,7 +24,8 @@ pub fn show(edit app: App, station: Flock) {
       :ranking(page) => page.show(station, app.limit, edit app.plan)
       :ram(page) => page.show(station, app.limit)
       :pairing(page) => page.show(station, app.limit)
-      :plan(page) => page.show(station, app.limit, edit app.plan, edit app.outcomes)
+      :plan(page) =>
+        page.show(station, app.limit, edit app.plan, edit app.outcomes, edit app.plan_file)
       :mob(page) => page.show(station, app.outcomes.get(station, app.plan, app.limit).value)
     }
   }))

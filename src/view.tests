@@ -1,5 +1,6 @@
 import ./app { default_limit }
 import ./flocks
+import ./plan { Plan }
 import ./screens { after, down, escape, selected_after }
 
 const open_ranking = "g{down}\r"
@@ -34,7 +35,8 @@ test "Esc or a blank leaves the limit and the page alone" {
 
 test "any keys on any size of screen leave it working" (choices: [u8; 40], columns: u8, rows: u8) {
   station = flocks.station()
-  var app = App.new(station, default_limit), session = ui.Session.new((columns % 100, rows % 30))
+  var app = App.new(station, default_limit, Plan(station))
+  var session = ui.Session.new((columns % 100, rows % 30))
   _ = session.render((edit provider) => with ui.View = edit provider { show(edit app, station) })
   for step, choice in choices {
     events = session.active_events().filter(event => event is not :key(:char('q'), _))

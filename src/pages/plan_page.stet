@@ -5,6 +5,7 @@ import /src/chance { Percent }
 import /src/flock { Flock }
 import /src/outcome { Tally }
 import /src/plan { Plan }
+import /src/plan_file { PlanFile }
 import /src/suggestion
 import ./widgets
 
@@ -31,16 +32,23 @@ pub fn PlanPage.show(
   limit: Percent,
   edit mating: Plan,
   edit outcomes: outcome.Cache,
+  edit file: PlanFile,
 ) -> Link? {
   drafted = outcomes.get(station, mating, limit)
   ui.label("Mating plan, after drafting", style: widgets.heading)
   if drafted.mobs.is_empty() {
     ui.label("The records have no active ewes.")
-    return none
+  } else {
+    ui.label("Rams placed: {mating.places.size} of {@active_rams}")
+    @show_table(drafted.mobs)
   }
 
-  ui.label("Rams placed: {mating.places.size} of {@active_rams}")
-  @show_table(drafted.mobs)
+  if file.report(mating, limit) is some(report) {
+    ui.text(report.message, style: widgets.flagged_if(not report.is_saved))
+  }
+
+  if ui.is_pressed(:char('w'), help: "save") { file.save(station, mating, drafted) }
+  if drafted.mobs.is_empty() { return none }
   if ui.is_pressed(:char('s'), help: "suggest") {
     suggestion.place_free_rams(station, edit mating, limit)
   }

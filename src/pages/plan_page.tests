@@ -71,3 +71,7 @@ test "s goes by the limit that's set" {
   // At 25%, no swap is better, so the rams go in the records' order.
   expect after("l25\rms\r", flocks.three_mobs())[1] == "R1"
 }
+
+test "without --plan, w says how to save" {
+  expect mobs_after("mw").last() == "To save a plan, start the program with --plan FILE."
+}

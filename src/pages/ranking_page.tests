@@ -260,7 +260,7 @@ test "any ranking leaves out just what has no room, and cuts nothing short" (
   steps: [(ScreenWidth, ScreenHeight, Bool); 3],
 ) {
   station = flock_with(rams, if is_double_width { "７" } else { "7" })
-  var app = App.new(station, default_limit), session = ui.Session.new((80, 24))
+  var app = App.new(station, default_limit, Plan(station)), session = ui.Session.new((80, 24))
   open_ranking = if has_marks { "g\rj" } else { "r" }
   session.send_keys(open_ranking)
 

@@ -1,0 +1,53 @@
+// The file that --plan names, which is the only one that the program writes.
+import io
+import ./chance { Percent }
+import ./flock { Flock }
+import ./outcome { Outcome }
+import ./plan { Plan }
+import ./plan_csv
+
+pub data Paths { plan: Path, records: Path }
+
+pub type PlanFile {
+  // This is none without --plan.
+  paths: Paths?,
+  last_try: Report? = none,
+}
+
+// How a save of this outcome went.
+pub data Report { of: Frozen<Outcome>, is_saved: Bool, message: Text }
+
+// A file that's missing is an empty plan. Fails with `Invalid` for one that can't be used.
+pub fn load(station: Flock, path: Path) -> Plan {
+  text = io.read_text(path) catch io.Error { reason: :missing, .. } { return Plan(station) }
+  plan_csv.read(station, text)
+}
+
+pub fn PlanFile.new(take paths: Paths?) -> PlanFile { PlanFile { paths } }
+
+pub fn PlanFile.save(edit self, station: Flock, mating: Plan, drafted: Frozen<Outcome>) {
+  (is_saved, message) = try_to_save(@paths, plan_csv.write(station, mating, drafted.value))
+  @last_try = Report { of: drafted, is_saved, message }
+}
+
+// Says how the last save went, unless the rams or the limit have changed since.
+pub fn PlanFile.report(self, mating: Plan, limit: Percent) -> Report? {
+  last = try @last_try
+  if last.of.is_for(mating, limit) { last } else { none }
+}
+
+fn try_to_save(named: Paths?, text: Str) -> (Bool, Text) {
+  paths = named else return (false, "To save a plan, start the program with --plan FILE.")
+  {
+    // The records can't be loaded as a plan, but a link to them could have been made since.
+    if io.is_same_file(paths.plan, paths.records) {
+      return (false, "Couldn't save the plan: that file is the records")
+    }
+
+    io.save(paths.plan, text)
+  } catch e {
+    return (false, "Couldn't save the plan: {e}")
+  }
+
+  (true, "Saved the plan in {paths.plan.display()}")
+}
