@@ -52,6 +52,7 @@ pub type App {
   pub outcomes: outcome.Cache = outcome.Cache.new(),
   // This is open while the manager is typing a new limit.
   pub limit_form: LimitForm? = none,
+  pub is_asking_to_quit: Bool = false,
 }
 
 pub fn App.new(
@@ -60,7 +61,7 @@ pub fn App.new(
   take mating: Plan,
   take paths: Paths? = none,
 ) -> App {
-  App { page: :find(FindPage(station)), limit, plan: mating, plan_file: PlanFile(paths) }
+  App { page: :find(FindPage(station)), limit, plan_file: PlanFile(paths, mating), plan: mating }
 }
 
 pub fn App.open(edit self, station: Flock, link: Link) {

@@ -4,7 +4,7 @@ import system { FakeDisk, FakeEnv, FakeLog, FakeStdin, FakeStdout }
 import unix { FakeTerminal }
 import extra/tui
 import ./flocks
-import ./screens { a_ram_in_each, r1_in_flat, r2_in_flat }
+import ./screens { a_ram_in_each, escape, r1_in_flat, r2_in_flat, r2_in_hill }
 
 fn disk_with_records() -> FakeDisk {
   var disk = FakeDisk.new()
@@ -156,7 +156,7 @@ fn last_screen() -> Text {
 
 fn file_text(name: Str) -> Text? { Fs.files.get(name).map(bytes => bytes.utf8_lossy()) }
 
-test "w saves a new plan, and leaves the records alone" {
+test "w saves a new plan, leaves the records alone, and q then quits without asking" {
   use_plan("plan.csv")
   expect run_with("{a_ram_in_each}mwq") == 0
   expect file_text("plan.csv") == saved_plan and file_text("flock.csv") == three_mobs
@@ -231,4 +231,41 @@ test "a save to a full disk leaves the old file whole" {
   Fs.free_bytes = each(0, 30)
   expect run_with("{r2_in_flat}mw") == 130 and last_screen().contains("Couldn't save the plan")
   expect file_text("plan.csv") == saved_plan
+}
+
+test "q asks first if a ram has been placed, moved or freed" {
+  use_plan("plan.csv", saved_plan)
+  keys = each(r2_in_flat, r2_in_hill, "{r2_in_hill}mws", "{r2_in_flat}mw{r2_in_hill}")
+  expect run_with("{keys}q{each("", "q", "\r")}") == 130
+  expect last_screen().contains("Quit without saving?")
+}
+
+test "q doesn't ask if the places are those that were loaded" {
+  use_plan("plan.csv", saved_plan)
+  expect run_with("{each("", "l25\r", "ms", "{r1_in_flat}j", "{r2_in_flat}{r2_in_hill}")}q") == 0
+}
+
+test "y quits without saving" {
+  use_plan("plan.csv", saved_plan)
+  expect run_with("{r2_in_flat}qy") == 0 and file_text("plan.csv") == saved_plan
+}
+
+test "after q, I can go back and save" {
+  use_plan("plan.csv", saved_plan)
+  expect run_with("{r2_in_flat}jq{each("n", escape)}mwq") == 0
+  expect file_text("plan.csv") == """
+    tag,action,from,to
+    R1,join,Rams,Flat
+    R3,join,Rams,Top
+    E1,draft,Flat,Top
+    E2,draft,Flat,Top
+    E6,hold,Top,
+
+    """
+}
+
+test "q still asks after w if nothing was saved" {
+  use_plan("nowhere/plan.csv")
+  if each(true, false) { Env.arguments = ["flock.csv"] }
+  expect run_with("{r1_in_flat}mwq") == 130 and last_screen().contains("Quit without saving?")
 }

@@ -3,7 +3,7 @@ import io
 import ./chance { Percent }
 import ./flock { Flock }
 import ./outcome { Outcome }
-import ./plan { Plan }
+import ./plan { Places, Plan }
 import ./plan_csv
 
 pub data Paths { plan: Path, records: Path }
@@ -11,6 +11,8 @@ pub data Paths { plan: Path, records: Path }
 pub type PlanFile {
   // This is none without --plan.
   paths: Paths?,
+  // The places that were last loaded or saved.
+  kept: Places,
   last_try: Report? = none,
 }
 
@@ -23,10 +25,15 @@ pub fn load(station: Flock, path: Path) -> Plan {
   plan_csv.read(station, text)
 }
 
-pub fn PlanFile.new(take paths: Paths?) -> PlanFile { PlanFile { paths } }
+pub fn PlanFile.new(take paths: Paths?, loaded: Plan) -> PlanFile {
+  PlanFile { paths, kept: loaded.places }
+}
+
+pub fn PlanFile.is_behind(self, mating: Plan) -> Bool { @kept != mating.places }
 
 pub fn PlanFile.save(edit self, station: Flock, mating: Plan, drafted: Frozen<Outcome>) {
   (is_saved, message) = try_to_save(@paths, plan_csv.write(station, mating, drafted.value))
+  if is_saved { @kept = mating.places }
   @last_try = Report { of: drafted, is_saved, message }
 }
 

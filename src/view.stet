@@ -35,10 +35,26 @@ pub fn show(edit app: App, station: Flock) {
   if ui.is_pressed(:char('m')) { link = :plan }
   if link is some(chosen) { app.open(station, chosen) }
   if not app.earlier.is_empty() and ui.is_pressed(:escape, help: "back") { app.go_back() }
-  if ui.is_pressed(:char('q')) { ui.quit() }
+  if ui.is_pressed(:char('q')) {
+    if app.plan_file.is_behind(app.plan) { app.is_asking_to_quit = true } else { ui.quit() }
+  }
+
   if ui.is_pressed(:char('l')) { app.limit_form = LimitForm {} }
   ui.key_help()
   limit_dialog(edit app)
+  if app.is_asking_to_quit { quit_dialog(edit app) }
+}
+
+fn quit_dialog(edit app: App) {
+  ui.dialog("quit", "Quit without saving?", () => {
+    ui.text("The rams' places have changed, and aren't saved.")
+    if ui.is_pressed(:char('y'), help: "quit") { ui.quit() }
+    if ui.is_pressed(:char('n'), help: "go back") or ui.is_pressed(:escape) {
+      app.is_asking_to_quit = false
+    }
+
+    ui.key_help()
+  })
 }
 
 fn limit_dialog(edit app: App) {
