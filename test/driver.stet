@@ -1,7 +1,6 @@
 // Runs the built program, PROGRAM, on a terminal of its own, for the scripts in this folder.
 import exec
 import io
-import settings
 import tasks
 import extra/tui
 
@@ -9,19 +8,25 @@ import extra/tui
 pub type Driver { child: exec.Child, screen: tui.Pane }
 
 // Starts the program on these records, calls `use`, and then checks that q ends it cleanly.
-pub fn run<E>(records: Str, use: fn(edit Driver) fails E) {
-  program = settings.program("PROGRAM") else panic("PROGRAM isn't set")
+pub fn run<E>(records: Str, plan: Str? = none, columns: u16 = 80, use: fn(edit Driver) fails E) {
+  program = Env.get("PROGRAM") else panic("PROGRAM isn't set")
   options = exec.Start {
     input: :terminal,
     output: :terminal,
     rows: 24,
-    columns: 80,
+    columns,
     input_permit: exec.any_input(),
   }
 
   io.save("flock.csv", records)
-  :started(child) = exec.start("{program} flock.csv", options) else panic("it didn't start")
-  var driver = Driver { child, screen: tui.Pane.new(80, 24, 0) }
+  started = if plan is some(file) {
+    exec.start("{program} flock.csv --plan {exec.any_argument(file)}", options)
+  } else {
+    exec.start("{program} flock.csv", options)
+  }
+
+  :started(child) = take started else panic("it didn't start")
+  var driver = Driver { child, screen: tui.Pane.new(columns, 24, 0) }
   driver.wait_for("q quit")
   use(edit driver)
   driver.press("q")

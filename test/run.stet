@@ -1,4 +1,6 @@
-// Goes from a search to a pairing in the built program. Whole screens are tested in src/pages/.
+// Goes from a search to a pairing in the built program, and saves a plan on a real disk. Whole
+// screens are tested in src/pages/.
+import io
 import ./driver
 
 const records = """
@@ -6,6 +8,29 @@ const records = """
   R1,,ram,2021,S1,,Rams,
   E1,Y77,ewe,2022,S1,,River Flat,
   """
+
+fn check_saving() {
+  driver.run(records, plan: "nowhere/plan.csv", (edit flock) => {
+    flock.press("g\rjmw")
+    flock.wait_for("no such file or folder")
+    flock.press("q")
+    flock.wait_for("Quit without saving?")
+    flock.press("ng\rj")
+  })
+
+  driver.run(records, plan: "plan.csv", (edit flock) => flock.press("g\rjmw"))
+  saved = io.read_text("plan.csv")
+  if saved != "tag,action,from,to\nR1,join,Rams,River Flat\nE1,hold,River Flat,\n" {
+    panic("it saved {saved}")
+  }
+
+  driver.run(records, plan: "plan.csv", (edit flock) => {
+    flock.press("g\r")
+    flock.wait_for("R1 is in River Flat")
+  })
+
+  if io.read_text("flock.csv") != records { panic("the records have changed") }
+}
 
 fn main() {
   driver.run(records, (edit flock) => {
@@ -17,4 +42,6 @@ fn main() {
     flock.press("\r\r")
     flock.wait_for("Ewe E1 → sire S1")
   })
+
+  check_saving()
 }
