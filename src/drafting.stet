@@ -1,8 +1,9 @@
 // Decides which mob each ewe runs with, given the rams' places and the limit.
-import ./chance { Percent }
+import ./chance { Percent, certain }
 import ./flock { Flock }
 import ./pedigree { Id }
 import ./plan { Mob, Plan }
+import ./textbook { is_shallow }
 
 // `from` is a ewe's own mob, and `to` is the one that she runs with, or none if she's held.
 pub data Posting { ewe: Id, from: Mob, to: Mob? }
@@ -11,10 +12,78 @@ pub fn Posting.leaves(self) -> Bool { @to != some(@from) }
 
 // Returns a posting for each active ewe, in the records' order.
 pub fn draft(station: Flock, mating: Plan, limit: Percent) -> List<Posting> {
-  ewes = station.listed.filter(id => station.animals[id].is_active(:ewe))
+  // Every active ewe has one posting, so she's in one mob or is held, and no other animal has any.
+  claim result.size == active_ewes(station).size
+  claim every at, each in result { each.ewe == active_ewes(station)[at] }
+  claim every each in result {
+    each.from < mating.mobs.size and mating.mobs[each.from].ewes.has(each.ewe)
+  }
+
+  // No ewe runs with a ram who is over the limit with her.
+  claim every each in result {
+    every ram, mob in mating.places {
+      if each.to == some(mob) { can_be_within(station, ram, each.ewe, limit) }
+    }
+  }
+
+  claim every each in result {
+    if each.to is some(mob) { mob < mating.mobs.size }
+  }
+
+  // A ewe leaves only if a ram of her own mob is over the limit with her.
+  claim every each in result {
+    each.to == some(each.from) or has_ram_over(station, mating, each.from, each.ewe, limit)
+  }
+
+  // A ewe is held only if each mob with rams has one who is over the limit with her.
+  claim every each in result {
+    if each.to is none {
+      every _, mob in mating.places { has_ram_over(station, mating, mob, each.ewe, limit) }
+    }
+  }
+
+  // No ewe is drafted to a mob that has no ram.
+  claim every each in result {
+    if each.to is some(mob) and mob != each.from {
+      any _, his_mob in mating.places { his_mob == mob }
+    }
+  }
+
+  ewes = active_ewes(station)
   rams = mating.rams_by_mob(station)
   unsuited = rams.map(own => over_limit(station, own, ewes, limit))
-  own_mobs = mobs_of(station, mating, ewes)
+  post(ewes, mobs_of(station, mating, ewes), rams, unsuited)
+}
+
+// Within 30 generations, just one of these two holds, as the textbook's figure decides. Beyond
+// that, figures are rounded, and these say nothing.
+spec fn can_be_within(station: Flock, ram: Int, ewe: Int, limit: Percent) -> Bool {
+  family = station.kinship.pedigree
+  if is_shallow(family, ram) and is_shallow(family, ewe) {
+    textbook.kinship(family, ram, ewe) * 100_000 <= limit.units * certain
+  }
+}
+
+spec fn can_be_over(station: Flock, ram: Int, ewe: Int, limit: Percent) -> Bool {
+  family = station.kinship.pedigree
+  if is_shallow(family, ram) and is_shallow(family, ewe) {
+    textbook.kinship(family, ram, ewe) * 100_000 > limit.units * certain
+  }
+}
+
+spec fn has_ram_over(station: Flock, mating: Plan, mob: Int, ewe: Int, limit: Percent) -> Bool {
+  any ram, his_mob in mating.places { his_mob == mob and can_be_over(station, ram, ewe, limit) }
+}
+
+// `unsuited` has the ewes that each mob doesn't suit.
+fn post(ewes: [Id], own_mobs: [Mob], rams: [List<Id>], unsuited: [Set<Id>]) -> List<Posting> {
+  proved require own_mobs.size == ewes.size and unsuited.size == rams.size
+  proved require every own in own_mobs { own < rams.size }
+
+  claim result.size == ewes.size
+  claim every at, each in result {
+    each.ewe == ewes[at] and each.from == own_mobs[at] and is_allowed(each, rams, unsuited)
+  }
 
   // All who stay are counted before the first of the others is drafted.
   var sizes = List<Size>.filled(rams.size, 0)
@@ -24,6 +93,11 @@ pub fn draft(station: Flock, mating: Plan, limit: Percent) -> List<Posting> {
 
   var postings = List<Posting>()
   for at, ewe in ewes {
+    invariant postings.size == at and sizes.size == rams.size
+    invariant every done, each in postings {
+      each.ewe == ewes[done] and each.from == own_mobs[done] and is_allowed(each, rams, unsuited)
+    }
+
     from = own_mobs[at]
     var to: Mob? = from
     if unsuited[from].has(ewe) {
@@ -37,8 +111,35 @@ pub fn draft(station: Flock, mating: Plan, limit: Percent) -> List<Posting> {
   postings
 }
 
+spec fn is_allowed(posting: Posting, rams: [List<Id>], unsuited: [Set<Id>]) -> Bool {
+  if not unsuited[posting.from].has(posting.ewe) { return posting.to == some(posting.from) }
+  if posting.to is some(mob) {
+    mob < rams.size and rams[mob].size > 0 and not unsuited[mob].has(posting.ewe)
+  } else {
+    every mob, own in rams { own.size == 0 or unsuited[mob].has(posting.ewe) }
+  }
+}
+
+fn active_ewes(station: Flock) -> List<Id> {
+  claim result.all_distinct(id => id)
+  claim every id in result { id < station.animals.size }
+  claim every id, animal in station.animals {
+    result.has(id) == (animal.sex is :ewe and animal.status is :active)
+  }
+
+  station.listed.filter(id => station.animals[id].is_active(:ewe))
+}
+
 // Returns the ewes that any of these rams is over the limit with.
 fn over_limit(station: Flock, rams: [Id], ewes: [Id], limit: Percent) -> Set<Id> {
+  claim every ewe in result {
+    any ram in rams { can_be_over(station, ram, ewe, limit) }
+  }
+
+  claim every ram in rams {
+    every ewe in ewes { result.has(ewe) or can_be_within(station, ram, ewe, limit) }
+  }
+
   var found = Set<Id>()
   for ram in rams {
     for at, lamb in station.kinship.lamb_inbreeding(ram, ewes) {
@@ -51,6 +152,11 @@ fn over_limit(station: Flock, rams: [Id], ewes: [Id], limit: Percent) -> Set<Id>
 
 // Returns each ewe's own mob.
 fn mobs_of(station: Flock, mating: Plan, ewes: [Id]) -> List<Mob> {
+  claim result.size == ewes.size
+  claim every at, mob in result {
+    mob < mating.mobs.size and mating.mobs[mob].ewes.has(ewes[at])
+  }
+
   var by_id = List<Mob?>.filled(station.animals.size, none)
   for mob, group in mating.mobs.value {
     for ewe in group.ewes { by_id[ewe] = mob }
@@ -61,6 +167,14 @@ fn mobs_of(station: Flock, mating: Plan, ewes: [Id]) -> List<Mob> {
 
 // Of the mobs that have rams and suit this ewe, returns the first with the fewest ewes per ram.
 fn emptiest(ewe: Id, rams: [List<Id>], unsuited: [Set<Id>], sizes: [Size]) -> Mob? {
+  proved require unsuited.size == rams.size and sizes.size == rams.size
+
+  claim if result is some(mob) {
+    mob < rams.size and not rams[mob].is_empty() and not unsuited[mob].has(ewe)
+  } else {
+    every mob, own in rams { own.is_empty() or unsuited[mob].has(ewe) }
+  }
+
   var best: Mob? = none
   for mob, own in rams {
     if own.is_empty() or unsuited[mob].has(ewe) { continue }

@@ -41,6 +41,15 @@ pub fn Cache.get(edit self, station: Flock, mating: Plan, limit: Percent) -> Fro
 }
 
 pub fn Outcome.new(station: Flock, mating: Plan, limit: Percent) -> Outcome {
+  claim result.places == mating.places and result.limit == limit
+  claim result.mobs.size == mating.mobs.size
+
+  // Each mob has the rams that were joined to it, and the ewes that were posted to it or from it.
+  claim every mob, each in result.mobs {
+    each.rams == mating.rams_by_mob(station)[mob]
+      and is_tally(each, mob, drafting.draft(station, mating, limit))
+  }
+
   postings = drafting.draft(station, mating, limit)
   var mobs = List<Tally>()
   for mob, rams in mating.rams_by_mob(station) {
@@ -48,6 +57,20 @@ pub fn Outcome.new(station: Flock, mating: Plan, limit: Percent) -> Outcome {
   }
 
   Outcome { places: mating.places, limit, mobs }
+}
+
+spec fn is_tally(found: Tally, mob: Int, postings: [Posting]) -> Bool {
+  found.ewes == postings.filter(each => each.to == some(mob)).map(each => each.ewe)
+    and are_leavers(
+      found.leavers,
+      postings.filter(each => each.from == mob and each.to != some(mob)),
+    )
+}
+
+spec fn are_leavers(found: [Leaver], leaving: [Posting]) -> Bool {
+  found.size == leaving.size and every at, each in leaving {
+    found[at].pairing.ewe == each.ewe and found[at].to == each.to
+  }
 }
 
 pub fn Outcome.is_for(self, mating: Plan, limit: Percent) -> Bool {
@@ -59,6 +82,8 @@ pub fn Tally.drafted_out(self) -> Size { @leavers.count(each => each.to is not n
 pub fn Tally.held(self) -> Size { @leavers.count(each => each.to is none) }
 
 fn tally(station: Flock, mob: Mob, name: Str, rams: [Id], postings: [Posting]) -> Tally {
+  claim result.rams == rams and is_tally(result, mob, postings)
+
   running = postings.filter(each => each.to == some(mob))
   ewes = running.map(each => each.ewe)
   Tally {
@@ -73,6 +98,8 @@ fn tally(station: Flock, mob: Mob, name: Str, rams: [Id], postings: [Posting]) -
 
 // Of two rams who are equally bad for a ewe, the first is taken as her worst.
 fn leavers(station: Flock, rams: [Id], leaving: [Posting]) -> List<Leaver> {
+  claim are_leavers(result, leaving)
+
   ewes = leaving.map(each => each.ewe)
   var found = leaving.map(each => {
     Leaver { to: each.to, worst_ram: rams[0], pairing: Pairing { ewe: each.ewe, inbreeding: 0 } }

@@ -11,6 +11,7 @@ pub type Mob = Size
 pub type Places = Map<Id, Mob>
 
 pub type Plan { pub readonly mobs: Frozen<List<Group>>, pub readonly places: Places = Map() }
+  claim every _, mob in @places { mob < @mobs.size }
 
 // Returns a plan in which every ram is free.
 pub fn Plan.new(station: Flock) -> Plan { Plan { mobs: Frozen.of(search.paddock_groups(station)) } }
@@ -19,15 +20,31 @@ pub fn Plan.new(station: Flock) -> Plan { Plan { mobs: Frozen.of(search.paddock_
 pub fn Plan.join(edit self, ram: Id, mob: Mob) {
   require mob < @mobs.size
 
+  claim @mobs == old @mobs
+  claim every other: Id {
+    @places.get(other) == if other == ram { some(mob) } else { (old @places).get(other) }
+  }
+
   @places[ram] = mob
 }
 
 pub fn Plan.join_or_free(edit self, ram: Id, mob: Mob) {
+  claim @places.get(ram) == if (old @places).get(ram) == some(mob) { none } else { some(mob) }
+  claim every other: Id {
+    other == ram or @places.get(other) == (old @places).get(other)
+  }
+
   if @places.get(ram) == some(mob) { @places.swap_remove(ram) } else { @join(ram, mob) }
 }
 
 // Returns each mob's rams, in the records' order.
 pub fn Plan.rams_by_mob(self, station: Flock) -> List<List<Id>> {
+  claim result.size == @mobs.size
+  claim every ram, mob in @places { result[mob].has(ram) }
+  claim every mob, rams in result {
+    every ram in rams { @places.get(ram) == some(mob) }
+  }
+
   placed = @places.keys().sorted_by(ram => station.animals[ram].line)
   List.filled_by(@mobs.size, mob => placed.filter(ram => @places.get(ram) == some(mob)))
 }

@@ -47,6 +47,12 @@ fn paddock(station: Flock, mating: Plan, mob: Mob) -> Text {
 // Uses only the tag and the mob of each join. Fails with `Invalid`, which has each row that's
 // wrong.
 pub fn read(station: Flock, text: Str) -> Plan {
+  claim if succeeds {
+    every ram, _ in result.places {
+      ram < station.animals.size and station.animals[ram].is_active(:ram)
+    }
+  }
+
   var reader = csv.reader(text, ','), mating = Plan(station)
   var named = Set<Id>(), problems = List<Problem>()
   mobs = List.filled_by(mating.mobs.size, mob => spelling.key(paddock(station, mating, mob)))

@@ -25,6 +25,12 @@ type Trial {
 
 // Joins free rams to the mobs that need them, and moves no ram who's already placed.
 pub fn place_free_rams(station: Flock, edit mating: Plan, limit: Percent) {
+  claim every ram, mob in old mating.places { mating.places.get(ram) == some(mob) }
+  claim every ram, _ in mating.places {
+    (old mating.places).has(ram)
+      or (ram < station.animals.size and station.animals[ram].is_active(:ram))
+  }
+
   free =
     station.listed.filter(id => station.animals[id].is_active(:ram) and not mating.places.has(id))
   placed = mating.rams_by_mob(station)
@@ -32,8 +38,16 @@ pub fn place_free_rams(station: Flock, edit mating: Plan, limit: Percent) {
   if places.is_empty() { return }
 
   var trial = Trial(station, mating.mobs.value, placed, free, places, limit)
-  while trial.swap_for_the_better() {}
-  for at, mob in places { mating.join(trial.rams[at].id, mob) }
+  while trial.swap_for_the_better() {
+    invariant every ram in trial.rams { free.has(ram.id) }
+  }
+
+  for at, mob in places {
+    invariant every ram, his_mob in old mating.places { mating.places.get(ram) == some(his_mob) }
+    invariant every ram, _ in mating.places { (old mating.places).has(ram) or free.has(ram) }
+
+    mating.join(trial.rams[at].id, mob)
+  }
 }
 
 // Returns the mob of each new place. `counts` has the number of rams that each mob starts with.
@@ -69,6 +83,8 @@ fn Trial.new(
   places: [Mob],
   limit: Percent,
 ) -> Trial {
+  claim every ram in result.rams { free.has(ram.id) }
+
   suited = List.filled_by(mobs.size, mob => {
     ewes = mobs[mob].ewes
     var barred = BitSet.new()
@@ -109,6 +125,10 @@ fn over_limit(lambs: [chance.Chance], limit: Percent) -> BitSet {
 // Tries each pair of rams, keeps each swap that lets more ewes stay, and says whether there was
 // one. There are only so many ewes, so in the end there isn't.
 fn Trial.swap_for_the_better(edit self) -> Bool {
+  claim every ram in @rams {
+    any before in old @rams { before.id == ram.id }
+  }
+
   var has_swapped = false
   for first in 0..@places.size {
     for second in first + 1..@rams.size {
