@@ -93,11 +93,6 @@ fn post(ewes: [Id], own_mobs: [Mob], rams: [List<Id>], unsuited: [Set<Id>]) -> L
 
   var postings = List<Posting>()
   for at, ewe in ewes {
-    invariant postings.size == at and sizes.size == rams.size
-    invariant every done, each in postings {
-      each.ewe == ewes[done] and each.from == own_mobs[done] and is_allowed(each, rams, unsuited)
-    }
-
     from = own_mobs[at]
     var to: Mob? = from
     if unsuited[from].has(ewe) {

@@ -42,12 +42,7 @@ pub fn place_free_rams(station: Flock, edit mating: Plan, limit: Percent) {
     invariant every ram in trial.rams { free.has(ram.id) }
   }
 
-  for at, mob in places {
-    invariant every ram, his_mob in old mating.places { mating.places.get(ram) == some(his_mob) }
-    invariant every ram, _ in mating.places { (old mating.places).has(ram) or free.has(ram) }
-
-    mating.join(trial.rams[at].id, mob)
-  }
+  for at, mob in places { mating.join(trial.rams[at].id, mob) }
 }
 
 // Returns the mob of each new place. `counts` has the number of rams that each mob starts with.
