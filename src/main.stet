@@ -10,7 +10,6 @@ import extra/term_ui as ui
 import ./app { App }
 import ./chance { Percent }
 import ./flock { Flock }
-import ./plan { Plan }
 import ./plan_file
 import ./records
 import ./view
@@ -60,11 +59,7 @@ fn main() -> u8 {
 
   paths =
     options.plan.map(file => plan_file.Paths { plan: file.path(), records: options.file.path() })
-  mating = (if paths is some(named) {
-    plan_file.load(station, named.plan)
-  } else {
-    Plan(station)
-  }) catch e {
+  mating = plan_file.load(station, paths?.plan) catch e {
     return match e {
       records.Invalid(invalid) => refuse("plan line", invalid)
       io.Error(error) => io.report(1, "flock: can't read the plan: {error}")

@@ -19,8 +19,9 @@ pub type PlanFile {
 // How a save of this outcome went.
 pub data Report { of: Frozen<Outcome>, is_saved: Bool, message: Text }
 
-// A file that's missing is an empty plan. Fails with `Invalid` for one that can't be used.
-pub fn load(station: Flock, path: Path) -> Plan {
+// The plan is empty if no file is named, or if it's missing. Fails with `Invalid` for a bad one.
+pub fn load(station: Flock, named: Path?) -> Plan {
+  path = named else return Plan(station)
   text = io.read_text(path) catch io.Error { reason: :missing, .. } { return Plan(station) }
   plan_csv.read(station, text)
 }
