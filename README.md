@@ -1,11 +1,13 @@
 # Flock Pedigree Browser
 
 Walks a sheep station's family trees, and ranks the available rams by the inbreeding that their
-lambs would have with a group of ewes. It only reads the records, and never changes them.
+lambs would have with a group of ewes. It also plans which rams run with which mobs. It only reads the
+records, and never changes them.
 
     stet build
     tmp/main examples/station.csv
     tmp/main examples/station.csv --limit 12.5
+    tmp/main examples/station.csv --plan plan.csv
 
 Press `g`, and then Enter to rank the rams for a paddock, Enter to see one ram with each ewe, and
 Enter to see the shared ancestors of a pairing. A ram is flagged if his lamb with any one ewe would
@@ -13,14 +15,41 @@ be over the limit, which starts at 6.25%.
 
 | Where | Keys |
 |-|-|
-| Anywhere | arrows move, Enter opens, Esc goes back, `f` find, `g` groups, `l` limit, `q` quit |
+| Anywhere | arrows move, Enter opens, Esc goes back, `f` find, `g` groups, `m` mating plan, `l` limit, `q` quit |
 | Find | `t` tag, `y` birth year, `p` paddock, `r` ranks the rams for the ewes found |
 | An animal | `s` sire, `d` dam, `o` offspring, `h` half siblings, `b` full siblings, `r` ranks the rams for a ewe |
 | A ranking, or a ram's pairings | `a` opens the selected animal's family |
+| A mob's ranking | `j` joins the selected ram to the mob, or frees him |
+| The mating plan | Enter lists a mob's rams and the ewes that leave it, `s` suggests places, `w` saves |
 
 An unknown parent is shown as `?` and counts as unrelated, so a figure can be too low. The Gaps
 column says how many of an animal's six parents and grandparents are unknown. A ranking leaves it out
 if the screen is too narrow.
+
+## The mating plan
+The mobs are the groups on the `g` page. In a mob's ranking, `j` joins a ram to it, even if he's
+flagged. `*` marks this mob's rams and `+` other mobs', and the line below names the selected ram's mob.
+
+A ewe stays in her mob unless one of its rams is over the limit with her. Then she's drafted to the
+mob with the fewest ewes per ram, of those that have rams and none over the limit with her. If there's
+none, she's held, and runs with no ram. A mob that shows `NO RAM` keeps its ewes.
+
+`m` shows each mob after drafting. In and Out count the ewes drafted to it and from it, and Held those
+who leave it for no mob. `s` places free rams until each mob has one per 50 ewes, and moves no placed
+ram. No one swap of two rams that were free would let more ewes stay, but several together might.
+
+With `--plan FILE`, `w` saves the plan for the yards:
+
+    tag,action,from,to
+    R1,join,Rams,Flat
+    E1,draft,Flat,Hill
+    E6,hold,Top,
+
+The next start reads only the `tag` and `to` of the `join` rows, and drafts afresh. A missing file is
+an empty plan, and a bad one is refused with each line to mend.
+
+**The file doesn't have the limit.** Its drafts are those of the limit at the last `w`, so press `w`
+again after changing it. `q` only asks first if the rams' places aren't saved.
 
 ## The records
 A CSV file in UTF-8, with these eight columns in any order. Other columns are ignored.
@@ -82,6 +111,15 @@ that's longer than that. src/textbook.stet has the definition that they're held 
   paddock and no others.
 - A search for just a paddock's whole name finds every animal in it. It can find others too.
 
+**The mating plan.** These are about the plan as it's worked out. Showing and saving it are only tested.
+- Within 30 generations, no ewe runs with a ram whose lamb with her would be over the limit, by the
+  textbook's figure. She leaves her mob only if one of its rams is over it, and is held only if every
+  mob with rams has such a ram.
+- At any depth, every active ewe is in exactly one mob or held, and none is drafted to a mob with no
+  ram. A mob has just the rams that were joined to it, and no ram is in two.
+- Joining or freeing a ram moves no other ram. A suggestion moves no placed ram. Only active rams are
+  placed by a suggestion, or by a plan that's opened.
+
 **The records.** These start from the rows as they were read, and are about a file that's accepted.
 - Each row is one animal, and its sire and dam are the animals that have, or once had, the tags in
   that row. An unknown parent stays a gap. Any other animal is `unlisted`, and has no parents.
@@ -96,6 +134,8 @@ that's longer than that. src/textbook.stet has the definition that they're held 
 ## What's checked as it runs
 - No animal is its own ancestor, since each one's parents are checked to come before it as it's added
   to the pedigree. Finding a loop earlier, so as to refuse the file with its line, is only tested.
+- The program can write only the file that `--plan` names, and each save first checks that it isn't
+  the records.
 - Indexes and the ranges of numbers, where they aren't proved.
 
 ## What's only tested
@@ -109,9 +149,16 @@ that's longer than that. src/textbook.stet has the definition that they're held 
   are compared with a plain reading of the rules.
 - **Reading the file,** with its line numbers and its words for an unknown parent, and which spellings
   count as the same tag or the same paddock.
+- **Which mob a ewe is drafted to,** of those that suit her, which is compared with drafting by hand.
+  The plan's counts, averages and worst rams are compared with each pairing. Beyond 30 generations,
+  drafting uses the rounded figures.
+- **That a suggestion fills the right places, and that no swap would let more ewes stay.** Every swap
+  is tried on generated stations.
+- **That a saved plan opens with the same rams in the same mobs,** that a bad one is refused with the
+  right lines, and that a full disk or a power cut leaves a whole file.
 - Searching by year or by part of a tag or a paddock, and the names and order of the groups.
 - All the screens and keys. That includes printing the figures, and each page using the group, the
-  ram and the limit that were chosen, and what a narrow ranking leaves out.
+  ram, the plan and the limit that were chosen, and what a narrow ranking leaves out.
 - That a new search takes little memory. On 300,000 records, 300 of them add less than 50 MB.
 
 On 300,000 records over 30 years, with 2,000 sires, loading takes under 2 seconds and 300 MB, and
@@ -120,3 +167,7 @@ ranking 280 rams or opening a pairing about a quarter of a second. These take lo
 - With 5,000 active rams, a ranking took 3 seconds, and so did each change of the limit. With all
   300,000 animals active, it took over 2 minutes.
 - With 80 years of records, opening a pairing took 5 to 8 seconds.
+
+With 133 active rams and 16 mobs of 500 among those records, `s` takes about a second, and drafting
+again after a change about half that. With 5,000 active rams, `s` took 6 seconds. With all 300,000
+animals active, 2,100 of them rams, `s` took 43 seconds and drafting 11.
