@@ -1,10 +1,11 @@
 # Notes
 
 ## Open questions about the spec
-- Does a mob's count of ewes "out" include those that are held? For now it doesn't: a ewe who leaves
-  is counted under Out or under Held, and never both.
-- Should `q` ask if only the limit has changed since the plan was saved? For now it doesn't, as the
-  ticket says, though the saved drafts are then those of the old limit, which the file doesn't name.
+- Should a lone ewe go with a lot whose mob has a ram who is over the limit with her? The ticket makes no
+  exception, but rule 10 forbids it. So she goes with the largest lot whose mob suits her, or else alone.
+- Should `q` ask if a plan was opened whose file has other drafts than those now worked out, as one saved
+  at another limit or before lone ewes went with the others may? For now it doesn't, since the ticket
+  names only the places and the limit. The file keeps its old drafts until the next `w`.
 
 ## Rules that must always hold
 1. A ram who is over my limit with even one ewe is flagged, however good his average, and no other
@@ -26,6 +27,9 @@
     her.
 11. Every active ewe is in exactly one mob or held, and no ram is in two mobs.
 12. A saved plan opens with the same rams in the same mobs, and my records never change.
+13. Sending lone ewes with the others changes where a ewe goes only if she would have gone alone. The
+    same ewes stay, and the same ewes are held.
+14. The plan page, the mobs' lists and the plan that `w` saves agree on where every ewe goes.
 
 ## Other rules that a user would notice
 - A group is the active ewes of one paddock, the active ewes that a search found, or one ewe.
@@ -80,6 +84,10 @@
 - A ewe stays if her own mob suits her. The others are taken in the records' order, across all mobs.
   Each goes to the mob with the fewest ewes per ram, of those that have rams and suit her, counting all
   who stay and those drafted so far. Ties go by mob order. If there's none, she's held.
+- A lot is the ewes drafted from one mob to one other, so held ewes aren't one. The lots are counted once,
+  after that drafting. A ewe who is alone in hers then goes instead with a lot of two or more from her
+  own mob, to a mob that suits her: the largest, and then by mob order. If there's none, she goes alone.
+- A ewe who leaves her mob is counted under Out or under Held, and never both.
 - Every page follows each change of rams or limit, even one that Esc goes back to.
 - A mob's average is the true one of all its rams with all its ewes after drafting, rounded up as in a
   ranking. Ewes per ram is shown to the nearest tenth.
@@ -100,3 +108,5 @@
 - A failed save says why, leaves the old file whole, and doesn't count as saved.
 - `q` asks first if the rams' places differ from those last loaded or saved, or, with no plan file, if
   any ram is placed. Ctrl-C doesn't ask.
+- If any ram is placed, `q` also asks if the limit differs from that of the last successful save, or from
+  the starting limit if there has been none. If only the limit differs, the question says so.
