@@ -52,7 +52,8 @@ pub fn draft(station: Flock, mating: Plan, limit: Percent) -> List<Posting> {
   ewes = active_ewes(station)
   rams = mating.rams_by_mob(station)
   unsuited = rams.map(own => over_limit(station, own, ewes, limit))
-  post(ewes, mobs_of(station, mating, ewes), rams, unsuited)
+  postings = post(ewes, mobs_of(station, mating, ewes), rams, unsuited)
+  send_lone_ewes_with_others(postings, unsuited)
 }
 
 // Within 30 generations, just one of these two holds, as the textbook's figure decides. Beyond
@@ -113,6 +114,42 @@ spec fn is_allowed(posting: Posting, rams: [List<Id>], unsuited: [Set<Id>]) -> B
   } else {
     every mob, own in rams { own.size == 0 or unsuited[mob].has(posting.ewe) }
   }
+}
+
+// A lot is the ewes drafted from one mob to one other. This has the size of each lot that leaves
+// one mob, by where it goes.
+type Lots = Map<Mob, Int>
+
+// The lots are counted once, so a ewe who joins one doesn't change where another goes.
+fn send_lone_ewes_with_others(postings: [Posting], unsuited: [Set<Id>]) -> List<Posting> {
+  lots = lots_by_mob(postings, unsuited.size)
+  postings.map(each => {
+    is_alone = each.to is some(mob) and lots[each.from].get(mob) == some(1)
+    if not is_alone { return each }
+    Posting { ..each, to: largest_lot(each.ewe, lots[each.from], unsuited) else each.to }
+  })
+}
+
+fn lots_by_mob(postings: [Posting], mobs: Size) -> List<Lots> {
+  var lots = List<Lots>.filled(mobs, Map())
+  for each in postings {
+    if each.to is some(mob) and mob != each.from { lots[each.from].increment(mob) }
+  }
+
+  lots
+}
+
+// Of the lots of two or more whose mobs suit this ewe, returns where the largest goes. Ties go by
+// mob order.
+fn largest_lot(ewe: Id, lots: Lots, unsuited: [Set<Id>]) -> Mob? {
+  var best: Mob? = none, most = 0
+  for mob, size in lots {
+    if size < 2 or unsuited[mob].has(ewe) { continue }
+    if best is some(other) and (size < most or (size == most and other < mob)) { continue }
+    (best, most) = (mob, size)
+  }
+
+  best
 }
 
 fn active_ewes(station: Flock) -> List<Id> {

@@ -34,7 +34,79 @@ test "ewes are taken in the records' order, after counting all who stay" {
 
 test "there may be no ewes" { expect moves(flocks.of(["R,,ram,,,,,"]), []) == [] }
 
-// Follows the ticket's words, and counts everything again for each ewe.
+const four_joins = [("R1", "Flat"), ("R2", "Hill"), ("R3", "River"), ("R4", "Top")]
+
+// Each change is an animal's tag, a part of its row, and what replaces that part.
+fn four_mobs(changes: [(Str, Str, Str)]) -> Flock {
+  var rows = copy flocks.four_mobs_rows
+  for (tag, before, after) in changes {
+    edit row = rows.first_where(each => each.starts_with("{tag},")) else panic("there's no {tag}")
+    row = row.replace(before, after)
+  }
+
+  flocks.of(rows.map(row => row[..]))
+}
+
+fn sold(tag: Str) -> (Str, Str, Str) { (tag, "active", "sold") }
+
+const h2_is_active = ("H2", "unavailable", "active")
+
+test "a lone ewe goes with a lot from her own mob" {
+  expect moves(four_mobs([]), four_joins)
+    == ["F1 Hill", "F2 Hill", "F3 River", "F4 Hill", "F5 River", "F6 Hill"]
+}
+
+test "a lone ewe goes with the largest lot" {
+  expect moves(four_mobs([("T2", "Top", "Hill"), ("T3", "Top", "Hill")]), four_joins)
+    == ["F1 Top", "F2 River", "F3 Top", "F4 Top", "F5 River", "F6 Top"]
+}
+
+test "a lone ewe goes by mob order if two lots are as large" {
+  expect moves(four_mobs([h2_is_active, sold("F6")]), four_joins)
+    == ["F1 Hill", "F2 River", "F3 Hill", "F4 River", "F5 Hill"]
+
+  // Here River's lot is begun before Hill's, and F6 would have gone to Top.
+  station = four_mobs([h2_is_active, sold("F5"), ("F1", "R1,,", "R1,D1,"), ("F6", "D1", "")])
+  expect moves(station, four_joins, 6) == ["F1 River", "F2 Hill", "F3 Hill", "F4 River", "F6 Hill"]
+}
+
+test "two lone ewes may join one lot, but none joins another mob's" {
+  station = four_mobs([sold("F5"), sold("F6"), ("T3", "2024,", "2024,R4")])
+  expect moves(station, four_joins) == ["F1 Hill", "F2 Hill", "F3 Hill", "F4 Hill", "T3 Flat"]
+}
+
+test "lone ewes don't make a lot of their own" {
+  station = four_mobs([h2_is_active, sold("F4"), sold("F5"), sold("F6"), sold("T3")])
+  expect moves(station, four_joins) == ["F1 Hill", "F2 River", "F3 Top"]
+}
+
+test "a lone ewe passes over a lot whose ram is over the limit with her" {
+  expect moves(four_mobs([]), four_joins, 6.249)
+    == ["F1 Hill", "F2 Hill", "F3 River", "F4 Hill", "F5 River", "F6 River"]
+}
+
+test "a ewe still goes alone if every lot's ram is over the limit with her" {
+  expect moves(four_mobs([("R3", "2021,", "2021,S1")]), four_joins, 6.249)
+    == ["F1 Hill", "F2 Hill", "F3 River", "F4 Hill", "F5 River", "F6 Top"]
+}
+
+// Each ewe is from mob 0, and her id is her position. Returns where each goes in the end.
+fn sent(first: [Mob?], unsuited: [List<Id>]) -> List<Mob?> {
+  postings = List.filled_by(first.size, ewe => Posting { ewe, from: 0, to: first[ewe] })
+  send_lone_ewes_with_others(postings, unsuited.map(ewes => Set.of(ewes))).map(each => each.to)
+}
+
+test "a lot doesn't become the largest by taking a lone ewe" {
+  expect sent([1, 1, 2, 2, 3, 4], [[], [4], [], [], []]) == [1, 1, 2, 2, 2, 1]
+}
+
+test "ewes who are held or stay aren't a lot, and aren't alone in one" {
+  others: Mob? = each(none, some(0))
+  expect sent([others, others, 1], [[], []]) == [others, others, 1]
+  expect sent([others, 1, 1], [[], []]) == [others, 1, 1]
+}
+
+// Follows the ticket's words, and counts everything again for each ewe. Lone ewes still go alone.
 fn draft_by_hand(station: Flock, mating: Plan, limit: Percent) -> List<Posting> {
   var postings = List<Posting>()
   for ewe in station.listed.value {
@@ -59,9 +131,38 @@ fn draft_by_hand(station: Flock, mating: Plan, limit: Percent) -> List<Posting> 
   postings
 }
 
+// Follows the ticket's words too, except that a lot's mob has to suit the ewe who joins it.
+fn send_by_hand(station: Flock, mating: Plan, limit: Percent, first: [Posting]) -> List<Posting> {
+  var postings = copy first
+  for edit hers in postings {
+    drafted = first.filter(each => each.from == hers.from and each.leaves() and each.to is not none)
+    if drafted.filter(each => each.to == hers.to).map(each => each.ewe) != [hers.ewe] { continue }
+    var choices = List<(Int, Mob)>()
+    for mob in 0..mating.mobs.size {
+      size = drafted.count(each => each.to == some(mob))
+      if size >= 2 and plans.suits(station, mating.places, mob, hers.ewe, limit) {
+        choices.push((-size, mob))
+      }
+    }
+
+    if choices.sorted().first() is some((_, mob)) { hers.to = mob }
+  }
+
+  postings
+}
+
 type RamCount = Int where 1 <= it <= 20
 
 test "any plan is drafted as it would be by hand" (seed: u32, rams: RamCount, limit: Limit) {
   (station, mating) = plans.drawn(seed, rams, ewes: 30)
-  expect draft(station, mating, limit.percent) == draft_by_hand(station, mating, limit.percent)
+  first = draft_by_hand(station, mating, limit.percent)
+  expect draft(station, mating, limit.percent)
+    == send_by_hand(station, mating, limit.percent, first)
+}
+
+test "lone ewes are sent as they would be by hand" (seed: u32, limit: Limit) {
+  (station, mating) = plans.drawn_with_small_lots(seed)
+  first = draft_by_hand(station, mating, limit.percent)
+  expect draft(station, mating, limit.percent)
+    == send_by_hand(station, mating, limit.percent, first)
 }

@@ -43,3 +43,26 @@ pub const three_mobs_rows: List<Text> = [
 ]
 
 pub fn three_mobs() -> Flock { of(three_mobs_rows.map(row => row[..])) }
+
+// The station that the tests of lone ewes use. Its mobs are Flat, Hill, River and Top. R1 is the
+// sire of every Flat ewe, and R2's lamb with F6 would be 6.25% inbred.
+pub const four_mobs_rows: List<Text> = [
+  "R1,,ram,2021,,,Rams,active",
+  "R2,,ram,2021,S1,,Rams,active",
+  "R3,,ram,2021,,,Rams,active",
+  "R4,,ram,2021,,,Rams,active",
+  "D1,,ewe,2021,S1,,,sold",
+  "F1,,ewe,2024,R1,,Flat,active",
+  "F2,,ewe,2024,R1,,Flat,active",
+  "F3,,ewe,2024,R1,,Flat,active",
+  "F4,,ewe,2024,R1,,Flat,active",
+  "F5,,ewe,2024,R1,,Flat,active",
+  "F6,,ewe,2024,R1,D1,Flat,active",
+  "H1,,ewe,2024,,,Hill,active",
+  "H2,,ewe,2024,,,Hill,unavailable",
+  "V1,,ewe,2024,,,River,active",
+  "V2,,ewe,2024,,,River,active",
+  "T1,,ewe,2024,,,Top,active",
+  "T2,,ewe,2024,,,Top,active",
+  "T3,,ewe,2024,,,Top,active",
+]

@@ -31,7 +31,7 @@ test "rows go by mob, and then by the records' order" {
   mating = plans.of(station, [("X", "No paddock"), ("W", "b"), ("Y", "a"), ("Z", "a")])
   expect text_of(station, mating, 0).lines()[1..] == [
     "Z,join,,a", "Y,join,Shed,a", "W,join,,b", "X,join,,",
-    "A2,draft,a,b", "A1,draft,A,", "A3,draft,A,", "B1,draft,b,a", "N,draft,,a",
+    "A2,draft,a,", "A1,draft,A,", "A3,draft,A,", "B1,draft,b,a", "N,draft,,a",
   ]
 }
 

@@ -45,6 +45,30 @@ pub fn drawn(seed: u32, rams: Size, ewes: Size) -> (Flock, Plan) {
   (station, mating)
 }
 
+// Turns any number into a station of six mobs, and a plan with a ram in each, which drafts many
+// small lots. Most ewes of the first two mobs are by their own mob's ram, and each is out of any
+// ram's daughter, so at the lower limits some lots' mobs don't suit her.
+pub fn drawn_with_small_lots(seed: u32) -> (Flock, Plan) {
+  mobs = 6
+  var rng = random.new(u64(seed)), rows = List<Text>()
+  for mob in 0..mobs {
+    rows.push("R{mob},,ram,,,,Rams,")
+    rows.push("D{mob},,ewe,,R{mob},,,sold")
+    for at in 0..=rng.below(3) { rows.push("U{mob}-{at},,ewe,,,,M{mob},") }
+  }
+
+  for at in 0..20 {
+    mob = rng.below(2)
+    sire = if rng.below(5) == 0 { rng.below(mobs) } else { mob }
+    rows.push("E{at},,ewe,,R{sire},D{rng.below(mobs)},M{mob},")
+  }
+
+  station = flocks.of(rows.map(row => row[..]))
+  var mating = Plan(station)
+  for mob, ram in active_rams(station) { mating.join(ram, mob) }
+  (station, mating)
+}
+
 pub fn active_rams(station: Flock) -> List<Id> {
   station.listed.filter(id => station.animals[id].is_active(:ram))
 }
