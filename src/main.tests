@@ -269,3 +269,41 @@ test "q still asks after w if nothing was saved" {
   if each(true, false) { Env.arguments = ["flock.csv"] }
   expect run_with("{r1_in_flat}mwq") == 130 and last_screen().contains("Quit without saving?")
 }
+
+const four_joins = """
+  tag,action,from,to
+  R1,join,Rams,Flat
+  R2,join,Rams,Hill
+  R3,join,Rams,River
+  R4,join,Rams,Top
+
+  """
+
+const four_mobs_drafts = """
+  F1,draft,Flat,Hill
+  F2,draft,Flat,Hill
+  F3,draft,Flat,River
+  F4,draft,Flat,Hill
+  F5,draft,Flat,River
+  F6,draft,Flat,Hill
+
+  """
+
+fn use_four_mobs(contents: Str = four_joins) {
+  use_plan("plan.csv", contents)
+  Fs.files["flock.csv"] = concat([flocks.header, flocks.four_mobs_rows.join("\n")])
+}
+
+test "the plan page and the saved plan count a lone ewe where she now goes" {
+  use_four_mobs()
+  expect run_with("mw") == 130
+  expect last_screen().contains("Hill 1 5 5.0 4 0 0 1.250%")
+  expect last_screen().contains("River 1 4 4.0 2 0 0 0.000%")
+  expect last_screen().contains("Top 1 3 3.0 0 0 0 0.000%")
+  expect file_text("plan.csv") == four_joins + four_mobs_drafts
+}
+
+test "a plan that was saved with a ewe going alone opens with her among the others" {
+  use_four_mobs(four_joins + four_mobs_drafts.replace("F6,draft,Flat,Hill", "F6,draft,Flat,Top"))
+  expect run_with("m\r") == 130 and last_screen().contains("F6 R1 25.000% Hill")
+}

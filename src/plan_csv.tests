@@ -77,6 +77,27 @@ test "any saved plan opens the same" (seed: u32, rams: RamCount, limit: Limit) {
   expect read(station, text_of(station, mating, limit.percent)) == mating
 }
 
+test "the counts, the lists and the file agree on where every ewe goes" (seed: u32, limit: Limit) {
+  (station, mating) = plans.drawn_with_small_lots(seed)
+  drafted = Outcome(station, mating, limit.percent)
+
+  // Move the ewes as the yards would, from the file alone.
+  var mobs = mating.mobs.map(group => group.ewes), moves = List<(Id, Mob?)>()
+  for line in write(station, mating, drafted).lines() {
+    [tag, "draft" | "hold", _, name] = line.split(',').list() else continue
+    (ewe, to) = (flocks.id(station, tag), mating.mobs.find_where(group => group.name == name))
+    for edit ewes in mobs { ewes.retain(other => other != ewe) }
+    if to is some(mob) { mobs[mob].push(ewe) }
+    moves.push((ewe, to))
+  }
+
+  expect drafted.mobs.flat_map(mob => mob.leavers).map(each => (each.pairing.ewe, each.to)) == moves
+  for mob, tally in drafted.mobs {
+    expect tally.ewes.sorted() == mobs[mob].sorted()
+    expect tally.drafted_in == moves.count(((_, to)) => to == some(mob))
+  }
+}
+
 const awkward: List<Text> = [
   "No paddock",
   "",
