@@ -12,7 +12,7 @@ import ./pages/ram_page { RamPage }
 import ./pages/ranking_page { RankingPage }
 import ./pedigree { Id }
 import ./plan { Mob, Plan }
-import ./plan_file { Paths, PlanFile }
+import ./plan_file { Paths, PlanFile, Unsaved }
 import ./ranking { Pairing }
 import ./search { Group }
 
@@ -52,7 +52,8 @@ pub type App {
   pub outcomes: outcome.Cache = outcome.Cache.new(),
   // This is open while the manager is typing a new limit.
   pub limit_form: LimitForm? = none,
-  pub is_asking_to_quit: Bool = false,
+  // This is set while the manager is being asked whether to quit without saving.
+  pub quit_question: Unsaved? = none,
 }
 
 pub fn App.new(
@@ -61,7 +62,12 @@ pub fn App.new(
   take mating: Plan,
   take paths: Paths? = none,
 ) -> App {
-  App { page: :find(FindPage(station)), limit, plan_file: PlanFile(paths, mating), plan: mating }
+  App {
+    page: :find(FindPage(station)),
+    limit,
+    plan_file: PlanFile(paths, mating, limit),
+    plan: mating,
+  }
 }
 
 pub fn App.open(edit self, station: Flock, link: Link) {

@@ -240,9 +240,10 @@ test "q asks first if a ram has been placed, moved or freed" {
   expect last_screen().contains("Quit without saving?")
 }
 
-test "q doesn't ask if the places are those that were loaded" {
+test "q doesn't ask if the places and the limit are those at the start" {
   use_plan("plan.csv", saved_plan)
-  expect run_with("{each("", "l25\r", "ms", "{r1_in_flat}j", "{r2_in_flat}{r2_in_hill}")}q") == 0
+  expect run_with("{each("", "l25\rl6.250\r", "ms", "{r1_in_flat}j", "{r2_in_flat}{r2_in_hill}")}q")
+    == 0
 }
 
 test "y quits without saving" {
@@ -306,4 +307,57 @@ test "the plan page and the saved plan count a lone ewe where she now goes" {
 test "a plan that was saved with a ewe going alone opens with her among the others" {
   use_four_mobs(four_joins + four_mobs_drafts.replace("F6,draft,Flat,Hill", "F6,draft,Flat,Top"))
   expect run_with("m\r") == 130 and last_screen().contains("F6 R1 25.000% Hill")
+}
+
+const about_places = "The rams' places have changed"
+const about_limit = "The limit has changed"
+
+test "q asks first if only the limit has changed, and says so" {
+  use_four_mobs()
+  expect run_with("{each("l25\r", "l6.251\r", "mwl5\r", "l25\rmwl6.25\r")}q") == 130
+  expect last_screen().contains("Quit without saving?") and last_screen().contains(about_limit)
+}
+
+test "q asks about the places if they've changed, whatever the limit" {
+  use_plan("plan.csv", saved_plan)
+  expect run_with("{r2_in_flat}{each("", "l25\r")}q") == 130
+  expect last_screen().contains(about_places) and not last_screen().contains(about_limit)
+}
+
+test "q doesn't ask once the new limit is saved, or changed back" {
+  use_four_mobs()
+  expect run_with("l25\rq{each("n", escape)}{each("mw", "l6.25\r", "mwl5\rl25\r")}q") == 0
+}
+
+test "y quits without saving the new limit's drafts" {
+  use_four_mobs()
+  expect run_with("l25\rqy") == 0 and file_text("plan.csv") == four_joins
+}
+
+test "a save that fails doesn't count for the limit" {
+  use_four_mobs()
+  Fs.free_bytes = 0
+  if each(true, false) {
+    expect run_with("l25\rqnmwq") == 130 and last_screen().contains(about_limit)
+  } else {
+    expect run_with("l25\rmwl6.25\rq") == 0
+  }
+}
+
+test "the starting limit is the one that --limit gives" {
+  use_four_mobs()
+  Env.arguments = ["flock.csv", "--plan", "plan.csv", "--limit", "25"]
+  (keys, exit_code) = each(("q", 0), ("l6.25\rq", 130))
+  expect run_with(keys) == exit_code
+}
+
+test "q doesn't ask about the limit if no ram is placed" {
+  use_four_mobs("tag,action,from,to\n")
+  if each(true, false) { Env.arguments = ["flock.csv"] }
+  expect run_with("l25\rq") == 0
+}
+
+test "q asks if the last ram has been freed" {
+  use_plan("plan.csv", "tag,action,from,to\nR1,join,Rams,Flat\n")
+  expect run_with("{r1_in_flat}l25\rq") == 130 and last_screen().contains(about_places)
 }

@@ -9,7 +9,7 @@ import ./ranking { Pairing }
 pub type Outcome {
   // These two are what `mobs` was worked out from.
   places: Places,
-  limit: Percent,
+  pub readonly limit: Percent,
   pub readonly mobs: List<Tally>,
 }
 

@@ -13,11 +13,16 @@ pub type PlanFile {
   paths: Paths?,
   // The places that were last loaded or saved.
   kept: Places,
+  // The limit of the last successful save, or the starting limit if there has been none.
+  kept_limit: Percent,
   last_try: Report? = none,
 }
 
 // How a save of this outcome went.
 pub data Report { of: Frozen<Outcome>, is_saved: Bool, message: Text }
+
+// What has changed since the plan was loaded or saved.
+pub type Unsaved = places | only_limit
 
 // The plan is empty if no file is named, or if it's missing. Fails with `Invalid` for a bad one.
 pub fn load(station: Flock, named: Path?) -> Plan {
@@ -26,15 +31,20 @@ pub fn load(station: Flock, named: Path?) -> Plan {
   plan_csv.read(station, text)
 }
 
-pub fn PlanFile.new(take paths: Paths?, loaded: Plan) -> PlanFile {
-  PlanFile { paths, kept: loaded.places }
+pub fn PlanFile.new(take paths: Paths?, loaded: Plan, limit: Percent) -> PlanFile {
+  PlanFile { paths, kept: loaded.places, kept_limit: limit }
 }
 
-pub fn PlanFile.is_behind(self, mating: Plan) -> Bool { @kept != mating.places }
+pub fn PlanFile.unsaved(self, mating: Plan, limit: Percent) -> Unsaved? {
+  if @kept != mating.places { return :places }
+
+  // With no ram placed, no ewe leaves at any limit.
+  if @kept_limit != limit and not mating.places.is_empty() { :only_limit } else { none }
+}
 
 pub fn PlanFile.save(edit self, station: Flock, mating: Plan, drafted: Frozen<Outcome>) {
   (is_saved, message) = try_to_save(@paths, plan_csv.write(station, mating, drafted.value))
-  if is_saved { @kept = mating.places }
+  if is_saved { (@kept, @kept_limit) = (mating.places, drafted.limit) }
   @last_try = Report { of: drafted, is_saved, message }
 }
 

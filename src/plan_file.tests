@@ -9,7 +9,7 @@ with Fs, Disk, FileInfo, FileControl = FakeDisk.new()
 fn save_joins(joins: [(Str, Str)]) -> Report {
   station = flocks.three_mobs()
   mating = plans.of(station, joins)
-  var file = PlanFile(Paths { plan: "plan.csv", records: "flock.csv" }, Plan(station))
+  var file = PlanFile(Paths { plan: "plan.csv", records: "flock.csv" }, Plan(station), 6.25)
   file.save(station, mating, Frozen.of(Outcome(station, mating, 6.25)))
   file.report(mating, 6.25) else panic("it was just saved")
 }

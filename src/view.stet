@@ -4,6 +4,7 @@ import extra/tui { Style }
 import ./app { App, LimitForm, Link }
 import ./chance
 import ./flock { Flock }
+import ./plan_file { Unsaved }
 
 const title_bar = Style { color: :white, background: :blue }
 
@@ -36,21 +37,26 @@ pub fn show(edit app: App, station: Flock) {
   if link is some(chosen) { app.open(station, chosen) }
   if not app.earlier.is_empty() and ui.is_pressed(:escape, help: "back") { app.go_back() }
   if ui.is_pressed(:char('q')) {
-    if app.plan_file.is_behind(app.plan) { app.is_asking_to_quit = true } else { ui.quit() }
+    app.quit_question = app.plan_file.unsaved(app.plan, app.limit)
+    if app.quit_question is none { ui.quit() }
   }
 
   if ui.is_pressed(:char('l')) { app.limit_form = LimitForm {} }
   ui.key_help()
   limit_dialog(edit app)
-  if app.is_asking_to_quit { quit_dialog(edit app) }
+  if app.quit_question is some(unsaved) { quit_dialog(edit app, unsaved) }
 }
 
-fn quit_dialog(edit app: App) {
+fn quit_dialog(edit app: App, unsaved: Unsaved) {
   ui.dialog("quit", "Quit without saving?", () => {
-    ui.text("The rams' places have changed, and aren't saved.")
+    ui.text(match unsaved {
+      :places => "The rams' places have changed, and aren't saved."
+      :only_limit => "The limit has changed, and its drafts aren't saved."
+    })
+
     if ui.is_pressed(:char('y'), help: "quit") { ui.quit() }
     if ui.is_pressed(:char('n'), help: "go back") or ui.is_pressed(:escape) {
-      app.is_asking_to_quit = false
+      app.quit_question = none
     }
 
     ui.key_help()
