@@ -52,8 +52,7 @@ pub fn draft(station: Flock, mating: Plan, limit: Percent) -> List<Posting> {
   ewes = active_ewes(station)
   rams = mating.rams_by_mob(station)
   unsuited = rams.map(own => over_limit(station, own, ewes, limit))
-  postings = post(ewes, mobs_of(station, mating, ewes), rams, unsuited)
-  send_lone_ewes_with_others(postings, unsuited)
+  post(ewes, mobs_of(station, mating, ewes), rams, unsuited)
 }
 
 // Within 30 generations, just one of these two holds, as the textbook's figure decides. Beyond
@@ -104,7 +103,7 @@ fn post(ewes: [Id], own_mobs: [Mob], rams: [List<Id>], unsuited: [Set<Id>]) -> L
     postings.push(Posting { ewe, from, to })
   }
 
-  postings
+  send_lone_ewes_with_others(postings, unsuited)
 }
 
 spec fn is_allowed(posting: Posting, rams: [List<Id>], unsuited: [Set<Id>]) -> Bool {
@@ -122,6 +121,42 @@ type Lots = Map<Mob, Int>
 
 // The lots are counted once, so a ewe who joins one doesn't change where another goes.
 fn send_lone_ewes_with_others(postings: [Posting], unsuited: [Set<Id>]) -> List<Posting> {
+  claim result.size == postings.size
+  claim every at, each in result {
+    each.ewe == postings[at].ewe and each.from == postings[at].from
+  }
+
+  // Only a ewe who would have gone alone changes where she goes, so the same ewes stay or are held.
+  claim every at, each in result {
+    each.to == postings[at].to or goes_alone(postings, postings[at])
+  }
+
+  // She goes with others from her own mob, and to a mob that suits her.
+  claim every at, each in result {
+    each.to == postings[at].to
+      or (each.to is some(mob) and can_join(postings, postings[at], mob, unsuited))
+  }
+
+  // If she can join any lot, she joins the first of the largest that she can.
+  claim every at, each in postings {
+    every other in 0..unsuited.size {
+      if goes_alone(postings, each) and can_join(postings, each, other, unsuited) {
+        result[at].to is some(mob)
+          and comes_first(
+            lot_size(postings, each.from, mob),
+            mob,
+            lot_size(postings, each.from, other),
+            other,
+          )
+      }
+    }
+  }
+
+  // It adds no trip, since each ewe goes where one of her mob was going already.
+  claim every each in result {
+    any other in postings { other.from == each.from and other.to == each.to }
+  }
+
   lots = lots_by_mob(postings, unsuited.size)
   postings.map(each => {
     is_alone = each.to is some(mob) and lots[each.from].get(mob) == some(1)
@@ -130,7 +165,30 @@ fn send_lone_ewes_with_others(postings: [Posting], unsuited: [Set<Id>]) -> List<
   })
 }
 
+spec fn lot_size(postings: [Posting], from: Int, to: Int) -> Int {
+  postings.count(each => each.from == from and each.to == some(to) and to != from)
+}
+
+spec fn goes_alone(postings: [Posting], hers: Posting) -> Bool {
+  hers.to is some(mob) and lot_size(postings, hers.from, mob) == 1
+}
+
+spec fn can_join(postings: [Posting], hers: Posting, mob: Int, unsuited: [Set<Id>]) -> Bool {
+  lot_size(postings, hers.from, mob) >= 2
+    and 0 <= mob < unsuited.size
+    and not unsuited[mob].has(hers.ewe)
+}
+
+spec fn comes_first(size: Int, mob: Int, other_size: Int, other: Int) -> Bool {
+  size > other_size or (size == other_size and mob <= other)
+}
+
 fn lots_by_mob(postings: [Posting], mobs: Size) -> List<Lots> {
+  claim result.size == mobs
+  claim every from, own in result {
+    every to: Mob { (own.get(to) else 0) == lot_size(postings, from, to) }
+  }
+
   var lots = List<Lots>.filled(mobs, Map())
   for each in postings {
     if each.to is some(mob) and mob != each.from { lots[each.from].increment(mob) }
@@ -142,8 +200,28 @@ fn lots_by_mob(postings: [Posting], mobs: Size) -> List<Lots> {
 // Of the lots of two or more whose mobs suit this ewe, returns where the largest goes. Ties go by
 // mob order.
 fn largest_lot(ewe: Id, lots: Lots, unsuited: [Set<Id>]) -> Mob? {
+  claim if result is some(mob) {
+    (lots.get(mob) else 0) >= 2 and mob < unsuited.size and not unsuited[mob].has(ewe)
+  }
+
+  claim every other, size in lots {
+    if size >= 2 and other < unsuited.size and not unsuited[other].has(ewe) {
+      result is some(mob) and comes_first(lots.get(mob) else 0, mob, size, other)
+    }
+  }
+
   var best: Mob? = none, most = 0
   for mob, size in lots {
+    invariant if best is some(chosen) { lots.get(chosen) == some(most) }
+    invariant every seen, count in lots {
+      if not _rest.has(seen)
+          and count >= 2
+          and seen < unsuited.size
+          and not unsuited[seen].has(ewe) {
+        best is some(chosen) and comes_first(most, chosen, count, seen)
+      }
+    }
+
     if size < 2 or unsuited[mob].has(ewe) { continue }
     if best is some(other) and (size < most or (size == most and other < mob)) { continue }
     (best, most) = (mob, size)
