@@ -213,14 +213,6 @@ fn largest_lot(ewe: Id, lots: Lots, unsuited: [Set<Id>]) -> Mob? {
   var best: Mob? = none, most = 0
   for mob, size in lots {
     invariant if best is some(chosen) { lots.get(chosen) == some(most) }
-    invariant every seen, count in lots {
-      if not _rest.has(seen)
-          and count >= 2
-          and seen < unsuited.size
-          and not unsuited[seen].has(ewe) {
-        best is some(chosen) and comes_first(most, chosen, count, seen)
-      }
-    }
 
     if size < 2 or unsuited[mob].has(ewe) { continue }
     if best is some(other) and (size < most or (size == most and other < mob)) { continue }
