@@ -34,6 +34,10 @@ A ewe stays in her mob unless one of its rams is over the limit with her. Then s
 mob with the fewest ewes per ram, of those that have rams and none over the limit with her. If there's
 none, she's held, and runs with no ram. A mob that shows `NO RAM` keeps its ewes.
 
+The ewes drafted from one mob to one other are a lot. A ewe who would be alone in hers goes instead
+with the largest lot of two or more from her own mob, even if that leaves the mobs less even. She never
+joins one that goes to a ram who is over the limit with her. If there's no lot to join, she goes alone.
+
 `m` shows each mob after drafting. In and Out count the ewes drafted to it and from it, and Held those
 who leave it for no mob. `s` places free rams until each mob has one per 50 ewes, and moves no placed
 ram. No one swap of two rams that were free would let more ewes stay, but several together might.
@@ -49,7 +53,11 @@ The next start reads only the `tag` and `to` of the `join` rows, and drafts afre
 an empty plan, and a bad one is refused with each line to mend.
 
 **The file doesn't have the limit.** Its drafts are those of the limit at the last `w`, so press `w`
-again after changing it. `q` only asks first if the rams' places aren't saved.
+again after changing it. `q` asks first if the rams' places aren't saved. If any ram is placed, it also
+asks if the limit isn't that of the last save, or the starting limit if you haven't saved since you started.
+
+Opening a plan doesn't rewrite its file. If it was saved at another limit, or before lone ewes went with
+the others, press `w` before you print it, since `q` won't ask.
 
 ## The records
 A CSV file in UTF-8, with these eight columns in any order. Other columns are ignored.
@@ -117,6 +125,9 @@ that's longer than that. src/textbook.stet has the definition that they're held 
   mob with rams has such a ram.
 - At any depth, every active ewe is in exactly one mob or held, and none is drafted to a mob with no
   ram. A mob has just the rams that were joined to it, and no ram is in two.
+- At any depth, sending lone ewes with the others moves only a ewe who would have gone alone, and adds
+  no trip. The same ewes stay, and the same are held. If any lot of two or more from her mob goes to a
+  mob that suits her, she joins the largest such lot as first counted, and ties go by mob order.
 - Joining or freeing a ram moves no other ram. A suggestion moves no placed ram. Only active rams are
   placed by a suggestion, or by a plan that's opened.
 
@@ -149,16 +160,17 @@ that's longer than that. src/textbook.stet has the definition that they're held 
   are compared with a plain reading of the rules.
 - **Reading the file,** with its line numbers and its words for an unknown parent, and which spellings
   count as the same tag or the same paddock.
-- **Which mob a ewe is drafted to,** of those that suit her, which is compared with drafting by hand.
-  The plan's counts, averages and worst rams are compared with each pairing. Beyond 30 generations,
-  drafting uses the rounded figures.
+- **Which mob a ewe is first drafted to,** of those that suit her, and that lone ewes are then sent with
+  the others just once. The whole is compared with drafting by hand. The plan's counts, averages and
+  worst rams are compared with each pairing. Beyond 30 generations, drafting uses the rounded figures.
+- **That the plan page, the mobs' lists and the saved plan agree** on where every ewe goes.
 - **That a suggestion fills the right places, and that no swap would let more ewes stay.** Every swap
   is tried on generated stations.
 - **That a saved plan opens with the same rams in the same mobs,** that a bad one is refused with the
   right lines, and that a full disk or a power cut leaves a whole file.
 - Searching by year or by part of a tag or a paddock, and the names and order of the groups.
 - All the screens and keys. That includes printing the figures, and each page using the group, the
-  ram, the plan and the limit that were chosen, and what a narrow ranking leaves out.
+  ram, the plan and the limit that were chosen, when `q` asks first, and what a narrow ranking leaves out.
 - That a new search takes little memory. On 300,000 records, 300 of them add less than 50 MB.
 
 On 300,000 records over 30 years, with 2,000 sires, loading takes under 2 seconds and 300 MB, and
