@@ -56,8 +56,8 @@ an empty plan, and a bad one is refused with each line to mend.
 again after changing it. `q` asks first if the rams' places aren't saved. If any ram is placed, it also
 asks if the limit isn't that of the last save, or the starting limit if you haven't saved since you started.
 
-Opening a plan doesn't rewrite its file. If it was saved at another limit, or before lone ewes went with
-the others, press `w` before you print it, since `q` won't ask.
+Opening a plan doesn't rewrite its file. If it was saved at another limit, before the records changed, or
+before lone ewes went with the others, press `w` before you print it, since `q` won't ask.
 
 ## The records
 A CSV file in UTF-8, with these eight columns in any order. Other columns are ignored.
@@ -90,54 +90,63 @@ One such mistake isn't in that list. A tag's spaces and line breaks are ignored,
 lines of a cell mean the animal `12`, if it has a row. That lamb is shown among 12's offspring.
 
 ## What's proved
-Each of these is about a call that finishes. That it does finish, and doesn't panic, is only tested.
+These rules are about the answers that the program works out from the records as it read them. Reading
+the file, showing the answers and saving them are only tested, and so is that it never hangs or crashes.
+A parent that's missing or miswritten can still hide a relationship.
 
-**The figures.** "Within 30 generations" means that neither animal has a line of recorded ancestors
-that's longer than that. src/textbook.stet has the definition that they're held to.
+"Within 30 generations" means that no animal concerned has a longer line of recorded ancestors than
+that. "At any depth" means however long those lines are.
+
+**The figures.** src/textbook.stet has the textbook's definition of inbreeding.
 - Within 30 generations, a lamb's inbreeding is exactly the textbook's, which counts every line of
   descent and the ancestors' own inbreeding. It's above 0 if the pair share any ancestor. An animal's
   own inbreeding is exact too, if its parents are within 30 generations.
 - At any depth, a pair with no recorded ancestor in common have a figure of 0, whatever their gaps.
-- Within 30 generations, the shared ancestors' shares add up to exactly the lamb's inbreeding. How
-  it's split between them is only tested.
+- Within 30 generations, the shared ancestors' shares add up to exactly the lamb's inbreeding, before
+  they're rounded for the screen. How it's split between them is only tested.
 - At any depth, an animal that's listed for a pairing is an ancestor of both, or is one of the pair
   and an ancestor of the other. It's listed once, with the largest share first.
 
-**The ranking.** These hold at any depth, for the figures as they're worked out.
-- A ram is flagged exactly when one of his lambs is over the limit. His count of ewes is the number
-  of those lambs, and his worst is that of his lambs. His list of pairings has the same figures.
-- A ram's average is their true average, rounded up to three decimals and no further, for a group of
-  any size.
+**The ranking.** These hold at any depth.
+- A ram is flagged exactly when one of his lambs is over the limit. The flag counts the ewes that
+  he's over it with, and Worst is his highest figure. His list of pairings has the same figures.
+- A ram's average is the true average of his pairings, rounded up to three decimals and no further,
+  for a group of any size.
 - Every active ram is ranked once, and no other animal is. The lower true average comes first, even
   when two rams show the same one. Exact ties go by the worst pairing, and then by the rows' line
   numbers.
 - A figure, as it's rounded for the screen, is above the limit exactly when the unrounded one is.
 
 **The groups.**
-- A group has each active ewe among the animals that it's made from once, and no other animal.
+- The group for a search has each active ewe that was found, once, and no other animal.
 - Each active ewe is in exactly one of the paddocks' groups, with the other active ewes of her
   paddock and no others.
 - A search for just a paddock's whole name finds every animal in it. It can find others too.
 
-**The mating plan.** These are about the plan as it's worked out. Showing and saving it are only tested.
-- Within 30 generations, no ewe runs with a ram whose lamb with her would be over the limit, by the
-  textbook's figure. She leaves her mob only if one of its rams is over it, and is held only if every
-  mob with rams has such a ram.
+**The mating plan.** It counts only the rams that are joined to a mob, and ignores a free ram even if the
+records have him in the ewes' paddock. That it's worked out again after each change of rams or limit is
+only tested. A file that was saved earlier keeps its old drafts.
+- Within 30 generations, no ewe runs with a joined ram whose lamb with her would be over the limit, by
+  the textbook's figure. She leaves her mob only if one of its rams is over it, and is held only if
+  every mob with rams has such a ram.
 - At any depth, every active ewe is in exactly one mob or held, and none is drafted to a mob with no
   ram. A mob has just the rams that were joined to it, and no ram is in two.
 - At any depth, sending lone ewes with the others moves only a ewe who would have gone alone, and adds
-  no trip. The same ewes stay, and the same are held. If any lot of two or more from her mob goes to a
-  mob that suits her, she joins the largest such lot as first counted, and ties go by mob order.
+  no trip. The same ewes stay, and the same are held.
+- A lone ewe joins the largest lot of two or more from her mob that goes where no ram is over the limit
+  with her, if there is one. Lots are counted before any lone ewe moves, and ties go by mob order.
+  Finding which mobs have such a ram is proved only within 30 generations.
 - Joining or freeing a ram moves no other ram. A suggestion moves no placed ram. Only active rams are
   placed by a suggestion, or by a plan that's opened.
 
-**The records.** These start from the rows as they were read, and are about a file that's accepted.
+**The records.** These are about a file that's accepted.
 - Each row is one animal, and its sire and dam are the animals that have, or once had, the tags in
   that row. An unknown parent stays a gap. Any other animal is `unlisted`, and has no parents.
-- A sire or dam that isn't the tag of a row is never a list of tags, and is never the same number as
-  a row's tag, old or new. Telling a list or a number from other tags is only tested.
+- A parent with no row is never a list such as `R1;R2`, or a row's number with other leading zeros,
+  such as `123` for `0123`. Recognizing those is only tested, and a list such as `R1/R2` isn't caught.
 - No tag, old or new, belongs to two animals. A search for just that tag has its animal first, and no
-  search has an animal twice.
+  search has an animal twice. Splitting a cell into its former tags is only tested, and misses some
+  uncommon kinds of line break (see REVIEWS.md).
 - No sire is a ewe, every dam is, and no lamb was born in an earlier year than any of its ancestors.
 - Unknown parents never make siblings. Two animals are full siblings exactly when they have the same
   known sire and dam.
