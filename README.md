@@ -107,7 +107,8 @@ that. "At any depth" means however long those lines are.
 - At any depth, an animal that's listed for a pairing is an ancestor of both, or is one of the pair
   and an ancestor of the other. It's listed once, with the largest share first.
 
-**The ranking.** These hold at any depth.
+**The ranking.** These hold at any depth, but beyond 30 generations the figures that they start from are
+only tested.
 - A ram is flagged exactly when one of his lambs is over the limit. The flag counts the ewes that
   he's over it with, and Worst is his highest figure. His list of pairings has the same figures.
 - A ram's average is the true average of his pairings, rounded up to three decimals and no further,
