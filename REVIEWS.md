@@ -56,3 +56,59 @@ Press `g` and Enter, and then `m`, `s` and `w`.
 - 300,000 records in 1, 40 and 400 mobs, where loading, a ranking, and `s` with `w` each took under a second.
 - Electronic tags at 60 and 80 columns, and 6,400 random keys while resizing down to one cell. At 60
   columns, the plan page cuts two long mob names to the same text, but Enter shows each one whole.
+
+## 2027-01-08, at a08c9b7
+A second look, at what the review above left out. It found one bug, on rare input. The bug above is still
+there. Everything below was seen in the built program, on a terminal.
+
+### Bug: a control character in a sire's tag hides his daughter
+It happens with each one that was tried: NUL, STX, ETX, GS, DEL and U+009D.
+
+    printf 'tag,former_tags,sex,born,sire,dam,paddock,status\n' > flock.csv
+    printf 'R1,,ram,2021,,,Rams,active\nE1,,ewe,2023,R1\003,,Flat,active\n' >> flock.csv
+    tmp/main flock.csv --plan plan.csv
+
+Press `g` and Enter, and then `m`, `s` and `w`.
+
+- **The right answer:** R1 is at 25.000% and flagged, and the plan holds E1. NOTES.md says that tags ignore
+  invisible characters, and these print as nothing. With a zero-width space in its place, that's the answer.
+- **What it did:** R1 is at 0.000% with no flag, and the saved plan runs him with E1. The only hint is on the
+  first page, where her sire is a parent with no row, shown as `R1?`.
+
+### More gaps that could hurt, for the owner to decide
+1. **An unavailable ewe is left in the paddock with her sire.** Put E1, who's active, and R1's daughter E2,
+   who's unavailable, in Flat. `s` joins R1 to Flat, the page says "No ewe leaves", and the sheet has no row
+   for E2. Rule 10 says that no ewe runs with such a ram, but the plan has only the active ones. Should the
+   sheet say to take her out?
+2. **The plan never warns of unknown parents.** A ram with none recorded is at 0.000% with every ewe who
+   doesn't descend from him. `s` chose one over an unrelated ram with all six known, by the file's order. A
+   ranking shows his gaps, but the plan page, the mob's list and the sheet don't. Should they?
+3. **`s` can choose this year's lamb.** It joined a ram born in 2027, whose status was blank, and left a
+   grown ram free. A ewe born in 2027 counted in the mob too. NOTES.md says "whatever his age", but the plan
+   shows no ages. Should there be a youngest age?
+4. **A ewe can be drafted to nowhere.** Active ewes with no paddock are a mob, so `s` gives them a ram, and
+   others are drafted there. The sheet then has `R2,join,Rams,` and `E1,draft,Flat,`. Paddocks written as `?`,
+   `-` and `N/A` are three more mobs. Should a mob with no known paddock take drafts?
+5. **A paddock that's spelled two ways is two mobs.** With R1's daughter in `Riverflat` and the rest in
+   `River Flat`, R1 is joined to the rest and she isn't drafted. Both names are on the plan page, with
+   `NO RAM` for hers. Should names that differ only in spaces be one paddock, as tags are one tag?
+6. **Other words for an unknown parent make animals related.** A ram and a ewe whose sires are both `U/K`,
+   `TBC`, `Unknown sire` or `#REF!` are half siblings at 12.500%. With `U/K`, the plan held her from the only
+   ram. The pairing's page does name it as the ancestor. Should the list of words be longer?
+7. **A row that's added to the sheet by hand is lost.** `E1,hold,Flat,` loads with no message, she runs with
+   the ram, and the next `w` drops the row. README.md says that only joins are read. Should opening warn?
+
+### What else was tried, with nothing wrong
+- 60 random inbred pedigrees, against a separate list of Wright's paths in exact fractions. That compared 252
+  shared ancestors' shares and closest lines, and 240 searches, trees, and lists of offspring and siblings.
+- 120 stations with quotes, line breaks, escapes, accents and emoji in their tags and paddocks. Each plan was
+  saved, opened and saved again unchanged, half of them after being rewritten with a byte-order mark and CR LF.
+- Options in any order, records from a pipe, records deleted or replaced while open, and a save that had no room.
+- Stray quotes, Latin-1, UTF-16, and leading zeros on a former tag, which are all refused.
+- Keys sent in one burst, pasting, Tab, clicks under a dialog, Ctrl-Z at the quit question, and SIGTERM in a
+  long ranking, which ends it in 5 seconds and puts the terminal back.
+- Electronic tags on the family, ram and pairing pages, down to 40 columns and 12 rows. At 60 columns, the tree
+  cuts the great-grandparents' tags to `98…`, but `s` and `d` reach them.
+- Six shapes of station, of 200,000 to 300,000 records. The slowest load took 9 seconds, ranking 5 and pairing 6.
+  On 300,000 records, a search with accents in every name took under a second, and `s` at limits down to 0.5
+  about one.
