@@ -361,3 +361,112 @@ test "q asks if the last ram has been freed" {
   use_plan("plan.csv", "tag,action,from,to\nR1,join,Rams,Flat\n")
   expect run_with("{r1_in_flat}l25\rq") == 130 and last_screen().contains(about_places)
 }
+
+const two_mobs = flocks.header + """
+  R1,,ram,2021,,,Rams,active
+  R2,,ram,2021,,,Rams,active
+  R3,,ram,2021,,,Rams,active
+  E1,,ewe,2023,R1,,Flat,active
+  E2,,ewe,2023,,,Flat,active
+  H1,,ewe,2023,,,Hill,active
+
+  """
+
+const two_joins = "tag,action,from,to\nR1,join,Rams,Flat\nR2,join,Rams,Hill\n"
+const e1_drafted = two_joins + "E1,draft,Flat,Hill\n"
+
+// Each changed row replaces the one that has its tag, or else is added at the end.
+fn use_two_mobs(changed: [Str] = [], contents: Str? = two_joins) {
+  var rows = two_mobs.lines().map(row => copy row)
+  for row in changed {
+    at = rows.find_where(each => each.cut(',').0 == row.cut(',').0)
+    if at is some(found) { rows[found] = row } else { rows.push(row) }
+  }
+
+  use_plan("plan.csv", contents)
+  Fs.files["flock.csv"] = concat([rows.join("\n")])
+}
+
+const stale_notice = "The sheet is out of date"
+const about_sheet = "The sheet for the yards is out of date"
+
+// Ends with q on the plan page, once that has been drawn, and says whether q asked first.
+fn asks_after(keys: Str) -> Bool {
+  Stdin.after(1s, "{keys}m")
+  Stdin.after(2s, "q")
+  Stdin.after(9s, "\x03")
+  has_asked = main() == 130
+  expect last_screen().contains("Mating plan")
+  has_asked
+}
+
+// Checks that the page and q agree.
+fn is_stale_after(keys: Str) -> Bool {
+  has_asked = asks_after(keys)
+  expect last_screen().contains(stale_notice) == has_asked
+  has_asked
+}
+
+test "a sheet that was saved at another limit is out of date, and opening it doesn't change it" {
+  use_two_mobs()
+  (limit, is_stale) = each(("25", false), ("6.25", true))
+  Env.arguments = ["flock.csv", "--plan", "plan.csv", "--limit", limit]
+  expect is_stale_after("") == is_stale and last_screen().contains(about_sheet) == is_stale
+  expect file_text("plan.csv") == two_joins
+}
+
+test "q asks about an old sheet even if the plan page was never opened" {
+  use_two_mobs()
+  expect run_with("q") == 130 and last_screen().contains(about_sheet)
+}
+
+test "a failed save leaves the sheet out of date" {
+  use_two_mobs()
+  Fs.free_bytes = 0
+  expect is_stale_after("mw") and last_screen().contains("Couldn't save the plan")
+}
+
+test "w brings the sheet up to date, until the plan changes" {
+  use_two_mobs()
+  (keys, is_stale) = each(("mw", false), ("mwl25\r", true), ("mwl25\rl6.25\r", false))
+  expect is_stale_after(keys) == is_stale and file_text("plan.csv") == e1_drafted
+}
+
+test "q gives the sheet as its reason only if it has no other" {
+  use_two_mobs()
+  (keys, reason) = each(("l5\r", about_limit), ("g\rj", about_places))
+  expect is_stale_after(keys)
+  expect last_screen().contains(reason) and not last_screen().contains(about_sheet)
+}
+
+test "a sheet that has only been through a spreadsheet isn't out of date" {
+  rewritten = "\u{feff}"
+    + [
+      `"tag","action","from","to"`,
+      `"E1","draft","Flat","Hill"`,
+      `"R2","join","Rams","Hill"`,
+      `"R1","join","Rams","Flat"`,
+    ].join("\r\n")
+  use_two_mobs(contents: each(e1_drafted, rewritten))
+  expect not is_stale_after("")
+}
+
+test "a sheet is out of date once the records are corrected, or a row is added by hand" {
+  match each(0..3) {
+    0 => use_two_mobs(["H1,,ewe,2023,R2,,Hill,active"], e1_drafted)
+    1 => use_two_mobs([], e1_drafted + "E2,hold,Flat,\n")
+    else => {
+      use_two_mobs([], e1_drafted)
+      Fs.files["flock.csv"] = concat([two_mobs.replace("E1,,", "E9,E1,")])
+    }
+  }
+
+  expect is_stale_after("") and last_screen().contains(about_sheet)
+}
+
+test "with no file, there's no sheet to be out of date" {
+  use_two_mobs(["R3,,ram,2021,,,Flat,active"], none)
+  if each(true, false) { Env.arguments = ["flock.csv"] }
+  (keys, has_ram) = each(("", false), ("ms", true))
+  expect asks_after(keys) == has_ram and not last_screen().contains("out of date")
+}
