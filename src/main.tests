@@ -1,4 +1,5 @@
 // These tests run the real main on a fake terminal. Time is simulated, so waiting takes no time.
+import csv
 import sockets { FakeSignals }
 import system { FakeDisk, FakeEnv, FakeLog, FakeStdin, FakeStdout }
 import unix { FakeTerminal }
@@ -469,4 +470,84 @@ test "with no file, there's no sheet to be out of date" {
   if each(true, false) { Env.arguments = ["flock.csv"] }
   (keys, has_ram) = each(("", false), ("ms", true))
   expect asks_after(keys) == has_ram and not last_screen().contains("out of date")
+}
+
+// What can happen to the records, to the sheet or on the screen, once a sheet has been saved.
+type Event =
+  | correct(row: u8, choice: u8)
+  | drop_row(row: u8)
+  | repeat_row(row: u8)
+  | edit_cell(row: u8, column: u8, choice: u8)
+  | move_row(row: u8)
+  | add_blank_row(row: u8, choice: u8)
+  | press(choice: u8)
+
+type Events = List<Event> where it.size <= 4
+
+// Each is a column of the records, and what it's changed to.
+const corrections: List<(Size, Text)> = [
+  (4, "R1"),
+  (4, "R2"),
+  (4, ""),
+  (6, "Top"),
+  (6, "flat"),
+  (7, "unavailable"),
+  (7, "sold"),
+]
+
+const presses: List<Text> = ["mw", "l25\r", "l12.5\r", "l6.25\r", "m", "ms", r1_in_flat, r2_in_flat]
+
+fn cells_of(text: Str) -> List<List<Text>> {
+  text.lines().map(row => row.split(',').map(cell => copy cell))
+}
+
+fn sorted_rows_in(name: Str) -> List<List<Text>> {
+  rows = csv.rows(file_text(name) else panic("there's no {name}"), ',')
+  rows[1..].filter(row => not row.join("").trim().is_empty()).sorted()
+}
+
+test "whatever happened since a save, I'm warned just when w would change the sheet" (
+  events: Events,
+  is_from_spreadsheet: Bool,
+) {
+  var animals = cells_of(three_mobs), rows = copy cells_of(saved_plan)[1..], keys = ""
+  for event in events {
+    match event {
+      // These are E1, E2, E4 and E6, so every mob keeps a ewe and the joins stay good.
+      :correct(row, choice) => {
+        (column, value) = corrections[choice % corrections.size]
+        animals[[5, 6, 8, 10][row % 4]][column] = value
+      }
+      :drop_row(row) => rows.remove(row % rows.size)
+      :repeat_row(row) => if not rows[row % rows.size].any(cell => cell.contains("join")) {
+        rows.push(rows[row % rows.size])
+      }
+      :edit_cell(row, column, choice) => {
+        edit cells = rows[row % rows.size]
+        edit cell = cells[column % cells.size]
+        cell = if choice % 2 == 0 { "{cell} " } else { cell.lower_ascii() }
+      }
+      :move_row(row) => rows.push(rows.remove(row % rows.size))
+      :add_blank_row(row, choice) => rows.insert(row % rows.size, List.filled(1 + choice % 5, ""))
+      :press(choice) => keys.add(presses[choice % presses.size])
+    }
+  }
+
+  lines = (cells_of(saved_plan)[..1] + rows).map(row => {
+    if is_from_spreadsheet { "\"{row.join("\",\"")}\"\r\n" } else { "{row.join(",")}\n" }
+  })
+
+  opened = "{if is_from_spreadsheet { "\u{feff}" } else { "" }}{lines.join("")}"
+  use_plan("plan.csv", opened)
+  Fs.files["flock.csv"] = concat([animals.map(row => row.join(",")).join("\n")])
+  has_asked = asks_after(keys)
+  (screen, sheet) = (last_screen(), sorted_rows_in("plan.csv"))
+
+  // The same start and keys, and then w, give the plan that was on the screen.
+  Stdin.scheduled.clear()
+  Fs.files["plan.csv"] = copy opened.bytes
+  _ = run_with("{keys}mw")
+  is_stale = sheet != sorted_rows_in("plan.csv")
+  expect screen.contains(stale_notice) == is_stale
+  expect has_asked == (is_stale or screen.contains(about_limit))
 }
