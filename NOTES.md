@@ -1,11 +1,8 @@
 # Notes
 
 ## Open questions about the spec
-- Should a lone ewe go with a lot whose mob has a ram who is over the limit with her? The ticket makes no
-  exception, but rule 10 forbids it. So she goes with the largest lot whose mob suits her, or else alone.
-- Should `q` ask if a plan was opened whose file has other drafts than those now worked out, as one saved
-  at another limit or before lone ewes went with the others may? For now it doesn't, since the ticket
-  names only the places and the limit. The file keeps its old drafts until the next `w`.
+- Is a sheet out of date if only its header is spelled another way, as `Tag, Action,From,To` is? For now
+  it isn't, since the ticket's "rows" are those under the header.
 
 ## Rules that must always hold
 1. A ram who is over my limit with even one ewe is flagged, however good his average, and no other
@@ -30,6 +27,8 @@
 13. Sending lone ewes with the others changes where a ewe goes only if she would have gone alone. The
     same ewes stay, and the same ewes are held.
 14. The plan page, the mobs' lists and the plan that `w` saves agree on where every ewe goes.
+15. If the sheet that I last opened or saved isn't the plan on the screen, the plan page says so and `q`
+    asks first.
 
 ## Other rules that a user would notice
 - A group is the active ewes of one paddock, the active ewes that a search found, or one ewe.
@@ -110,3 +109,5 @@
   any ram is placed. Ctrl-C doesn't ask.
 - If any ram is placed, `q` also asks if the limit differs from that of the last successful save, or from
   the starting limit if there has been none. If only the limit differs, the question says so.
+- A row that's repeated, or that differs only in a cell's case, spaces or line breaks, makes a sheet out of
+  date. A change that someone makes to the file while the program is open isn't noticed.

@@ -56,8 +56,11 @@ an empty plan, and a bad one is refused with each line to mend.
 again after changing it. `q` asks first if the rams' places aren't saved. If any ram is placed, it also
 asks if the limit isn't that of the last save, or the starting limit if you haven't saved since you started.
 
-Opening a plan doesn't rewrite its file. If it was saved at another limit, before the records changed, or
-before lone ewes went with the others, press `w` before you print it, since `q` won't ask.
+Opening a plan doesn't rewrite its file. The sheet is **out of date** whenever the file, as last opened or
+saved, hasn't exactly the rows that `w` would save now, in any order. That can happen if it was saved at
+another limit, the records have changed, or it was edited by hand. The plan page then says so, and `q` asks
+first. Quoting, line endings, a byte-order mark and blank rows don't count, and a file that doesn't exist
+yet isn't out of date.
 
 ## The records
 A CSV file in UTF-8, with these eight columns in any order. Other columns are ignored.
@@ -126,7 +129,7 @@ only tested.
 
 **The mating plan.** It counts only the rams that are joined to a mob, and ignores a free ram even if the
 records have him in the ewes' paddock. That it's worked out again after each change of rams or limit is
-only tested. A file that was saved earlier keeps its old drafts.
+only tested. A file that was saved earlier keeps its old rows until the next `w`.
 - Within 30 generations, no ewe runs with a joined ram whose lamb with her would be over the limit, by
   the textbook's figure. She leaves her mob only if one of its rams is over it, and is held only if
   every mob with rams has such a ram.
@@ -174,6 +177,8 @@ only tested. A file that was saved earlier keeps its old drafts.
   the others just once. The whole is compared with drafting by hand. The plan's counts, averages and
   worst rams are compared with each pairing. Beyond 30 generations, drafting uses the rounded figures.
 - **That the plan page, the mobs' lists and the saved plan agree** on where every ewe goes.
+- **That the plan page and `q` warn of a sheet just when `w` would change its rows,** after generated
+  corrections to the records, edits to the sheet, and keys.
 - **That a suggestion fills the right places, and that no swap would let more ewes stay.** Every swap
   is tried on generated stations.
 - **That a saved plan opens with the same rams in the same mobs,** that a bad one is refused with the

@@ -12,6 +12,7 @@ import ./pages/ram_page { RamPage }
 import ./pages/ranking_page { RankingPage }
 import ./pedigree { Id }
 import ./plan { Mob, Plan }
+import ./plan_csv { Opened }
 import ./plan_file { Paths, PlanFile, Unsaved }
 import ./ranking { Pairing }
 import ./search { Group }
@@ -59,14 +60,14 @@ pub type App {
 pub fn App.new(
   station: Flock,
   limit: Percent,
-  take mating: Plan,
+  take loaded: Opened,
   take paths: Paths? = none,
 ) -> App {
   App {
     page: :find(FindPage(station)),
     limit,
-    plan_file: PlanFile(paths, mating, limit),
-    plan: mating,
+    plan_file: PlanFile(paths, loaded, limit),
+    plan: loaded.mating,
   }
 }
 

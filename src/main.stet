@@ -59,14 +59,14 @@ fn main() -> u8 {
 
   paths =
     options.plan.map(file => plan_file.Paths { plan: file.path(), records: options.file.path() })
-  mating = plan_file.load(station, paths?.plan) catch e {
+  loaded = plan_file.load(station, paths?.plan) catch e {
     return match e {
       records.Invalid(invalid) => refuse("plan line", invalid)
       io.Error(error) => io.report(1, "flock: can't read the plan: {error}")
     }
   }
 
-  var app = App.new(station, options.limit, mating, paths)
+  var app = App.new(station, options.limit, loaded, paths)
   ending = run_on_screen(edit app, station) catch e {
     return io.report(1, "flock: can't use the terminal: {e}")
   }

@@ -326,7 +326,7 @@ test "q asks about the places if they've changed, whatever the limit" {
 }
 
 test "q doesn't ask once the new limit is saved, or changed back" {
-  use_four_mobs()
+  use_four_mobs(four_joins + four_mobs_drafts)
   expect run_with("l25\rq{each("n", escape)}{each("mw", "l6.25\r", "mwl5\rl25\r")}q") == 0
 }
 
@@ -336,7 +336,7 @@ test "y quits without saving the new limit's drafts" {
 }
 
 test "a save that fails doesn't count for the limit" {
-  use_four_mobs()
+  use_four_mobs(four_joins + four_mobs_drafts)
   Fs.free_bytes = 0
   if each(true, false) {
     expect run_with("l25\rqnmwq") == 130 and last_screen().contains(about_limit)

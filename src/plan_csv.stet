@@ -12,26 +12,42 @@ const header: List<Text> = ["tag", "action", "from", "to"]
 
 type Action = join | draft | hold
 
+// The rows under a file's header. Two sheets are equal if they have the same rows, in any order.
+pub type Sheet { sorted_rows: Frozen<List<List<Text>>> }
+
+fn Sheet.of(rows: [List<Text>]) -> Sheet { Sheet { sorted_rows: Frozen.of(rows.sorted()) } }
+
+// Returns the sheet that `write` makes.
+pub fn Sheet.new(station: Flock, mating: Plan, drafted: Outcome) -> Sheet {
+  Sheet.of(rows_for(station, mating, drafted))
+}
+
 pub fn write(station: Flock, mating: Plan, drafted: Outcome) -> Text {
   // Each cell is as it is in the records, with no marks for a spreadsheet, so that it reads back.
   var out = csv.Writer.for_programs(',', line_ending: :lf)
   out.write_row(header)
+  for cells in rows_for(station, mating, drafted) { out.write_row(cells) }
+  out.take_text()
+}
+
+fn rows_for(station: Flock, mating: Plan, drafted: Outcome) -> List<List<Text>> {
+  var rows = List<List<Text>>()
   for mob, tally in drafted.mobs {
     for ram in tally.rams {
-      out.write_row(row(station, ram, :join, paddock(station, mating, mob)))
+      rows.push(row(station, ram, :join, paddock(station, mating, mob)))
     }
   }
 
   for tally in drafted.mobs {
     for leaver in tally.leavers {
-      out.write_row(match leaver.to {
+      rows.push(match leaver.to {
         some(mob) => row(station, leaver.pairing.ewe, :draft, paddock(station, mating, mob))
         none => row(station, leaver.pairing.ewe, :hold, "")
       })
     }
   }
 
-  out.take_text()
+  rows
 }
 
 fn row(station: Flock, id: Id, action: Action, to: Str) -> List<Text> {
@@ -44,17 +60,20 @@ fn paddock(station: Flock, mating: Plan, mob: Mob) -> Text {
   if spelling.key(station.animals[group.ewes[0]].paddock).is_empty() { "" } else { group.name }
 }
 
-// Uses only the tag and the mob of each join. Fails with `Invalid`, which has each row that's
-// wrong.
-pub fn read(station: Flock, text: Str) -> Plan {
+// A plan, and the sheet that it came from, which is none if there's no file.
+pub data Opened { mating: Plan, sheet: Sheet? = none }
+
+// The plan uses only the tag and the mob of each join. Fails with `Invalid`, which has each row
+// that's wrong.
+pub fn read(station: Flock, text: Str) -> Opened {
   claim if succeeds {
-    every ram, _ in result.places {
+    every ram, _ in result.mating.places {
       ram < station.animals.size and station.animals[ram].is_active(:ram)
     }
   }
 
   var reader = csv.reader(text, ','), mating = Plan(station)
-  var named = Set<Id>(), problems = List<Problem>()
+  var rows = List<List<Text>>(), named = Set<Id>(), problems = List<Problem>()
   mobs = List.filled_by(mating.mobs.size, mob => spelling.key(paddock(station, mating, mob)))
   {
     if not reader.next() or reader.row.map(name => spelling.key(name)) != header {
@@ -63,6 +82,7 @@ pub fn read(station: Flock, text: Str) -> Plan {
 
     while reader.next() {
       if reader.row.all(each => each.is_blank()) { continue }
+      rows.push(reader.row)
       join = read_join(station, mobs, edit named, reader.row, reader.line) catch problem {
         problems.push(problem)
         continue
@@ -78,7 +98,7 @@ pub fn read(station: Flock, text: Str) -> Plan {
   }
 
   if not problems.is_empty() { fail Invalid { problems } }
-  mating
+  Opened { mating, sheet: Sheet.of(rows) }
 }
 
 // Returns none for a draft or a hold. `mobs` has the key of each mob's paddock, and `named` has the

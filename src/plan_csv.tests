@@ -8,6 +8,12 @@ fn text_of(station: Flock, mating: Plan, limit: chance.Percent = 6.25) -> Text {
   write(station, mating, Outcome(station, mating, limit))
 }
 
+// The rams have the same places, and the sheet isn't out of date.
+fn opens_the_same(station: Flock, mating: Plan, limit: chance.Percent = 6.25) -> Bool {
+  sheet = Sheet(station, mating, Outcome(station, mating, limit))
+  read(station, text_of(station, mating, limit)) == Opened { mating, sheet }
+}
+
 fn problems_in(text: Str) -> List<Text> {
   _ = read(flocks.three_mobs(), text) catch invalid {
     return invalid.problems.map(each => "{each.line}: {each.message}")
@@ -18,7 +24,7 @@ fn problems_in(text: Str) -> List<Text> {
 
 test "only the tag and the mob of a join are read, and drafts are worked out afresh" {
   station = flocks.three_mobs()
-  mating = read(station, "{top}y9,join,,FLAT\nE3,draft,Flat,Hill\n")
+  mating = read(station, "{top}y9,join,,FLAT\nE3,draft,Flat,Hill\n").mating
   expect mating == plans.of(station, [("R1", "Flat")])
   expect text_of(station, mating) == "{top}R1,join,Rams,Flat\nE1,hold,Flat,\nE2,hold,Flat,\n"
 }
@@ -39,7 +45,7 @@ test "a plan may have been through a spreadsheet" {
   station = flocks.three_mobs()
   text =
     "\u{feff}Tag, Action,From,To\r\n,,,\r\n\r\n\" r 2\", JOIN ,Elsewhere, hill \r\n?,Hold,,?\r\n"
-  expect read(station, text) == plans.of(station, [("R2", "Hill")])
+  expect read(station, text).mating == plans.of(station, [("R2", "Hill")])
 }
 
 test "another header is refused, and nothing else is" {
@@ -74,7 +80,7 @@ type RamCount = Int where 1 <= it <= 20
 
 test "any saved plan opens the same" (seed: u32, rams: RamCount, limit: Limit) {
   (station, mating) = plans.drawn(seed, rams, ewes: 20)
-  expect read(station, text_of(station, mating, limit.percent)) == mating
+  expect opens_the_same(station, mating, limit.percent)
 }
 
 test "the counts, the lists and the file agree on where every ewe goes" (seed: u32, limit: Limit) {
@@ -133,6 +139,6 @@ test "a saved plan opens the same, whatever its tags and paddocks" (
   for first in 0..Plan(station).mobs.size {
     var mating = Plan(station)
     for at, ram in plans.active_rams(station) { mating.join(ram, (first + at) % mating.mobs.size) }
-    expect read(station, text_of(station, mating)) == mating
+    expect opens_the_same(station, mating)
   }
 }

@@ -4,7 +4,7 @@ import ./chance { Percent }
 import ./flock { Flock }
 import ./outcome { Outcome }
 import ./plan { Places, Plan }
-import ./plan_csv
+import ./plan_csv { Opened, Sheet }
 
 pub data Paths { plan: Path, records: Path }
 
@@ -15,36 +15,76 @@ pub type PlanFile {
   kept: Places,
   // The limit of the last successful save, or the starting limit if there has been none.
   kept_limit: Percent,
+  // The rows that were last loaded or saved. This is none until there's a file.
+  sheet: Sheet?,
   last_try: Report? = none,
+  // A large sheet is too slow to compare for each key. This is cleared whenever `sheet` changes.
+  last_comparison: Comparison? = none,
 }
+
+data Comparison { to: Frozen<Outcome>, differs: Bool }
 
 // How a save of this outcome went.
 pub data Report { of: Frozen<Outcome>, is_saved: Bool, message: Text }
 
-// What has changed since the plan was loaded or saved.
-pub type Unsaved = places | only_limit
+// Why the file may not have the plan. If there are several reasons, the first of these is given.
+pub type Unsaved = places | only_limit | only_sheet
 
 // The plan is empty if no file is named, or if it's missing. Fails with `Invalid` for a bad one.
-pub fn load(station: Flock, named: Path?) -> Plan {
-  path = named else return Plan(station)
-  text = io.read_text(path) catch io.Error { reason: :missing, .. } { return Plan(station) }
+pub fn load(station: Flock, named: Path?) -> Opened {
+  path = named else return Opened { mating: Plan(station) }
+  text = io.read_text(path) catch io.Error { reason: :missing, .. } {
+    return Opened { mating: Plan(station) }
+  }
+
   plan_csv.read(station, text)
 }
 
-pub fn PlanFile.new(take paths: Paths?, loaded: Plan, limit: Percent) -> PlanFile {
-  PlanFile { paths, kept: loaded.places, kept_limit: limit }
+pub fn PlanFile.new(take paths: Paths?, loaded: Opened, limit: Percent) -> PlanFile {
+  PlanFile { paths, kept: loaded.mating.places, kept_limit: limit, sheet: loaded.sheet }
 }
 
-pub fn PlanFile.unsaved(self, mating: Plan, limit: Percent) -> Unsaved? {
+// Drafting is slow, so this does it only if the answer depends on it.
+pub fn PlanFile.unsaved(
+  edit self,
+  station: Flock,
+  mating: Plan,
+  limit: Percent,
+  edit outcomes: outcome.Cache,
+) -> Unsaved? {
   if @kept != mating.places { return :places }
 
   // With no ram placed, no ewe leaves at any limit.
-  if @kept_limit != limit and not mating.places.is_empty() { :only_limit } else { none }
+  if @kept_limit != limit and not mating.places.is_empty() { return :only_limit }
+  if @sheet is none { return none }
+  drafted = outcomes.get(station, mating, limit)
+  if @is_out_of_date(station, mating, drafted) { :only_sheet } else { none }
+}
+
+// Says whether there's a file, and its rows aren't those that would be saved now.
+pub fn PlanFile.is_out_of_date(
+  edit self,
+  station: Flock,
+  mating: Plan,
+  drafted: Frozen<Outcome>,
+) -> Bool {
+  sheet = @sheet else return false
+  if @last_comparison is some(last) and last.to.is_for(mating, drafted.limit) {
+    return last.differs
+  }
+
+  differs = sheet != Sheet(station, mating, drafted.value)
+  @last_comparison = Comparison { to: drafted, differs }
+  differs
 }
 
 pub fn PlanFile.save(edit self, station: Flock, mating: Plan, drafted: Frozen<Outcome>) {
   (is_saved, message) = try_to_save(@paths, plan_csv.write(station, mating, drafted.value))
-  if is_saved { (@kept, @kept_limit) = (mating.places, drafted.limit) }
+  if is_saved {
+    (@kept, @kept_limit) = (mating.places, drafted.limit)
+    (@sheet, @last_comparison) = (Sheet(station, mating, drafted.value), none)
+  }
+
   @last_try = Report { of: drafted, is_saved, message }
 }
 

@@ -9,7 +9,7 @@ with Fs, Disk, FileInfo, FileControl = FakeDisk.new()
 fn save_joins(joins: [(Str, Str)]) -> Report {
   station = flocks.three_mobs()
   mating = plans.of(station, joins)
-  var file = PlanFile(Paths { plan: "plan.csv", records: "flock.csv" }, Plan(station), 6.25)
+  var file = PlanFile(Paths { plan: "plan.csv", records: "flock.csv" }, load(station, none), 6.25)
   file.save(station, mating, Frozen.of(Outcome(station, mating, 6.25)))
   file.report(mating, 6.25) else panic("it was just saved")
 }
@@ -30,7 +30,7 @@ test "a power cut leaves the old plan or the new, and the new once it's said to 
   Disk.restart(each(0..4))
 
   station = flocks.three_mobs()
-  found = load(station, "plan.csv")
+  found = load(station, "plan.csv").mating
   expect found == plans.of(station, after)
     or (not report.is_saved and found == plans.of(station, before))
 }

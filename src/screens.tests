@@ -5,13 +5,15 @@ import ./app { App, default_limit }
 import ./flock { Flock }
 import ./flocks
 import ./plan { Plan }
+import ./plan_csv { Opened }
 import ./view
 
 pub const down = "\x1b[B"
 pub const escape = "\x1b"
 
 pub fn frame_after(station: Flock, keys: Str, size: (Int, Int) = (80, 24)) -> tui.Frame {
-  var app = App.new(station, default_limit, Plan(station)), session = ui.Session.new(size)
+  var app = App.new(station, default_limit, Opened { mating: Plan(station) })
+  var session = ui.Session.new(size)
   session.send_keys(keys, uses_alt: false)
   session.render((edit provider) => with ui.View = edit provider { view.show(edit app, station) })
 }

@@ -37,7 +37,7 @@ pub fn show(edit app: App, station: Flock) {
   if link is some(chosen) { app.open(station, chosen) }
   if not app.earlier.is_empty() and ui.is_pressed(:escape, help: "back") { app.go_back() }
   if ui.is_pressed(:char('q')) {
-    app.quit_question = app.plan_file.unsaved(app.plan, app.limit)
+    app.quit_question = app.plan_file.unsaved(station, app.plan, app.limit, edit app.outcomes)
     if app.quit_question is none { ui.quit() }
   }
 
@@ -52,6 +52,7 @@ fn quit_dialog(edit app: App, unsaved: Unsaved) {
     ui.text(match unsaved {
       :places => "The rams' places have changed, and aren't saved."
       :only_limit => "The limit has changed, and its drafts aren't saved."
+      :only_sheet => "The sheet for the yards is out of date."
     })
 
     if ui.is_pressed(:char('y'), help: "quit") { ui.quit() }

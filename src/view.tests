@@ -1,6 +1,7 @@
 import ./app { default_limit }
 import ./flocks
 import ./plan { Plan }
+import ./plan_csv { Opened }
 import ./screens { after, down, escape, selected_after }
 
 const open_ranking = "g{down}\r"
@@ -35,7 +36,7 @@ test "Esc or a blank leaves the limit and the page alone" {
 
 test "any keys on any size of screen leave it working" (choices: [u8; 40], columns: u8, rows: u8) {
   station = flocks.station()
-  var app = App.new(station, default_limit, Plan(station))
+  var app = App.new(station, default_limit, Opened { mating: Plan(station) })
   var session = ui.Session.new((columns % 100, rows % 30))
   _ = session.render((edit provider) => with ui.View = edit provider { show(edit app, station) })
   for step, choice in choices {

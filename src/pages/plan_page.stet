@@ -43,6 +43,13 @@ pub fn PlanPage.show(
     @show_table(drafted.mobs)
   }
 
+  if file.is_out_of_date(station, mating, drafted) {
+    ui.text(
+      "The sheet is out of date. Press w before you print it.",
+      style: widgets.flagged_if(true),
+    )
+  }
+
   if file.report(mating, limit) is some(report) {
     ui.text(report.message, style: widgets.flagged_if(not report.is_saved))
   }

@@ -2,6 +2,7 @@ import extra/term_ui as ui
 import extra/tui
 import /src/app { App, default_limit }
 import /src/flocks
+import /src/plan_csv { Opened }
 import /src/screens { a_ram_in_each, after, down, escape, r1_in_flat, r2_in_flat, r2_in_hill }
 import /src/view
 
@@ -260,7 +261,8 @@ test "any ranking leaves out just what has no room, and cuts nothing short" (
   steps: [(ScreenWidth, ScreenHeight, Bool); 3],
 ) {
   station = flock_with(rams, if is_double_width { "７" } else { "7" })
-  var app = App.new(station, default_limit, Plan(station)), session = ui.Session.new((80, 24))
+  var app = App.new(station, default_limit, Opened { mating: Plan(station) })
+  var session = ui.Session.new((80, 24))
   open_ranking = if has_marks { "g\rj" } else { "r" }
   session.send_keys(open_ranking)
 
