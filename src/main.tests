@@ -5,7 +5,7 @@ import system { FakeDisk, FakeEnv, FakeLog, FakeStdin, FakeStdout }
 import unix { FakeTerminal }
 import extra/tui
 import ./flocks
-import ./screens { a_ram_in_each, escape, r1_in_flat, r2_in_flat, r2_in_hill }
+import ./screens { a_ram_in_each, down, escape, r1_in_flat, r2_in_flat, r2_in_hill }
 
 fn disk_with_records() -> FakeDisk {
   var disk = FakeDisk.new()
@@ -377,7 +377,7 @@ const two_joins = "tag,action,from,to\nR1,join,Rams,Flat\nR2,join,Rams,Hill\n"
 const e1_drafted = two_joins + "E1,draft,Flat,Hill\n"
 
 // Each changed row replaces the one that has its tag, or else is added at the end.
-fn use_two_mobs(changed: [Str] = [], contents: Str? = two_joins) {
+fn use_two_mobs(changed: [Text] = [], contents: Str? = two_joins) {
   var rows = two_mobs.lines().map(row => copy row)
   for row in changed {
     at = rows.find_where(each => each.cut(',').0 == row.cut(',').0)
@@ -550,4 +550,57 @@ test "whatever happened since a save, I'm warned just when w would change the sh
   is_stale = sheet != sorted_rows_in("plan.csv")
   expect screen.contains(stale_notice) == is_stale
   expect has_asked == (is_stale or screen.contains(about_limit))
+}
+
+// Saves the plan, and returns the rows after the two joins.
+fn saved_after_joins() -> List<Text> {
+  expect run_with("mwq") == 0
+  saved = file_text("plan.csv") else panic("nothing was saved")
+  rest = saved.strip_prefix(two_joins) else panic("it saved {saved}")
+  rest.lines().map(row => copy row)
+}
+
+const r3_in_flat: List<Text> = ["R3,,ram,2021,,,Flat,active", "E2,,ewe,2023,R3,,Flat,active"]
+
+test "the sheet removes a free ram from the ewes' paddock" {
+  use_two_mobs([r3_in_flat[0].replace("active", each("active", "unavailable")), r3_in_flat[1]])
+  expect saved_after_joins() == ["E1,draft,Flat,Hill", "R3,remove,Flat,"]
+}
+
+test "a ram who is removed is counted on the plan page, but in no column" {
+  use_two_mobs(r3_in_flat)
+  _ = run_with("m")
+  expect last_screen().contains("1 animal to remove")
+  expect last_screen().contains("Flat 1 1 1.0 0 1 0 0.000%")
+}
+
+test "a ram who is removed is named in his own mob's list" {
+  use_two_mobs(r3_in_flat)
+  (keys, is_named) = each(("m\r", true), ("m{down}\r", false))
+  _ = run_with(keys)
+  expect last_screen().contains(": 1 ram") and last_screen().contains("R3") == is_named
+}
+
+test "a free ram is removed even if the mob has no ram" {
+  without_r1 = two_joins.replace("R1,join,Rams,Flat\n", "")
+  use_two_mobs(r3_in_flat, without_r1)
+  expect run_with("mwq") == 0 and file_text("plan.csv") == without_r1 + "R3,remove,Flat,\n"
+}
+
+test "a sold ram, a wether and a joined ram aren't removed" {
+  (row, join) = each(
+    ("R3,,ram,2021,,,Flat,sold", ""),
+    ("R3,,wether,2021,,,Flat,active", ""),
+    (r3_in_flat[0][..], "R3,join,Flat,Flat\n"),
+    (r3_in_flat[0][..], "R3,join,Flat,Hill\n"),
+  )
+  use_two_mobs([row, r3_in_flat[1]], two_joins + join)
+  _ = run_with("mw")
+  expect last_screen().contains("Saved the plan") and not last_screen().contains("to remove")
+  expect file_text("plan.csv") is some(saved) and not saved.contains("remove")
+}
+
+test "a plan's removals are accepted, and worked out afresh" {
+  use_two_mobs([], e1_drafted + "R3,remove,Flat,\nGone, Remove ,,Nowhere\n")
+  expect saved_after_joins() == ["E1,draft,Flat,Hill"]
 }
