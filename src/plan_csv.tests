@@ -104,6 +104,33 @@ test "the counts, the lists and the file agree on where every ewe goes" (seed: u
   }
 }
 
+// Moves the animals as the yards would, from the file alone. Returns the key of the paddock that
+// each is then in, which is blank if it has none, or was taken out.
+fn paddocks_after(station: Flock, text: Str) -> List<Text> {
+  var paddocks = station.animals.map(animal => spelling.key(animal.paddock))
+  for cells in csv.rows(text, ',')[1..] {
+    paddocks[flocks.id(station, cells[0])] = spelling.key(cells[3])
+  }
+
+  paddocks
+}
+
+test "once a sheet is followed, a mob's paddock has just the rams joined to it" (
+  seed: u32,
+  limit: Limit,
+) {
+  (station, mating) = plans.drawn_with_mixed_paddocks(seed)
+  paddocks = paddocks_after(station, text_of(station, mating, limit.percent))
+  for mob, group in mating.mobs.value {
+    own = spelling.key(station.animals[group.ewes[0]].paddock)
+    if own.is_empty() { continue }
+    for id, animal in station.animals {
+      if animal.sex is not :ram or animal.status is :sold | :culled | :dead { continue }
+      expect (paddocks[id] == own) == (mating.places.get(id) == some(mob))
+    }
+  }
+}
+
 const awkward: List<Text> = [
   "No paddock",
   "",

@@ -37,12 +37,7 @@ pub fn drawn(seed: u32, rams: Size, ewes: Size) -> (Flock, Plan) {
   }
 
   station = flocks.of(rows.map(row => row[..]))
-  var mating = Plan(station)
-  for ram in active_rams(station).reversed() {
-    if mating.mobs.size > 0 and rng.below(3) == 0 { mating.join(ram, rng.below(mating.mobs.size)) }
-  }
-
-  (station, mating)
+  (station, with_some_rams_placed(station, edit rng))
 }
 
 // Turns any number into a station of six mobs, and a plan with a ram in each, which drafts many
@@ -67,6 +62,33 @@ pub fn drawn_with_small_lots(seed: u32) -> (Flock, Plan) {
   var mating = Plan(station)
   for mob, ram in active_rams(station) { mating.join(ram, mob) }
   (station, mating)
+}
+
+// Turns any number into a station in which any kind of animal may be in any paddock, and a plan that
+// places about a third of the rams. Parents have later rows, so the records' order isn't the
+// pedigree's.
+pub fn drawn_with_mixed_paddocks(seed: u32) -> (Flock, Plan) {
+  paddocks = ["Top", "Flat", "FLAT", "Hill", "Far Hill", "far  hill", "No paddock", "", "\u{200b}"]
+  statuses = ["active", "active", "", "unavailable", "unavailable", "sold", "culled", "dead"]
+  var rng = random.new(u64(seed)), rows = List<Text>()
+  for at in 0..30 {
+    sex = if at % 2 == 0 { "ewe" } else if rng.below(5) == 0 { "wether" } else { "ram" }
+    sire = at / 2 * 2 + 3 + 2 * rng.below(4)
+    (paddock, status) = (paddocks[rng.below(paddocks.size)], statuses[rng.below(statuses.size)])
+    rows.push("A{at},,{sex},,A{sire},,{paddock},{status}")
+  }
+
+  station = flocks.of(rows.map(row => row[..]))
+  (station, with_some_rams_placed(station, edit rng))
+}
+
+fn with_some_rams_placed(station: Flock, edit rng: random.Rng) -> Plan {
+  var mating = Plan(station)
+  for ram in active_rams(station).reversed() {
+    if mating.mobs.size > 0 and rng.below(3) == 0 { mating.join(ram, rng.below(mating.mobs.size)) }
+  }
+
+  mating
 }
 
 pub fn active_rams(station: Flock) -> List<Id> {
