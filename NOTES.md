@@ -29,6 +29,7 @@
 14. The plan page, the mobs' lists and the plan that `w` saves agree on where every ewe goes.
 15. If the sheet that I last opened or saved isn't the plan on the screen, the plan page says so and `q`
     asks first.
+16. Once a newly saved sheet is followed, by the records a mob's paddock has no ram but those joined to it.
 
 ## Other rules that a user would notice
 - A group is the active ewes of one paddock, the active ewes that a search found, or one ewe.
@@ -97,7 +98,8 @@
   of two rams that were free, even with one who's still free, would let more ewes stay. The same start
   gives the same suggestion.
 - A saved plan has `join` rows by the mob joined, and then `draft` and `hold` rows together, by the mob
-  left. Within a mob they're in the records' order. Tags are current, and lines end in LF.
+  left, and then `remove` rows, by mob. Within a mob they're in the records' order. Tags are current, and
+  lines end in LF.
 - The "No paddock" mob is blank in a plan, so a join with a blank `to` is to that mob, if there is one.
 - A plan's tags and paddocks are matched as in the records. Its header and actions ignore case and
   spaces around them, and blank rows are skipped.

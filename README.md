@@ -20,7 +20,7 @@ be over the limit, which starts at 6.25%.
 | An animal | `s` sire, `d` dam, `o` offspring, `h` half siblings, `b` full siblings, `r` ranks the rams for a ewe |
 | A ranking, or a ram's pairings | `a` opens the selected animal's family |
 | A mob's ranking | `j` joins the selected ram to the mob, or frees him |
-| The mating plan | Enter lists a mob's rams and the ewes that leave it, `s` suggests places, `w` saves |
+| The mating plan | Enter lists a mob's rams, the animals to remove and the ewes that leave it, `s` suggests places, `w` saves |
 
 An unknown parent is shown as `?` and counts as unrelated, so a figure can be too low. The Gaps
 column says how many of an animal's six parents and grandparents are unknown. A ranking leaves it out
@@ -38,6 +38,11 @@ The ewes drafted from one mob to one other are a lot. A ewe who would be alone i
 with the largest lot of two or more from her own mob, even if that leaves the mobs less even. She never
 joins one that goes to a ram who is over the limit with her. If there's no lot to join, she goes alone.
 
+An active or unavailable ram who is joined to no mob, and is recorded in a mob's paddock, is to be
+**removed**, whatever his figures, and even if that mob has no ram. An animal with a blank paddock never
+is. The plan page counts the animals to remove, and each mob's list names its own. They count in none of a
+mob's columns, and change no ranking, draft or suggestion.
+
 `m` shows each mob after drafting. In and Out count the ewes drafted to it and from it, and Held those
 who leave it for no mob. `s` places free rams until each mob has one per 50 ewes, and moves no placed
 ram. No one swap of two rams that were free would let more ewes stay, but several together might.
@@ -48,9 +53,10 @@ With `--plan FILE`, `w` saves the plan for the yards:
     R1,join,Rams,Flat
     E1,draft,Flat,Hill
     E6,hold,Top,
+    R3,remove,Flat,
 
-The next start reads only the `tag` and `to` of the `join` rows, and drafts afresh. A missing file is
-an empty plan, and a bad one is refused with each line to mend.
+The next start reads only the `tag` and `to` of the `join` rows, and works out the rest afresh. A missing
+file is an empty plan, and a bad one is refused with each line to mend.
 
 **The file doesn't have the limit.** Its drafts are those of the limit at the last `w`, so press `w`
 again after changing it. `q` asks first if the rams' places aren't saved. If any ram is placed, it also

@@ -203,7 +203,7 @@ test "a bad plan is refused, with a line for each problem" {
     "flock: plan line 5: E1 isn't an active ram",
     `flock: plan line 6: no animal has the tag "R9"`,
     "flock: plan line 7: R2 is joined to no mob: there are no active ewes in Rams",
-    `flock: plan line 8: the action "mate" isn't join, draft or hold`,
+    `flock: plan line 8: the action "mate" isn't join, draft, hold or remove`,
   ]
 }
 

@@ -5,6 +5,7 @@ import ./flock { Flock }
 import ./pedigree { Id }
 import ./plan { Mob, Places, Plan }
 import ./ranking { Pairing }
+import ./removal
 
 pub type Outcome {
   // These two are what `mobs` was worked out from.
@@ -20,6 +21,8 @@ pub data Tally {
   ewes: List<Id>,
   drafted_in: Size,
   leavers: List<Leaver>,
+  // These are to be taken out of the mob's paddock. They count in nothing else here.
+  removed: List<Id>,
   // This is rounded up, as it's shown. It's none if there are no rams or no ewes.
   average: Percent?,
 }
@@ -51,9 +54,10 @@ pub fn Outcome.new(station: Flock, mating: Plan, limit: Percent) -> Outcome {
   }
 
   postings = drafting.draft(station, mating, limit)
+  removed = removal.by_mob(station, mating)
   var mobs = List<Tally>()
   for mob, rams in mating.rams_by_mob(station) {
-    mobs.push(tally(station, mob, mating.mobs[mob].name, rams, postings))
+    mobs.push(tally(station, mob, mating.mobs[mob].name, rams, postings, removed[mob]))
   }
 
   Outcome { places: mating.places, limit, mobs }
@@ -81,7 +85,14 @@ pub fn Tally.drafted_out(self) -> Size { @leavers.count(each => each.to is not n
 
 pub fn Tally.held(self) -> Size { @leavers.count(each => each.to is none) }
 
-fn tally(station: Flock, mob: Mob, name: Str, rams: [Id], postings: [Posting]) -> Tally {
+fn tally(
+  station: Flock,
+  mob: Mob,
+  name: Str,
+  rams: [Id],
+  postings: [Posting],
+  removed: [Id],
+) -> Tally {
   claim result.rams == rams and is_tally(result, mob, postings)
 
   running = postings.filter(each => each.to == some(mob))
@@ -91,6 +102,7 @@ fn tally(station: Flock, mob: Mob, name: Str, rams: [Id], postings: [Posting]) -
     rams: copy rams,
     drafted_in: running.count(each => each.leaves()),
     leavers: leavers(station, rams, postings.filter(each => each.from == mob and each.leaves())),
+    removed: copy removed,
     average: average(station, rams, ewes),
     ewes,
   }

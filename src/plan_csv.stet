@@ -10,7 +10,7 @@ import ./spelling
 
 const header: List<Text> = ["tag", "action", "from", "to"]
 
-type Action = join | draft | hold
+type Action = join | draft | hold | remove
 
 // The rows under a file's header. Two sheets are equal if they have the same rows, in any order.
 pub type Sheet { sorted_rows: Frozen<List<List<Text>>> }
@@ -45,6 +45,10 @@ fn rows_for(station: Flock, mating: Plan, drafted: Outcome) -> List<List<Text>> 
         none => row(station, leaver.pairing.ewe, :hold, "")
       })
     }
+  }
+
+  for tally in drafted.mobs {
+    for id in tally.removed { rows.push(row(station, id, :remove, "")) }
   }
 
   rows
@@ -101,7 +105,7 @@ pub fn read(station: Flock, text: Str) -> Opened {
   Opened { mating, sheet: Sheet.of(rows) }
 }
 
-// Returns none for a draft or a hold. `mobs` has the key of each mob's paddock, and `named` has the
+// Returns none for any other action. `mobs` has the key of each mob's paddock, and `named` has the
 // rams of the joins so far, even those that were refused.
 fn read_join(
   station: Flock,
@@ -113,7 +117,7 @@ fn read_join(
   [tag, word, _, to] = cells.map(cell => unicode.trim(cell))
     else fail Problem { line, message: "a row has a different number of cells than the header" }
   action = Action.from_name(word.lower_ascii())
-    else fail Problem { line, message: "the action \"{word}\" isn't join, draft or hold" }
+    else fail Problem { line, message: "the action \"{word}\" isn't join, draft, hold or remove" }
   if action is not :join { return none }
 
   ram = station.with_tag(tag) else fail Problem { line, message: "no animal has the tag \"{tag}\"" }

@@ -64,8 +64,8 @@ pub fn drawn_with_small_lots(seed: u32) -> (Flock, Plan) {
   (station, mating)
 }
 
-// Turns any number into a station in which any kind of animal may be in any paddock, and a plan that
-// places about a third of the rams. Parents have later rows, so the records' order isn't the
+// Turns any number into a station in which any kind of animal may be in any paddock, and a plan
+// that places about a third of the rams. Parents have later rows, so the records' order isn't the
 // pedigree's.
 pub fn drawn_with_mixed_paddocks(seed: u32) -> (Flock, Plan) {
   paddocks = ["Top", "Flat", "FLAT", "Hill", "Far Hill", "far  hill", "No paddock", "", "\u{200b}"]

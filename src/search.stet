@@ -183,4 +183,4 @@ fn by_paddock(station: Flock) -> List<MapEntry<Text, List<Id>>> {
   paddocks.entry_list().sorted_by(each => (each.key.is_empty(), each.key[..]))
 }
 
-fn paddock_key(station: Flock, id: Id) -> Text { spelling.key(station.animals[id].paddock) }
+pub fn paddock_key(station: Flock, id: Id) -> Text { spelling.key(station.animals[id].paddock) }

@@ -1,4 +1,4 @@
-// One mob of the plan, with its rams and the ewes that leave it.
+// One mob of the plan, with its rams, the animals to remove from it, and the ewes that leave it.
 import extra/term_ui as ui
 import extra/tui
 import /src/app { Link }
@@ -19,7 +19,7 @@ const columns = [
   ui.TableColumn { title: "Goes to" },
 ]
 
-// A tag can have single spaces in it, so the rams' are further apart than that.
+// A tag can have single spaces in it, so tags in a row are further apart than that.
 const tag_gap = "   "
 
 pub fn MobPage.new(mob: Mob) -> MobPage { MobPage { mob } }
@@ -29,8 +29,13 @@ pub fn MobPage.show(edit self, station: Flock, drafted: Outcome) -> Link? {
   rams = if mob.rams.is_empty() { "NO RAM" } else { mob.rams.size.with_noun("ram", "rams") }
   ui.label("{mob.name}: {rams}", style: widgets.heading)
   ui.with_size((width, rows) => {
-    show_rams(station, mob.rams, width, most_rows: max(rows / 3, 1))
+    most_rows = max(if mob.removed.is_empty() { rows / 3 } else { rows / 5 }, 1)
+    if show_tags(station, "rams", mob.rams, width, most_rows) {
+      ui.label("Tab moves between the rams and the ewes.", style: widgets.muted)
+    }
+
     ui.separator()
+    if not mob.removed.is_empty() { show_removed(station, mob.removed, width, most_rows) }
     @show_leavers(station, drafted, mob.leavers)
   })
 
@@ -42,20 +47,28 @@ pub fn MobPage.show(edit self, station: Flock, drafted: Outcome) -> Link? {
   none
 }
 
-// Puts as many whole tags on each row as will fit. If they need more rows, Tab reaches them.
-fn show_rams(station: Flock, rams: [Id], width: Size, most_rows: Size) {
-  tags = rams.map(ram => station.animals[ram].tag)
-  widest = tags.map(tag => tui.display_width(tag)).max() else return
+fn show_removed(station: Flock, removed: [Id], width: Size, most_rows: Size) {
+  ui.label("To remove from the paddock: {removed.size}", style: widgets.flagged_if(true))
+  if show_tags(station, "removed", removed, width, most_rows) {
+    ui.label("Tab reaches this list, and the arrows scroll it.", style: widgets.muted)
+  }
+
+  ui.separator()
+}
+
+// Puts as many whole tags on each row as will fit. Returns true if they need more rows, which Tab
+// then reaches.
+fn show_tags(station: Flock, name: Str, ids: [Id], width: Size, most_rows: Size) -> Bool {
+  tags = ids.map(id => station.animals[id].tag)
+  widest = tags.map(tag => tui.display_width(tag)).max() else return false
   rows = tags.chunks(max(width / (widest + tag_gap.size), 1)).map(row => {
     row.map(tag => tag + " ".repeat(widest - tui.display_width(tag))).join(tag_gap)
   })
 
   is_cut = rows.size > most_rows
   height: ui.Length = :fixed(min(rows.size, most_rows))
-  ui.scroll_list("rams", rows.size, takes_focus: is_cut, height: height, at => ui.label(rows[at]))
-  if is_cut {
-    ui.label("Tab moves between the rams and the ewes.", style: widgets.muted)
-  }
+  ui.scroll_list(name, rows.size, takes_focus: is_cut, height: height, at => ui.label(rows[at]))
+  is_cut
 }
 
 fn MobPage.show_leavers(edit self, station: Flock, drafted: Outcome, leavers: [Leaver]) {

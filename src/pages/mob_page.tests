@@ -67,3 +67,21 @@ test "any number of long tags can be read whole on a narrow screen" {
   expect tags.all(tag => top.contains(tag) or end.contains(tag)) and not top.contains(tags[19])
   expect top.contains("{ewe} {tags[0]} 25.000%") and top.contains("{ewe} goes to The Long Paddock")
 }
+
+test "a mob lists the animals to remove from its paddock" {
+  station = flocks.of(["R,,ram,,,,,", "Z,,ram,,,,Flat,", "E,,ewe,,R,,Flat,", "A,,ram,,,,Flat,"])
+  expect screens.after("g\r\x1b[Fjm\r", station).filter(row => not row.starts_with("─"))[..5]
+    == ["Flat: 1 ram", "R", "To remove from the paddock: 2", "Z A", "Ewes that leave: 1"]
+}
+
+test "any number of animals to remove can be read, and they leave room for the other lists" {
+  tags = List.filled_by(36, at => "982 {at.zero_pad(16)}")
+  rows = tags.map(tag => "{tag},,ram,,S,,Flat,") + ["E,,ewe,,S,,Flat,"]
+  station = flocks.of(rows.map(row => row[..]))
+  keys = "g\r{"j{down}".repeat(20)}m\r"
+
+  top = screens.frame_after(station, keys, (60, 24)).text()
+  end = screens.frame_after(station, "{keys}\t\t\x1b[F", (60, 24)).text()
+  expect tags[20..].all(tag => top.contains(tag) != end.contains(tag))
+  expect top.contains("{tags[0]} 12.500% HELD") and top.contains("E is held")
+}

@@ -43,6 +43,12 @@ pub fn PlanPage.show(
     @show_table(drafted.mobs)
   }
 
+  removed = drafted.mobs.sum(mob => mob.removed.size)
+  if removed > 0 {
+    count = removed.with_noun("animal", "animals")
+    ui.text("{count} to remove from the mobs' paddocks", style: widgets.flagged_if(true))
+  }
+
   if file.is_out_of_date(station, mating, drafted) {
     ui.text(
       "The sheet is out of date. Press w before you print it.",
