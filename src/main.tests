@@ -604,3 +604,45 @@ test "a plan's removals are accepted, and worked out afresh" {
   use_two_mobs([], e1_drafted + "R3,remove,Flat,\nGone, Remove ,,Nowhere\n")
   expect saved_after_joins() == ["E1,draft,Flat,Hill"]
 }
+
+const e1_unavailable = "E1,,ewe,2023,R1,,Flat,unavailable"
+
+test "the sheet removes an unavailable ewe from a joined ram's paddock, whatever her sire" {
+  use_two_mobs([e1_unavailable.replace("R1", each("R1", ""))])
+  expect saved_after_joins() == ["E1,remove,Flat,"]
+}
+
+test "a ewe who is removed counts in no column, and her mob's list names her" {
+  use_two_mobs([e1_unavailable])
+  (keys, shown) = each(("m", "Flat 1 1 1.0 0 0 0 0.000%"), ("m\r", "from the paddock: 1 E1"))
+  _ = run_with(keys)
+  expect last_screen().contains(shown) and not last_screen().contains("No ewe leaves")
+}
+
+test "a ewe isn't removed if her mob has no ram, or if she's sold" {
+  (status, joins) =
+    each(("unavailable", two_joins.replace("R1,join,Rams,Flat\n", "")), ("sold", two_joins))
+  use_two_mobs([e1_unavailable.replace("unavailable", status)], joins)
+  expect run_with("mwq") == 0 and file_text("plan.csv") == joins
+}
+
+const strays: List<Text> = [
+  "R3,,ram,2021,,,Hill,active",
+  e1_unavailable,
+  "R4,,ram,2021,,,flat,active",
+  "R5,,ram,2021,,,,active",
+  "N1,,ewe,2023,,,,active",
+]
+
+const strays_removed = "E1,remove,Flat,\nR4,remove,flat,\nR3,remove,Hill,\n"
+
+test "removals go by mob and then by the records' order, and leave out a blank paddock" {
+  use_two_mobs(strays)
+  expect not is_stale_after("mw") and last_screen().contains("3 animals to remove")
+  expect file_text("plan.csv") == two_joins + strays_removed
+}
+
+test "a sheet with removals opens with the same joins, and isn't out of date" {
+  use_two_mobs(strays, two_joins + strays_removed)
+  expect not is_stale_after("") and last_screen().contains("Rams placed: 2 of 5")
+}
