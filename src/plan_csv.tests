@@ -131,6 +131,47 @@ test "once a sheet is followed, a mob's paddock has just the rams joined to it" 
   }
 }
 
+test "once a sheet is followed, a joined ram is with only active ewes who suit him" (
+  seed: u32,
+  limit: Limit,
+) {
+  (station, mating) = plans.drawn_with_mixed_paddocks(seed)
+  paddocks = paddocks_after(station, text_of(station, mating, limit.percent))
+  for ram, mob in mating.places {
+    if paddocks[ram].is_empty() { continue }
+    for id, animal in station.animals {
+      if animal.sex is not :ewe or animal.status is :sold | :culled | :dead { continue }
+      if paddocks[id] != paddocks[ram] { continue }
+      expect animal.status is :active
+      expect plans.suits(station, mating.places, mob, id, limit.percent)
+    }
+  }
+}
+
+test "a sheet ends with each animal that's to be removed, and no other" (seed: u32, limit: Limit) {
+  (station, mating) = plans.drawn_with_mixed_paddocks(seed)
+  var expected = List<Text>()
+  for mob, group in mating.mobs.value {
+    own = spelling.key(station.animals[group.ewes[0]].paddock)
+    for id in station.listed {
+      animal = station.animals[id]
+      is_removed = match (animal.sex, animal.status) {
+        (:ram, :active | :unavailable) => not mating.places.has(id)
+        (:ewe, :unavailable) => mating.places.values().has(mob)
+        else => false
+      }
+
+      if is_removed and not own.is_empty() and spelling.key(animal.paddock) == own {
+        expected.push("{animal.tag},remove,{animal.paddock},")
+      }
+    }
+  }
+
+  rows = text_of(station, mating, limit.percent).lines().map(row => copy row)
+  expect rows.last_items(expected.size) == expected
+  expect rows.count(row => row.contains(",remove,")) == expected.size
+}
+
 const awkward: List<Text> = [
   "No paddock",
   "",
