@@ -1,6 +1,8 @@
 # Notes
 
 ## Open questions about the spec
+- If a ram is joined to the "No paddock" mob, should its free rams and unavailable ewes be removed? The ticket
+  says that an animal with a blank paddock never is, so rule 16 takes a blank for no paddock at all.
 - Is a sheet out of date if only its header is spelled another way, as `Tag, Action,From,To` is? For now
   it isn't, since the ticket's "rows" are those under the header.
 
@@ -29,7 +31,8 @@
 14. The plan page, the mobs' lists and the plan that `w` saves agree on where every ewe goes.
 15. If the sheet that I last opened or saved isn't the plan on the screen, the plan page says so and `q`
     asks first.
-16. Once a newly saved sheet is followed, by the records a mob's paddock has no ram but those joined to it.
+16. Once a newly saved sheet is followed, by the records a mob's paddock has no ram but those joined to it,
+    and no unavailable ewe is with a joined ram.
 
 ## Other rules that a user would notice
 - A group is the active ewes of one paddock, the active ewes that a search found, or one ewe.
@@ -92,7 +95,8 @@
 - A mob's average is the true one of all its rams with all its ewes after drafting, rounded up as in a
   ranking. Ewes per ram is shown to the nearest tenth.
 - A mob's list has its rams, and the ewes that leave it, in the records' order. If two rams are equally
-  bad for a ewe, the earlier one in the records is shown as her worst.
+  bad for a ewe, the earlier one in the records is shown as her worst. It says "No ewe leaves" if no ewe is
+  drafted, held or removed, even if a ram is removed.
 - `s` moves no placed ram. Each new place goes to the mob with the fewest rams per ewe before drafting,
   then the larger mob, then by mob order, until each has a ram per 50 ewes or the rams run out. No swap
   of two rams that were free, even with one who's still free, would let more ewes stay. The same start

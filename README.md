@@ -39,9 +39,10 @@ with the largest lot of two or more from her own mob, even if that leaves the mo
 joins one that goes to a ram who is over the limit with her. If there's no lot to join, she goes alone.
 
 An active or unavailable ram who is joined to no mob, and is recorded in a mob's paddock, is to be
-**removed**, whatever his figures, and even if that mob has no ram. An animal with a blank paddock never
-is. The plan page counts the animals to remove, and each mob's list names its own. They count in none of a
-mob's columns, and change no ranking, draft or suggestion.
+**removed**, whatever his figures, and even if that mob has no ram. So is an unavailable ewe in the paddock
+of a mob with a joined ram. An animal with a blank paddock never is. The plan page counts the animals to
+remove, and each mob's list names its own. They count in none of a mob's columns, and change no ranking,
+draft or suggestion.
 
 `m` shows each mob after drafting. In and Out count the ewes drafted to it and from it, and Held those
 who leave it for no mob. `s` places free rams until each mob has one per 50 ewes, and moves no placed

@@ -291,6 +291,9 @@ const four_mobs_drafts = """
 
   """
 
+const h2_removed = "H2,remove,Hill,\n"
+const four_mobs_sheet = four_joins + four_mobs_drafts + h2_removed
+
 fn use_four_mobs(contents: Str = four_joins) {
   use_plan("plan.csv", contents)
   Fs.files["flock.csv"] = concat([flocks.header, flocks.four_mobs_rows.join("\n")])
@@ -302,7 +305,7 @@ test "the plan page and the saved plan count a lone ewe where she now goes" {
   expect last_screen().contains("Hill 1 5 5.0 4 0 0 1.250%")
   expect last_screen().contains("River 1 4 4.0 2 0 0 0.000%")
   expect last_screen().contains("Top 1 3 3.0 0 0 0 0.000%")
-  expect file_text("plan.csv") == four_joins + four_mobs_drafts
+  expect file_text("plan.csv") == four_mobs_sheet
 }
 
 test "a plan that was saved with a ewe going alone opens with her among the others" {
@@ -326,7 +329,7 @@ test "q asks about the places if they've changed, whatever the limit" {
 }
 
 test "q doesn't ask once the new limit is saved, or changed back" {
-  use_four_mobs(four_joins + four_mobs_drafts)
+  use_four_mobs(four_mobs_sheet)
   expect run_with("l25\rq{each("n", escape)}{each("mw", "l6.25\r", "mwl5\rl25\r")}q") == 0
 }
 
@@ -336,7 +339,7 @@ test "y quits without saving the new limit's drafts" {
 }
 
 test "a save that fails doesn't count for the limit" {
-  use_four_mobs(four_joins + four_mobs_drafts)
+  use_four_mobs(four_mobs_sheet)
   Fs.free_bytes = 0
   if each(true, false) {
     expect run_with("l25\rqnmwq") == 130 and last_screen().contains(about_limit)
@@ -346,7 +349,7 @@ test "a save that fails doesn't count for the limit" {
 }
 
 test "the starting limit is the one that --limit gives" {
-  use_four_mobs()
+  use_four_mobs(four_joins + h2_removed)
   Env.arguments = ["flock.csv", "--plan", "plan.csv", "--limit", "25"]
   (keys, exit_code) = each(("q", 0), ("l6.25\rq", 130))
   expect run_with(keys) == exit_code

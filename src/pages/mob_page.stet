@@ -36,7 +36,11 @@ pub fn MobPage.show(edit self, station: Flock, drafted: Outcome) -> Link? {
 
     ui.separator()
     if not mob.removed.is_empty() { show_removed(station, mob.removed, width, most_rows) }
-    @show_leavers(station, drafted, mob.leavers)
+    if not mob.leavers.is_empty() {
+      @show_leavers(station, drafted, mob.leavers)
+    } else if mob.removed.all(id => station.animals[id].sex is not :ewe) {
+      ui.label("No ewe leaves.")
+    }
   })
 
   chosen = try mob.leavers.get(@selected)
@@ -72,11 +76,6 @@ fn show_tags(station: Flock, name: Str, ids: [Id], width: Size, most_rows: Size)
 }
 
 fn MobPage.show_leavers(edit self, station: Flock, drafted: Outcome, leavers: [Leaver]) {
-  if leavers.is_empty() {
-    ui.label("No ewe leaves.")
-    return
-  }
-
   ui.label("Ewes that leave: {leavers.size}", style: widgets.heading)
   ui.autofocus("ewes")
   @selected = ui.table_list("ewes", columns, leavers.size, @selected, (row, column) => {

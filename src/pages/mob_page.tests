@@ -85,3 +85,10 @@ test "any number of animals to remove can be read, and they leave room for the o
   expect tags[20..].all(tag => top.contains(tag) != end.contains(tag))
   expect top.contains("{tags[0]} 12.500% HELD") and top.contains("E is held")
 }
+
+test "a mob says that no ewe leaves only if none is removed either" {
+  (row, last) =
+    each(("X,,ram,,,,Flat,unavailable", "No ewe leaves."), ("X,,ewe,,,,Flat,unavailable", "X"))
+  rows = screens.after("g\rjm\r", flocks.of(["R,,ram,,,,,", "E,,ewe,,,,Flat,", row]))
+  expect rows.last_where(each => not each.starts_with("─")) == last
+}
