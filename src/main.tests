@@ -649,3 +649,32 @@ test "a sheet with removals opens with the same joins, and isn't out of date" {
   use_two_mobs(strays, two_joins + strays_removed)
   expect not is_stale_after("") and last_screen().contains("Rams placed: 2 of 5")
 }
+
+// R1 is E1's sire, however the records write that.
+fn expect_r1_kept_from_e1() {
+  if each(true, false) {
+    expect saved_after_joins() == ["E1,draft,Flat,Hill"]
+  } else {
+    _ = run_with("g\r")
+    expect last_screen().contains("R1 12.500% 25.000% OVER LIMIT")
+  }
+}
+
+fn use_two_former_tags() {
+  line_break = each("\n", "\r\n", "\r", "\u{b}", "\u{c}", "\u{85}", "\u{2028}", "\u{2029}")
+  use_two_mobs([
+    "R1,\"Y77{line_break}B12\",ram,2021,,,Rams,active",
+    "E1,,ewe,2023,Y77,,Flat,active",
+  ])
+}
+
+test "a ram is kept from his daughter, whatever line break is between his former tags" {
+  use_two_former_tags()
+  expect_r1_kept_from_e1()
+}
+
+test "each former tag finds its ram, whatever line break is between them" {
+  use_two_former_tags()
+  _ = run_with("t{each("Y77", "B12")}\r\r")
+  expect last_screen().contains("R1 (was Y77, B12)")
+}
