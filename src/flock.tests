@@ -332,3 +332,15 @@ test "a parent with no row is refused just when it's a row's number with other z
   rowless = Set.of(lambs.map(lamb => lamb.parent).filter(parent => not worn.has(parent)))
   expect station.unlisted_count == rowless.size
 }
+
+// Every space, line break and control character is in this range.
+test "a character separates former tags just when it makes a sire a list" {
+  for code in 0..=0x3000 {
+    char = Char.of(u32(code)) else panic("it's below the surrogates")
+    cell = "\"{"Y77{char}B12".replace("\"", "\"\"")}\""
+    is_list = not problems_in(["E,,ewe,,{cell},,,"]).is_empty()
+    station = flocks.of(["R,{cell},ram,,,,,"])
+    expect (code, ["Y77", "B12"].map(tag => station.with_tag(tag) is not none))
+      == (code, [is_list, is_list])
+  }
+}
