@@ -51,7 +51,7 @@
   sire, and not his parents. His own inbreeding is part of his share.
 - A pairing's lines of descent are cut short if they'd leave no room to list three ancestors.
 - Tags ignore case, every kind of space, such as a tab or a no-break space, and invisible characters.
-  Every kind of dash is the same. Former tags may be separated by `;`, `,`, `|` or a line break.
+  Every kind of dash is the same. Former tags may be separated by `;`, `,`, `|` or any kind of line break.
 - A parent is unknown if it's blank, is only zeros, or is one of: unknown, unk, not known, not
   recorded, none, nil, null, na, nk, syndicate. That ignores case, spaces, punctuation and symbols,
   so `?`, `#N/A` and `N/K` are unknown too. None of those can be a tag, but `Syndicate 2` is one.

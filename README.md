@@ -77,6 +77,7 @@ A CSV file in UTF-8, with these eight columns in any order. Other columns are ig
     E1,Y77;B12,ewe,2022,S1,D1,River Flat,active
 
 - `sex` is ewe, ram or wether, and `born` is a year, or blank.
+- `former_tags` are separated by `;`, `,`, `|` or any kind of line break.
 - `sire` and `dam` are current or former tags, and are blank if unknown.
 - `status` is active, unavailable, sold, culled or dead. Blank means active. Only active rams are
   ranked, and only active ewes are in a group.
@@ -156,8 +157,7 @@ only tested. A file that was saved earlier keeps its old rows until the next `w`
 - A parent with no row is never a list such as `R1;R2`, or a row's number with other leading zeros,
   such as `123` for `0123`. Recognizing those is only tested, and a list such as `R1/R2` isn't caught.
 - No tag, old or new, belongs to two animals. A search for just that tag has its animal first, and no
-  search has an animal twice. Splitting a cell into its former tags is only tested, and misses some
-  uncommon kinds of line break (see REVIEWS.md).
+  search has an animal twice. Splitting a cell into its former tags is only tested.
 - No sire is a ewe, every dam is, and no lamb was born in an earlier year than any of its ancestors.
 - Unknown parents never make siblings. Two animals are full siblings exactly when they have the same
   known sire and dam.

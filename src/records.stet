@@ -40,8 +40,6 @@ const placeholders: List<Text> = [
   "unknown", "unk", "notknown", "notrecorded", "none", "nil", "null", "na", "nk", "syndicate",
 ]
 
-const tag_separators = ascii_set(";,|\n")
-
 pub fn Animal.is_active(self, sex: Sex) -> Bool { @sex == sex and @status is :active }
 
 pub fn Animal.former_tags_text(self) -> Text { @former_tags.join(", ") }
@@ -106,7 +104,7 @@ fn read_row(cells: Cells, line: Size) -> Row {
   (sex, status) = (cells.under("sex"), cells.under("status"))
   animal = Animal {
     tag: known(cells.under("tag")) else fail Problem { line, message: "the animal has no tag" },
-    former_tags: cells.under("former_tags").split_in(tag_separators).filter_map(tag => known(tag)),
+    former_tags: read_tags(cells.under("former_tags")),
     sex: sex_named(sex.lower_ascii())
       else fail Problem { line, message: "the sex \"{sex}\" isn't ewe, ram or wether" },
     born: read_year(cells.under("born"), line),
@@ -119,6 +117,10 @@ fn read_row(cells: Cells, line: Size) -> Row {
   }
 
   Row { animal, sire: known(cells.under("sire")), dam: known(cells.under("dam")) }
+}
+
+fn read_tags(cell: Str) -> List<Text> {
+  unicode.split_where(cell, char => tags.is_separator(char)).filter_map(tag => known(tag))
 }
 
 fn known(text: Str) -> Text? {

@@ -11,10 +11,13 @@ pub fn key(tag: Str) -> Text {
   if spaced.has(' ') { spaced.replace(" ", "") } else { spaced }
 }
 
-// Says whether there's a `;`, a `,`, a `|` or any kind of line break in what should be one tag.
-pub fn lists_several(cell: Str) -> Bool {
-  cell.chars.any(char => char is ';' | ',' | '|' | '\n'..='\r' | '\u{85}' | '\u{2028}' | '\u{2029}')
+// The tags in a list are separated by a `;`, a `,`, a `|` or any kind of line break.
+pub fn is_separator(char: Char) -> Bool {
+  char is ';' | ',' | '|' | '\n'..='\r' | '\u{85}' | '\u{2028}' | '\u{2029}'
 }
+
+// Says whether what should be one tag is a list.
+pub fn lists_several(cell: Str) -> Bool { cell.chars.any(char => is_separator(char)) }
 
 // Returns a tag without its leading zeros, as a spreadsheet would write it, if it's only digits.
 pub fn as_number(tag: Str) -> Text? {
