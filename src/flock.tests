@@ -344,3 +344,15 @@ test "a character separates former tags just when it makes a sire a list" {
       == (code, [is_list, is_list])
   }
 }
+
+test "a parent that's just a control character is unknown" {
+  station = flocks.of(["R2,,ram,,\u{3},,,", "H1,,ewe,,\u{3},,,"])
+  expect station.animals.size == 2 and lamb_of(station, "R2", "H1") == "0.000%"
+}
+
+test "a control character hides neither a tag on two animals nor lost zeros" {
+  expect problems_in(["R1,,ram,,,,,", "R1\u{3},,ram,,,,,"])
+    == ["3: the tag R1\u{3} also belongs to the animal on line 2"]
+  expect problems_in(["0123,,ram,,,,,", "E2,,ewe,,123\u{3},,,"]) is [problem]
+    and problem.starts_with("3: the sire 123\u{3} differs from 0123 only in its leading zeros")
+}

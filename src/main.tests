@@ -678,3 +678,20 @@ test "each former tag finds its ram, whatever line break is between them" {
   _ = run_with("t{each("Y77", "B12")}\r\r")
   expect last_screen().contains("R1 (was Y77, B12)")
 }
+
+test "a ram is kept from his daughter, whatever control character follows her sire's tag" {
+  control = each("\u{0}", "\u{2}", "\u{3}", "\u{1d}", "\u{7f}", "\u{9d}")
+  use_two_mobs(["E1,,ewe,2023,R1{control},,Flat,active"])
+  expect_r1_kept_from_e1()
+}
+
+test "a control character doesn't split a mob" {
+  use_two_mobs(["E2,,ewe,2023,,,Flat\u{3},active"])
+  _ = run_with("g")
+  expect last_screen().contains("Paddock Ewes Flat 2 Hill 1 enter")
+}
+
+test "a control character in a join is ignored" {
+  use_two_mobs([], two_joins.replace("R1", "R1\u{3}"))
+  expect saved_after_joins() == ["E1,draft,Flat,Hill"]
+}
