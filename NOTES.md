@@ -33,6 +33,7 @@
     asks first.
 16. Once a newly saved sheet is followed, by the records a mob's paddock has no ram but those joined to it,
     and no unavailable ewe is with a joined ram.
+17. Neither the kind of a line break nor a stray control character changes which animal a tag means.
 
 ## Other rules that a user would notice
 - A group is the active ewes of one paddock, the active ewes that a search found, or one ewe.
@@ -52,6 +53,9 @@
 - A pairing's lines of descent are cut short if they'd leave no room to list three ancestors.
 - Tags ignore case, every kind of space, such as a tab or a no-break space, and invisible characters.
   Every kind of dash is the same. Former tags may be separated by `;`, `,`, `|` or any kind of line break.
+- A control character, other than a tab or a line break, is ignored wherever a zero-width space is: in
+  tags, paddocks, headings, words for unknown and blank rows, but not in a sex, a status, a year or an
+  action. A name that has one is shown with a `?` in its place, and is saved as it was written.
 - A parent is unknown if it's blank, is only zeros, or is one of: unknown, unk, not known, not
   recorded, none, nil, null, na, nk, syndicate. That ignores case, spaces, punctuation and symbols,
   so `?`, `#N/A` and `N/K` are unknown too. None of those can be a tag, but `Syndicate 2` is one.

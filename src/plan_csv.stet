@@ -85,7 +85,7 @@ pub fn read(station: Flock, text: Str) -> Opened {
     }
 
     while reader.next() {
-      if reader.row.all(each => each.is_blank()) { continue }
+      if reader.row.all(each => spelling.is_blank(each)) { continue }
       rows.push(reader.row)
       join = read_join(station, mobs, edit named, reader.row, reader.line) catch problem {
         problems.push(problem)

@@ -2,6 +2,7 @@ import unicode
 import ./flocks
 import ./plans { Limit }
 import ./chance
+import ./spellings { controls }
 
 const top = "tag,action,from,to\n"
 
@@ -188,6 +189,8 @@ const awkward: List<Text> = [
   "É",
   "\u{feff}",
   "\u{a0}",
+  "\u{0}",
+  "\u{85}",
   "x",
 ]
 
@@ -238,10 +241,6 @@ fn sheet_or_problems(records_text: Str, plan_text: Str) -> Text {
 }
 
 test "anywhere in the records or a plan, a control character does what a zero-width space does" {
-  controls = List
-    .filled_by(0xa0, code => u8(code))
-    .filter(code => code is 0..=8 | 0xe..=0x1f | 0x7f..=0x84 | 0x86..=0x9f)
-    .map(code => "{Char(code)}")
   is_in_plan = each(false, true)
   text = if is_in_plan { varied_plan[..] } else { varied_records[..] }
   places = unicode.char_indices(text).map(((at, _)) => at) + [text.size]

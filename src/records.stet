@@ -56,7 +56,7 @@ fn read_rows(text: Str) -> List<Row> {
   headings = read_headings(edit reader)
   var rows = List<Row>(), problems = List<Problem>()
   while reader.next() {
-    if reader.row.all(each => each.is_blank()) { continue }
+    if reader.row.all(each => spelling.is_blank(each)) { continue }
     row = read_row(Cells { headings, row: reader.row }, reader.line) catch problem {
       problems.push(problem)
       continue

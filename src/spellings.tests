@@ -1,7 +1,19 @@
 // Other ways to write a name that a reader would take for the same one, for other tests to use.
 import unicode
 
-pub type Change = other_case | other_space(u8) | extra_space(u8) | other_dash(u8) | invisible(u8)
+pub type Change =
+  | other_case
+  | other_space(u8)
+  | extra_space(u8)
+  | other_dash(u8)
+  | invisible(u8)
+  | control(u8)
+
+// Every control character but the tab and the line breaks.
+pub const controls: List<Text> = List
+  .filled_by(0xa0, code => u8(code))
+  .filter(code => code is 0..=8 | 0xe..=0x1f | 0x7f..=0x84 | 0x86..=0x9f)
+  .map(code => "{Char(code)}")
 
 // Makes one of the changes at each character, where it applies.
 pub fn respelled(name: Str, changes: [Change]) -> Text {
@@ -15,6 +27,7 @@ pub fn respelled(name: Str, changes: [Change]) -> Text {
         "{one_with("White_Space", choice)}{char}"
       some(:other_dash(choice)) if char == '-' => "{one_with("Dash", choice)}"
       some(:invisible(choice)) => "{char}{one_with("Default_Ignorable_Code_Point", choice)}"
+      some(:control(choice)) => "{char}{controls[choice % controls.size]}"
       else => "{char}"
     })
   }
