@@ -135,10 +135,10 @@ only tested.
   paddock and no others.
 - A search for just a paddock's whole name finds every animal in it. It can find others too.
 
-**The mating plan.** It counts only the rams that are joined to a mob, and ignores a free ram even if the
-records have him in the ewes' paddock. That it's worked out again after each change of rams or limit is
-only tested. A file that was saved earlier keeps its old rows until the next `w`.
-- Within 30 generations, no ewe runs with a joined ram whose lamb with her would be over the limit, by
+**The mating plan.** Its drafts count only the active ewes, and the rams that are joined to a mob. That it's
+worked out again after each change of rams or limit is only tested. A file that was saved earlier keeps its
+old rows until the next `w`.
+- Within 30 generations, no active ewe runs with a joined ram whose lamb with her would be over the limit, by
   the textbook's figure. She leaves her mob only if one of its rams is over it, and is held only if
   every mob with rams has such a ram.
 - At any depth, every active ewe is in exactly one mob or held, and none is drafted to a mob with no
@@ -148,6 +148,9 @@ only tested. A file that was saved earlier keeps its old rows until the next `w`
 - A lone ewe joins the largest lot of two or more from her mob that goes where no ram is over the limit
   with her, if there is one. Lots are counted before any lone ewe moves, and ties go by mob order.
   Finding which mobs have such a ram is proved only within 30 generations.
+- The animals to remove from a mob's paddock are exactly its active or unavailable rams who are joined to no
+  mob, and, if the mob has a joined ram, its unavailable ewes. None has a blank paddock. Their order and
+  their rows on the sheet are only tested.
 - Joining or freeing a ram moves no other ram. A suggestion moves no placed ram. Only active rams are
   placed by a suggestion, or by a plan that's opened.
 
@@ -179,11 +182,14 @@ only tested. A file that was saved earlier keeps its old rows until the next `w`
 - **That good records are accepted,** and that bad ones are refused with the right lines. Small files
   are compared with a plain reading of the rules.
 - **Reading the file,** with its line numbers and its words for an unknown parent, and which spellings
-  count as the same tag or the same paddock.
+  count as the same tag or the same paddock. Each control character, but for tabs and line breaks, is compared
+  with a zero-width space at every place in a sample of records and a plan.
 - **Which mob a ewe is first drafted to,** of those that suit her, and that lone ewes are then sent with
   the others just once. The whole is compared with drafting by hand. The plan's counts, averages and
   worst rams are compared with each pairing. Beyond 30 generations, drafting uses the rounded figures.
 - **That the plan page, the mobs' lists and the saved plan agree** on where every ewe goes.
+- **That once a newly saved sheet is followed,** a mob's paddock has just the rams joined to it, and a joined
+  ram is with only active ewes who suit him. The animals of generated stations are moved by the file alone.
 - **That the plan page and `q` warn of a sheet just when `w` would change its rows,** after generated
   corrections to the records, edits to the sheet, and keys.
 - **That a suggestion fills the right places, and that no swap would let more ewes stay.** Every swap

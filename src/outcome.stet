@@ -53,6 +53,8 @@ pub fn Outcome.new(station: Flock, mating: Plan, limit: Percent) -> Outcome {
       and is_tally(each, mob, drafting.draft(station, mating, limit))
   }
 
+  claim every mob, each in result.mobs { each.removed == removal.by_mob(station, mating)[mob] }
+
   postings = drafting.draft(station, mating, limit)
   removed = removal.by_mob(station, mating)
   var mobs = List<Tally>()
@@ -93,7 +95,7 @@ fn tally(
   postings: [Posting],
   removed: [Id],
 ) -> Tally {
-  claim result.rams == rams and is_tally(result, mob, postings)
+  claim result.rams == rams and result.removed == removed and is_tally(result, mob, postings)
 
   running = postings.filter(each => each.to == some(mob))
   ewes = running.map(each => each.ewe)
