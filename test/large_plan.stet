@@ -10,7 +10,8 @@ const ewes_a_year = 2_000
 
 fn tag(id: Int) -> Text { "982 {id.zero_pad(16)}" }
 
-// The last two years have the active rams, and the last four the active ewes.
+// The last two years have the active rams, and the last four the active ewes. The other ewes of
+// those years are unavailable, so they're to be removed.
 fn to_csv(parents: [List<Int>]) -> Text {
   var text = "tag,former_tags,sex,born,sire,dam,paddock,status\n"
   for id, known in parents {
@@ -23,7 +24,8 @@ fn to_csv(parents: [List<Int>]) -> Text {
     }
 
     links = if known is [sire, dam] { "{tag(sire)},{tag(dam)}" } else { "," }
-    status = if is_active { "active" } else { "sold" }
+    is_unavailable = sex == "ewe" and age < 4
+    status = if is_active { "active" } else if is_unavailable { "unavailable" } else { "sold" }
     text.add("{tag(id)},,{sex},{1997 + year},{links},{paddock},{status}\n")
   }
 
@@ -74,6 +76,7 @@ fn main() {
     answer(edit flock, "s", "Rams placed: 133 of 133")
     answer(edit flock, "w", "Saved the plan")
     check_saved_places()
+    flock.wait_for("31,720 animals to remove")
 
     answer(edit flock, "l0\r", "limit 0.000%")
     answer(edit flock, "g\r", "is in Mob")
@@ -81,8 +84,9 @@ fn main() {
 
     // Wherever the first ram is, j joins him to this mob or frees him, so the plan has changed.
     answer(edit flock, "jl3\r", "limit 3.000%")
-    answer(edit flock, "m", "Rams placed")
+    answer(edit flock, "m", "The sheet is out of date")
     answer(edit flock, "w", "Saved the plan")
     answer(edit flock, "\r", "Ewes that leave")
+    flock.wait_for("To remove from the paddock")
   })
 }
