@@ -1,11 +1,5 @@
 # Notes
 
-## Open questions about the spec
-- If a ram is joined to the "No paddock" mob, should its free rams and unavailable ewes be removed? The ticket
-  says that an animal with a blank paddock never is, so rule 16 takes a blank for no paddock at all.
-- Is a sheet out of date if only its header is spelled another way, as `Tag, Action,From,To` is? For now
-  it isn't, since the ticket's "rows" are those under the header.
-
 ## Rules that must always hold
 1. A ram who is over my limit with even one ewe is flagged, however good his average, and no other
    ram is.
@@ -32,7 +26,8 @@
 15. If the sheet that I last opened or saved isn't the plan on the screen, the plan page says so and `q`
     asks first.
 16. Once a newly saved sheet is followed, by the records a mob's paddock has no ram but those joined to it,
-    and no unavailable ewe is with a joined ram.
+    and no unavailable ewe is with a joined ram. A blank is no paddock, so an animal that has one is never
+    removed, even if a ram is joined to "No paddock".
 17. Neither the kind of a line break nor a stray control character changes which animal a tag means.
 
 ## Other rules that a user would notice
@@ -120,4 +115,5 @@
 - If any ram is placed, `q` also asks if the limit differs from that of the last successful save, or from
   the starting limit if there has been none. If only the limit differs, the question says so.
 - A row that's repeated, or that differs only in a cell's case, spaces or line breaks, makes a sheet out of
-  date. A change that someone makes to the file while the program is open isn't noticed.
+  date. A header that's accepted never does. A change that someone makes to the file while the program is
+  open isn't noticed.
