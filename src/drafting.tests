@@ -1,5 +1,5 @@
 import ./flocks
-import ./plans { Limit }
+import ./plans { Limit, RamCount }
 
 // Describes each ewe who leaves her mob.
 fn moves(station: Flock, joins: [(Str, Str)], limit: Percent = 6.25) -> List<Text> {
@@ -44,7 +44,7 @@ fn four_mobs(changes: [(Str, Str, Str)]) -> Flock {
     row = row.replace(before, after)
   }
 
-  flocks.of(rows.map(row => row[..]))
+  flocks.of(rows)
 }
 
 fn sold(tag: Str) -> (Str, Str, Str) { (tag, "active", "sold") }
@@ -150,8 +150,6 @@ fn send_by_hand(station: Flock, mating: Plan, limit: Percent, first: [Posting]) 
 
   postings
 }
-
-type RamCount = Int where 1 <= it <= 20
 
 test "any plan is drafted as it would be by hand" (seed: u32, rams: RamCount, limit: Limit) {
   (station, mating) = plans.drawn(seed, rams, ewes: 30)

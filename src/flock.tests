@@ -2,12 +2,8 @@ import ./chance
 import ./flocks
 import ./pedigrees
 import ./records { Year }
+import ./refusals { problems_in }
 import ./spellings { Change, respelled }
-
-fn problems_in(rows: [Str]) -> List<Text> {
-  _ = flocks.of(rows) catch e { return e.problems.map(each => "{each.line}: {each.message}") }
-  []
-}
 
 fn lamb_of(station: Flock, ram: Str, ewe: Str) -> Text {
   chance.text(
@@ -35,7 +31,8 @@ test "unknown parents relate nobody" {
 }
 
 test "a tag can't belong to two animals" {
-  expect problems_in(["A,B,ewe,,,,,", "a,,ewe,,,,,", "B,,ewe,,,,,", "C,A,ewe,,,,,"]) == [
+  rows: List<Text> = ["A,B,ewe,,,,,", "a,,ewe,,,,,", "B,,ewe,,,,,", "C,A,ewe,,,,,"]
+  expect problems_in(() => flocks.of(rows)) == [
     "3: the tag a also belongs to the animal on line 2",
     "4: the tag B also belongs to the animal on line 2",
     "5: the tag A also belongs to the animal on line 2",
@@ -43,23 +40,25 @@ test "a tag can't belong to two animals" {
 }
 
 test "a sire is male and a dam is female" {
-  expect problems_in(["R,,ram,,,,,", "E,,ewe,,,,,", "L,,ewe,,E,R,,", "M,,ewe,,X,X,,"]) == [
+  rows: List<Text> = ["R,,ram,,,,,", "E,,ewe,,,,,", "L,,ewe,,E,R,,", "M,,ewe,,X,X,,"]
+  expect problems_in(() => flocks.of(rows)) == [
     "4: the sire E is a ewe on line 3",
     "4: the dam R is a ram on line 2",
     "5: the dam X is a ram on line 5",
   ]
 
-  expect problems_in(["W,,wether,,,,,", "L,,ewe,,W,,,"]) == []
+  expect problems_in(() => flocks.of(["W,,wether,,,,,", "L,,ewe,,W,,,"])) == []
 }
 
 test "a lamb isn't older than its parent" {
-  expect problems_in(["R,,ram,2021,,,,", "L,,ewe,2020,R,,,", "M,,ewe,2021,R,,,"])
+  expect problems_in(() => flocks.of(["R,,ram,2021,,,,", "L,,ewe,2020,R,,,", "M,,ewe,2021,R,,,"]))
     == ["3: L was born in 2020, before its sire R in 2021"]
 }
 
 test "no animal is its own ancestor" {
-  expect problems_in(["A,Old,ram,,Old,,,"]) == ["2: A is its own ancestor: A, lamb of A"]
-  expect problems_in(["A,,ram,,,B,,", "B,,ewe,,C,,,", "C,,ram,,A,,,"])
+  expect problems_in(() => flocks.of(["A,Old,ram,,Old,,,"]))
+    == ["2: A is its own ancestor: A, lamb of A"]
+  expect problems_in(() => flocks.of(["A,,ram,,,B,,", "B,,ewe,,C,,,", "C,,ram,,A,,,"]))
     == ["2: A is its own ancestor: A, lamb of B, lamb of C, lamb of A"]
 }
 
@@ -69,16 +68,12 @@ test "any pedigree is read back, in any order and by either tag" (
 ) {
   family = pedigrees.drawn(choices, 20)
   order = family.ids().sorted_by(id => keys[id])
-  station = flocks.of(
-    order
-      .map(id => {
-        prefix = if keys[id] % 2 == 0 { "T" } else { "old" }
-        sire = family.parents[id].sire.map(each => "{prefix}{each}") else ""
-        dam = family.parents[id].dam.map(each => "{prefix}{each}") else ""
-        "T{id},old{id},{if id % 2 == 0 { "ram" } else { "ewe" }},,{sire},{dam},,"
-      })
-      .map(row => row[..])
-  )
+  station = flocks.of(order.map(id => {
+    prefix = if keys[id] % 2 == 0 { "T" } else { "old" }
+    sire = family.parents[id].sire.map(each => "{prefix}{each}") else ""
+    dam = family.parents[id].dam.map(each => "{prefix}{each}") else ""
+    "T{id},old{id},{if id % 2 == 0 { "ram" } else { "ewe" }},,{sire},{dam},,"
+  }))
 
   expect flocks.tags(station, station.listed) == order.map(id => "T{id}")
   for id, parents in family.parents {
@@ -116,7 +111,7 @@ test "any kind of space in a tag is ignored" {
   tag = "982{each("\u{a0}", "\u{202f}", "\t")}0001"
   station = flocks.of(["S,982 0001,ram,,,,,", "R,,ram,,S,,,", "E,,ewe,,{tag},,,"])
   expect station.animals.size == 3 and lamb_of(station, "R", "E") == "12.500%"
-  expect problems_in(["9820001,,ewe,,,,,", "{tag},,ewe,,,,,"]).size == 1
+  expect problems_in(() => flocks.of(["9820001,,ewe,,,,,", "{tag},,ewe,,,,,"])).size == 1
 }
 
 // With so few tags, rows often clash or name each other. Row n has the tag n, and 4 has no row.
@@ -207,7 +202,7 @@ test "however a tag is written, it means its one animal" (changes: [Change; 7]) 
   station = flocks.of(["{names},ram,,,,,", "Ké 20-7,Ke 2-07,ram,,,,,", "E,,ewe,,\"{tag}\",,,"])
   expect station.with_tag(tag) == station.listed[0]
   expect station.parents(flocks.id(station, "E")).sire == station.listed[0]
-  expect problems_in(["{names},ram,,,,,", "\"{tag}\",,ewe,,,,,"]).size == 1
+  expect problems_in(() => flocks.of(["{names},ram,,,,,", "\"{tag}\",,ewe,,,,,"])).size == 1
 }
 
 test "a word for unknown relates nobody, however it's punctuated" {
@@ -217,7 +212,8 @@ test "a word for unknown relates nobody, however it's punctuated" {
 }
 
 test "a lamb isn't older than an ancestor, whatever years are missing between them" {
-  expect problems_in(["G,,ram,2024,,,,", "S,,ram,,G,,,", "L,,ewe,2015,S,,,", "M,,ewe,2024,S,,,"])
+  rows: List<Text> = ["G,,ram,2024,,,,", "S,,ram,,G,,,", "L,,ewe,2015,S,,,", "M,,ewe,2024,S,,,"]
+  expect problems_in(() => flocks.of(rows))
     == ["4: L was born in 2015, before its ancestor G in 2024"]
 }
 
@@ -261,7 +257,7 @@ test "a list of parents is refused on each lamb's line, unless it's the tag of a
     "\"{if has_row { tag[..] } else { "P0" }}\",,{sex},,,,,",
   ]
 
-  station = flocks.of(rows.map(row => row[..])) catch e {
+  station = flocks.of(rows) catch e {
     expect is_list and not has_row
     expect e.problems.map(each => each.line) == [3, 4 + tag.count("\n")]
     expect e.problems[0].message.contains("\"{tag}\"")
@@ -318,7 +314,7 @@ test "a parent with no row is refused just when it's a row's number with other z
       and (is_list[at] or (parent.stem < 3 and worn.any(each => each.stem == parent.stem)))
   })
 
-  station = flocks.of(rows.map(row => row[..])) catch e {
+  station = flocks.of(rows) catch e {
     expect e.problems.map(each => each.line - 2) == at_fault
     for problem in e.problems.filter(each => not is_list[each.line - 2]) {
       stem = lambs[problem.line - 2].parent.stem
@@ -338,7 +334,7 @@ test "a character separates former tags just when it makes a sire a list" {
   for code in 0..=0x3000 {
     char = Char.of(u32(code)) else panic("it's below the surrogates")
     cell = "\"{"Y77{char}B12".replace("\"", "\"\"")}\""
-    is_list = not problems_in(["E,,ewe,,{cell},,,"]).is_empty()
+    is_list = not problems_in(() => flocks.of(["E,,ewe,,{cell},,,"])).is_empty()
     station = flocks.of(["R,{cell},ram,,,,,"])
     expect (code, ["Y77", "B12"].map(tag => station.with_tag(tag) is not none))
       == (code, [is_list, is_list])
@@ -351,8 +347,8 @@ test "a parent that's just a control character is unknown" {
 }
 
 test "a control character hides neither a tag on two animals nor lost zeros" {
-  expect problems_in(["R1,,ram,,,,,", "R1\u{3},,ram,,,,,"])
+  expect problems_in(() => flocks.of(["R1,,ram,,,,,", "R1\u{3},,ram,,,,,"]))
     == ["3: the tag R1\u{3} also belongs to the animal on line 2"]
-  expect problems_in(["0123,,ram,,,,,", "E2,,ewe,,123\u{3},,,"]) is [problem]
+  expect problems_in(() => flocks.of(["0123,,ram,,,,,", "E2,,ewe,,123\u{3},,,"])) is [problem]
     and problem.starts_with("3: the sire 123\u{3} differs from 0123 only in its leading zeros")
 }

@@ -4,7 +4,7 @@ import ./pedigree { Id }
 
 pub const header = "tag,former_tags,sex,born,sire,dam,paddock,status\n"
 
-pub fn of(rows: [Str]) -> Flock { Flock.read(header + rows.join("\n")) }
+pub fn of(rows: [Text]) -> Flock { Flock.read(header + rows.join("\n")) }
 
 pub fn id(herd: Flock, tag: Str) -> Id { herd.with_tag(tag) else panic("there's no {tag}") }
 
@@ -25,7 +25,7 @@ pub const station_rows: List<Text> = [
   "L1,,ewe,2024,R1,E1,Hill,",
 ]
 
-pub fn station() -> Flock { of(station_rows.map(row => row[..])) }
+pub fn station() -> Flock { of(station_rows) }
 
 // The station that the tests of the mating plan use. Its mobs are Flat, Hill and Top.
 pub const three_mobs_rows: List<Text> = [
@@ -42,7 +42,7 @@ pub const three_mobs_rows: List<Text> = [
   "E7,,ewe,2025,,,Top,active",
 ]
 
-pub fn three_mobs() -> Flock { of(three_mobs_rows.map(row => row[..])) }
+pub fn three_mobs() -> Flock { of(three_mobs_rows) }
 
 // The station that the tests of lone ewes use. Its mobs are Flat, Hill, River and Top. R1 is the
 // sire of every Flat ewe, and R2's lamb with F6 would be 6.25% inbred.

@@ -1,11 +1,9 @@
 import ./flocks
-import ./plans { Limit }
+import ./plans { Limit, RamCount }
 
 fn figure(station: Flock, ram: Id, ewe: Id) -> Int {
   station.kinship.lamb_inbreeding(ram, [ewe])[0]
 }
-
-type RamCount = Int where 1 <= it <= 20
 
 test "every active ewe is in one mob or held, and the counts add up" (
   seed: u32,

@@ -1,7 +1,8 @@
 import unicode
-import ./flocks
-import ./plans { Limit }
 import ./chance
+import ./flocks
+import ./plans { Limit, RamCount }
+import ./refusals { problems_in }
 import ./spellings { controls }
 
 const top = "tag,action,from,to\n"
@@ -14,14 +15,6 @@ fn text_of(station: Flock, mating: Plan, limit: chance.Percent = 6.25) -> Text {
 fn opens_the_same(station: Flock, mating: Plan, limit: chance.Percent = 6.25) -> Bool {
   sheet = Sheet(station, mating, Outcome(station, mating, limit))
   read(station, text_of(station, mating, limit)) == Opened { mating, sheet }
-}
-
-fn problems_in(text: Str) -> List<Text> {
-  _ = read(flocks.three_mobs(), text) catch invalid {
-    return invalid.problems.map(each => "{each.line}: {each.message}")
-  }
-
-  []
 }
 
 test "only the tag and the mob of a join are read, and drafts are worked out afresh" {
@@ -52,7 +45,8 @@ test "a plan may have been through a spreadsheet" {
 
 test "another header is refused, and nothing else is" {
   text = each("", "tag,action,to,from\n", "tag,action,from\n", "tag,action,from,to,note\nR9,mate\n")
-  expect problems_in(text) == ["1: the header isn't tag,action,from,to"]
+  expect problems_in(() => read(flocks.three_mobs(), text))
+    == ["1: the header isn't tag,action,from,to"]
 }
 
 test "each wrong row is refused, even after another, and up to a row that isn't CSV" {
@@ -66,7 +60,7 @@ test "each wrong row is refused, even after another, and up to a row that isn't 
     E1,draft,Flat,HillR2,join,Rams,Top
     "R2,join
     """
-  found = problems_in(top + rows)
+  found = problems_in(() => read(flocks.three_mobs(), top + rows))
   expect found[..6] == [
     "2: R1 is joined to no mob: there are no active ewes in No paddock",
     "3: R1 is joined more than once",
@@ -77,8 +71,6 @@ test "each wrong row is refused, even after another, and up to a row that isn't 
   ]
   expect found.size == 7 and found[6].starts_with("9: ")
 }
-
-type RamCount = Int where 1 <= it <= 20
 
 test "any saved plan opens the same" (seed: u32, rams: RamCount, limit: Limit) {
   (station, mating) = plans.drawn(seed, rams, ewes: 20)
@@ -207,7 +199,7 @@ test "a saved plan opens the same, whatever its tags and paddocks" (
     rows.push("E{at},,ewe,,,,\"{cell(name)}\",")
   }
 
-  station = flocks.of(rows.map(row => row[..]))
+  station = flocks.of(rows)
   for first in 0..Plan(station).mobs.size {
     var mating = Plan(station)
     for at, ram in plans.active_rams(station) { mating.join(ram, (first + at) % mating.mobs.size) }
@@ -236,7 +228,7 @@ fn sheet_or_problems(records_text: Str, plan_text: Str) -> Text {
     station = Flock.read(records_text)
     text_of(station, read(station, plan_text).mating)
   } catch invalid {
-    invalid.problems.map(each => "{each.line}: {each.message}").join("\n")
+    refusals.described(invalid).join("\n")
   }
 }
 

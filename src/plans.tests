@@ -17,12 +17,12 @@ pub fn of(station: Flock, joins: [(Str, Str)]) -> Plan {
   mating
 }
 
+pub type RamCount = Int where 1 <= it <= 20
+
 // Turns any numbers into a station of this many rams and ewes, and a plan that places about a third
 // of the rams. The paddocks' rows are mixed, and one mob has no paddock. Each ewe is by one of the
 // rams, and may be out of a ewe on a later row, so the records' order isn't the pedigree's.
-pub fn drawn(seed: u32, rams: Size, ewes: Size) -> (Flock, Plan) {
-  require rams > 0
-
+pub fn drawn(seed: u32, rams: RamCount, ewes: Size) -> (Flock, Plan) {
   var rng = random.new(u64(seed)), rows = List<Text>()
   for at in 0..rams {
     status = if rng.below(8) == 0 { "sold" } else { "active" }
@@ -36,7 +36,7 @@ pub fn drawn(seed: u32, rams: Size, ewes: Size) -> (Flock, Plan) {
     rows.push("E{at},,ewe,,R{rng.below(rams)},{dam},{paddock},{status}")
   }
 
-  station = flocks.of(rows.map(row => row[..]))
+  station = flocks.of(rows)
   (station, with_some_rams_placed(station, edit rng))
 }
 
@@ -58,7 +58,7 @@ pub fn drawn_with_small_lots(seed: u32) -> (Flock, Plan) {
     rows.push("E{at},,ewe,,R{sire},D{rng.below(mobs)},M{mob},")
   }
 
-  station = flocks.of(rows.map(row => row[..]))
+  station = flocks.of(rows)
   var mating = Plan(station)
   for mob, ram in active_rams(station) { mating.join(ram, mob) }
   (station, mating)
@@ -78,7 +78,7 @@ pub fn drawn_with_mixed_paddocks(seed: u32) -> (Flock, Plan) {
     rows.push("A{at},,{sex},,A{sire},,{paddock},{status}")
   }
 
-  station = flocks.of(rows.map(row => row[..]))
+  station = flocks.of(rows)
   (station, with_some_rams_placed(station, edit rng))
 }
 

@@ -1,11 +1,6 @@
+import ./flocks { header }
+import ./refusals { problems_in }
 import ./spellings { Change, respelled }
-
-const header = "tag,former_tags,sex,born,sire,dam,paddock,status\n"
-
-fn problems_in(text: Str) -> List<Text> {
-  _ = read(text) catch e { return e.problems.map(each => "{each.line}: {each.message}") }
-  []
-}
 
 test "a row has an animal and its parents' tags" {
   animal = Animal {
@@ -59,25 +54,24 @@ test "a word for unknown isn't taken for a tag" {
 }
 
 test "every bad row is reported with its line" {
-  expect problems_in(
-    header + ",,ewe,,,,,\nA,,goat,,,,,\nB,,ewe,24,,,,\nC,,ewe,,,,,\nD,,ewe,,,,,lost\n"
-  )
-    == [
-      "2: the animal has no tag",
-      `3: the sex "goat" isn't ewe, ram or wether`,
-      `4: the birth year "24" isn't a year such as 2024`,
-      `6: the status "lost" isn't active, unavailable, sold, culled or dead`,
-    ]
+  rows = ",,ewe,,,,,\nA,,goat,,,,,\nB,,ewe,24,,,,\nC,,ewe,,,,,\nD,,ewe,,,,,lost\n"
+  expect problems_in(() => read(header + rows)) == [
+    "2: the animal has no tag",
+    `3: the sex "goat" isn't ewe, ram or wether`,
+    `4: the birth year "24" isn't a year such as 2024`,
+    `6: the status "lost" isn't active, unavailable, sold, culled or dead`,
+  ]
 }
 
 test "a missing column is refused" {
-  expect problems_in("tag,old_tags,sex,born,sire,dam,paddock,status\n")
+  expect problems_in(() => read("tag,old_tags,sex,born,sire,dam,paddock,status\n"))
     == ["1: there's no column called former_tags"]
-  expect problems_in("").size == 8
+  expect problems_in(() => read("")).size == 8
 }
 
 test "broken CSV is refused" {
-  expect problems_in(header + "A,,ewe,,,,,\n\"B,,ewe,,,,,\n") == ["3: a quote isn't closed"]
+  expect problems_in(() => read(header + "A,,ewe,,,,,\n\"B,,ewe,,,,,\n"))
+    == ["3: a quote isn't closed"]
 }
 
 test "each sex and status is read, in any case" {
@@ -140,12 +134,13 @@ test "other columns may share a heading" {
 }
 
 test "a missing column is reported on the line that has the headings" {
-  expect problems_in("\n\ntag,former_tags,sex,born,sire,dam,paddock\n")
+  expect problems_in(() => read("\n\ntag,former_tags,sex,born,sire,dam,paddock\n"))
     == ["3: there's no column called status"]
 }
 
 test "a row with too few or too many cells is refused" {
-  expect problems_in(header + each("A,,ewe,,,,\n", "A,B,C,ewe,,,,,\n", "A,,ewe,,,,,,\n"))
+  row = each("A,,ewe,,,,\n", "A,B,C,ewe,,,,,\n", "A,,ewe,,,,,,\n")
+  expect problems_in(() => read(header + row))
     == ["2: a row has a different number of cells than the header"]
 }
 
@@ -168,6 +163,6 @@ test "other columns change nothing, unless one of the eight is repeated" (
   expect read("{above}{headings.join(",")}\n{cells.join(",")}") == read(above + header + row)
 
   repeated = columns[each(0..8)]
-  expect problems_in("{above}{headings.join(",")},{repeated.upper_ascii()}\n")
+  expect problems_in(() => read("{above}{headings.join(",")},{repeated.upper_ascii()}\n"))
     == ["{blank_lines + 1}: there's more than one column called {repeated}"]
 }

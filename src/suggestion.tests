@@ -1,6 +1,6 @@
 import ./flocks
 import ./plan { Places }
-import ./plans { Limit }
+import ./plans { Limit, RamCount }
 
 fn suggested(station: Flock, take mating: Plan, limit: Percent = 6.25) -> Plan {
   place_free_rams(station, edit mating, limit)
@@ -22,7 +22,7 @@ fn ram_counts(rams: Size, sizes: [Size]) -> List<Size> {
     rows += List.filled_by(size, at => "E{mob}-{at},,ewe,,,,M{mob},")
   }
 
-  station = flocks.of(rows.map(row => row[..]))
+  station = flocks.of(rows)
   suggested(station, Plan(station)).rams_by_mob(station).map(own => own.size)
 }
 
@@ -70,8 +70,6 @@ fn with_swap(places: Places, a: Id, b: Id) -> Places {
     (if each.key == a { b } else if each.key == b { a } else { each.key }, each.value)
   })
 }
-
-type RamCount = Int where 1 <= it <= 16
 
 test "any suggestion fills the right places, and no swap would let more ewes stay" (
   seed: u32,

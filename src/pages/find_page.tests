@@ -69,7 +69,7 @@ test "a list shows a tag whole or not at all, and the animal's page has them all
   // There are enough rows for a scroll bar, which takes a cell too.
   rows = ["{tag},{former.join(";")},wether,2022,{sire},{dam},Hill,unavailable"]
     + List.filled_by(30, at => "E{at},,ewe,,,,,")
-  station = flocks.of(rows.map(row => row[..]))
+  station = flocks.of(rows)
   list = screens.frame_after(station, "", (width, 24)).text().lines()[4..23].join("\n")
   expect list.contains(tag) and not list.contains("…")
 
@@ -80,7 +80,7 @@ test "a list shows a tag whole or not at all, and the animal's page has them all
 
 fn bytes_for_new_search(flock_size: Size) -> Int {
   rows = List.filled_by(flock_size, at => "E{at},,ewe,,,,,")
-  station = flocks.of(rows.map(row => row[..]))
+  station = flocks.of(rows)
   sim.bytes_allocated(() => { _ = FindPage(station) })
 }
 

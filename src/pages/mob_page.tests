@@ -59,7 +59,7 @@ test "any number of long tags can be read whole on a narrow screen" {
   ewe = "900 0000000000000001"
   rows = tags.map(tag => "{tag},,ram,,,,,")
     + ["Other,,ram,,,,,", "{ewe},,ewe,,{tags[0]},,Flat,", "E,,ewe,,,,The Long Paddock,"]
-  station = flocks.of(rows.map(row => row[..]))
+  station = flocks.of(rows)
   keys = "g\r{"j{down}".repeat(19)}{down}jg{down}\r\x1b[Fjm\r"
 
   top = screens.frame_after(station, keys, (60, 24)).text()
@@ -77,7 +77,7 @@ test "a mob lists the animals to remove from its paddock" {
 test "any number of animals to remove can be read, and they leave room for the other lists" {
   tags = List.filled_by(36, at => "982 {at.zero_pad(16)}")
   rows = tags.map(tag => "{tag},,ram,,S,,Flat,") + ["E,,ewe,,S,,Flat,"]
-  station = flocks.of(rows.map(row => row[..]))
+  station = flocks.of(rows)
   keys = "g\r{"j{down}".repeat(20)}m\r"
 
   top = screens.frame_after(station, keys, (60, 24)).text()

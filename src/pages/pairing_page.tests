@@ -63,7 +63,7 @@ fn distant_cousins(generations: Size) -> Flock {
     }
   }
 
-  flocks.of(rows.map(row => row[..]))
+  flocks.of(rows)
 }
 
 test "long lines leave room for the shared ancestor" {

@@ -37,8 +37,7 @@ test "a plan that Esc goes back to follows the rams" {
 test "ewes per ram is shown to the nearest tenth" {
   (ewes, shown) = each((1, "0.3"), (2, "0.7"), (151, "50.3"))
   rows = List.filled_by(3, at => "R{at},,ram,,,,,") + List.filled_by(ewes, at => "E{at},,ewe,,,,A,")
-  expect after("g\rj{down}j{down}jm", flocks.of(rows.map(row => row[..])))[3]
-    == "A 3 {ewes} {shown} 0 0 0 0.000%"
+  expect after("g\rj{down}j{down}jm", flocks.of(rows))[3] == "A 3 {ewes} {shown} 0 0 0 0.000%"
 }
 
 test "a long name leaves the figures whole on a narrow screen" {

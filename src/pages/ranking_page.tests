@@ -67,7 +67,7 @@ fn two_lines(ewes: [Ewe]) -> Flock {
     rows.push("E{at},,ewe,,{sire},{dam},Flat,")
   }
 
-  flocks.of(rows.map(row => row[..]))
+  flocks.of(rows)
 }
 
 // Returns the rams' rows in the ranking for the first paddock, after these keys.
@@ -122,7 +122,7 @@ fn flat(size: Size, sires: [Str], last_row: Str = "") -> Flock {
   }
 
   rows.push(last_row)
-  flocks.of(rows.map(row => row[..]))
+  flocks.of(rows)
 }
 
 test "an average that fits in three decimals is shown as it is" {
@@ -205,7 +205,7 @@ test "a narrow ranking has its tags, figures and flags whole" {
   tags = List.filled_by(12, at => "982 0001234560{(at + 1).zero_pad(2)}")
   rows =
     tags.map(tag => "{tag},,ram,,,,,") + List.filled_by(120, at => "E{at},,ewe,,{tags[0]},,Flat,")
-  station = flocks.of(rows.map(row => row[..]))
+  station = flocks.of(rows)
 
   narrow = squeezed_rows(screens.frame_after(station, "g\r", (60, 24)))
   expect narrow[2].ends_with("Flagged: 1 of 12")
@@ -234,7 +234,7 @@ fn flock_with(rams: [Ram], filler: Str) -> Flock {
     for ewe in 0..ram.daughters { rows.push("E{at}-{ewe},,ewe,,{tag},,,") }
   }
 
-  flocks.of(rows.map(row => row[..]))
+  flocks.of(rows)
 }
 
 // Takes the table from a screen that has room for all of it, and leaves out no more than it must
@@ -331,7 +331,7 @@ test "the marks fit beside the longest tags at 60 columns" {
   tags = List.filled_by(133, at => "982 {at.zero_pad(16)}")
   rows = tags.map(tag => "{tag},,ram,,S,,,")
     + ["E1,,ewe,,S,,Flat,", "E2,,ewe,,S,,The Long Paddock By The River,"]
-  station = flocks.of(rows.map(row => row[..]))
+  station = flocks.of(rows)
 
   keys = "g\r\x1b[Fjg{down}\r\x1b[F\x1b[Aj"
   narrow = squeezed_rows(screens.frame_after(station, keys, (60, 24)))
