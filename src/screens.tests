@@ -11,11 +11,24 @@ import ./view
 pub const down = "\x1b[B"
 pub const escape = "\x1b"
 
+// The program from its start, with no plan file, for a test that looks at it more than once.
+pub type Screen { app: App, pub session: ui.Session }
+
+pub fn Screen.new(station: Flock, size: (Int, Int) = (80, 24)) -> Screen {
+  Screen {
+    app: App.new(station, default_limit, Opened { mating: Plan(station) }),
+    session: ui.Session.new(size),
+  }
+}
+
+pub fn Screen.render(edit self, station: Flock) -> tui.Frame {
+  @session.render((edit provider) => with ui.View = edit provider { view.show(edit @app, station) })
+}
+
 pub fn frame_after(station: Flock, keys: Str, size: (Int, Int) = (80, 24)) -> tui.Frame {
-  var app = App.new(station, default_limit, Opened { mating: Plan(station) })
-  var session = ui.Session.new(size)
-  session.send_keys(keys, uses_alt: false)
-  session.render((edit provider) => with ui.View = edit provider { view.show(edit app, station) })
+  var screen = Screen(station, size)
+  screen.session.send_keys(keys, uses_alt: false)
+  screen.render(station)
 }
 
 // Returns the page that's shown after these keys, without its blank rows and padding.
@@ -29,6 +42,10 @@ pub fn selected_after(keys: Str) -> Text {
 }
 
 pub fn squeezed(row: Str) -> Text { row.words().list().join(" ") }
+
+pub fn without_separators(rows: [Text]) -> List<Text> {
+  rows.filter(row => not row.starts_with("─"))
+}
 
 // These keys press j on one ram in one ranking of `flocks.three_mobs`.
 pub const r1_in_flat = "g\r{down}{down}j"

@@ -1,8 +1,5 @@
-import ./app { default_limit }
 import ./flocks
-import ./plan { Plan }
-import ./plan_csv { Opened }
-import ./screens { after, down, escape, selected_after }
+import ./screens { Screen, after, down, escape, selected_after }
 
 const open_ranking = "g{down}\r"
 
@@ -36,14 +33,13 @@ test "Esc or a blank leaves the limit and the page alone" {
 
 test "any keys on any size of screen leave it working" (choices: [u8; 40], columns: u8, rows: u8) {
   station = flocks.station()
-  var app = App.new(station, default_limit, Opened { mating: Plan(station) })
-  var session = ui.Session.new((columns % 100, rows % 30))
-  _ = session.render((edit provider) => with ui.View = edit provider { show(edit app, station) })
+  var screen = Screen(station, (columns % 100, rows % 30))
+  _ = screen.render(station)
   for step, choice in choices {
-    events = session.active_events().filter(event => event is not :key(:char('q'), _))
-    session.send_event(events[(choice + step) % events.size])
-    _ = session.render((edit provider) => with ui.View = edit provider { show(edit app, station) })
+    events = screen.session.active_events().filter(event => event is not :key(:char('q'), _))
+    screen.session.send_event(events[(choice + step) % events.size])
+    _ = screen.render(station)
   }
 
-  expect not session.has_quit()
+  expect not screen.session.has_quit()
 }

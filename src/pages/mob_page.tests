@@ -1,12 +1,11 @@
 import /src/flocks
-import /src/screens { a_ram_in_each, down, escape, r2_in_flat }
+import /src/screens { a_ram_in_each, down, escape, r2_in_flat, without_separators }
 
 const open_flat = "{a_ram_in_each}m\r"
 const open_top = "{a_ram_in_each}m{down}{down}\r"
 
-// Returns the page's rows, without its separator.
-fn after(keys: Str) -> List<Text> {
-  screens.after(keys, flocks.three_mobs()).filter(row => not row.starts_with("─"))
+fn after(keys: Str, station: Flock = flocks.three_mobs()) -> List<Text> {
+  without_separators(screens.after(keys, station))
 }
 
 test "a mob lists its rams, and where each ewe that leaves goes, and why" {
@@ -70,7 +69,7 @@ test "any number of long tags can be read whole on a narrow screen" {
 
 test "a mob lists the animals to remove from its paddock" {
   station = flocks.of(["R,,ram,,,,,", "Z,,ram,,,,Flat,", "E,,ewe,,R,,Flat,", "A,,ram,,,,Flat,"])
-  expect screens.after("g\r\x1b[Fjm\r", station).filter(row => not row.starts_with("─"))[..5]
+  expect after("g\r\x1b[Fjm\r", station)[..5]
     == ["Flat: 1 ram", "R", "To remove from the paddock: 2", "Z A", "Ewes that leave: 1"]
 }
 
@@ -89,6 +88,6 @@ test "any number of animals to remove can be read, and they leave room for the o
 test "a mob says that no ewe leaves only if none is removed either" {
   (row, last) =
     each(("X,,ram,,,,Flat,unavailable", "No ewe leaves."), ("X,,ewe,,,,Flat,unavailable", "X"))
-  rows = screens.after("g\rjm\r", flocks.of(["R,,ram,,,,,", "E,,ewe,,,,Flat,", row]))
-  expect rows.last_where(each => not each.starts_with("─")) == last
+  rows = after("g\rjm\r", flocks.of(["R,,ram,,,,,", "E,,ewe,,,,Flat,", row]))
+  expect rows.last() == last
 }

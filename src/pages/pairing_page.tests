@@ -1,13 +1,11 @@
 import /src/flocks
-import /src/screens { after, down }
+import /src/screens { after, down, without_separators }
 
 // L1 with her own sire R1, whose dam D1 is also her dam's dam.
 const open_pairing = "g\r{down}{down}\r\r"
 
-fn without_separator(rows: [Text]) -> List<Text> { rows.filter(row => not row.starts_with("─")) }
-
 test "opening a pairing shows the shared ancestors, and what each adds" {
-  expect without_separator(after(open_pairing)) == [
+  expect without_separators(after(open_pairing)) == [
     "R1 with L1",
     "Lamb's inbreeding: 31.250%, OVER LIMIT",
     "Some parents or grandparents are unknown, so it could be higher.",

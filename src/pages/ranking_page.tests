@@ -1,10 +1,6 @@
-import extra/term_ui as ui
 import extra/tui
-import /src/app { App, default_limit }
 import /src/flocks
-import /src/plan_csv { Opened }
 import /src/screens { a_ram_in_each, after, down, escape, r1_in_flat, r2_in_flat, r2_in_hill }
-import /src/view
 
 test "the groups are the paddocks with active ewes" {
   expect after("g") == ["Choose a group of ewes", "Paddock Ewes", "Hill 1", "River Flat 3"]
@@ -261,23 +257,19 @@ test "any ranking leaves out just what has no room, and cuts nothing short" (
   steps: [(ScreenWidth, ScreenHeight, Bool); 3],
 ) {
   station = flock_with(rams, if is_double_width { "７" } else { "7" })
-  var app = App.new(station, default_limit, Opened { mating: Plan(station) })
-  var session = ui.Session.new((80, 24))
+  var screen = screens.Screen(station)
   open_ranking = if has_marks { "g\rj" } else { "r" }
-  session.send_keys(open_ranking)
+  screen.session.send_keys(open_ranking)
 
   // The page stays open while the screen's size and the limit change.
   for (width, height, has_flags) in steps {
     set_limit = if has_flags { "l5\r" } else { "l30\r" }
-    session.resize((width, height))
-    session.send_keys("{set_limit}\x1b[H")
+    screen.session.resize((width, height))
+    screen.session.send_keys("{set_limit}\x1b[H")
     wide = screens.frame_after(station, "{set_limit}{open_ranking}", (120, 24))
     for place in 1..=rams.size {
-      frame = session.render((edit provider) => with ui.View = edit provider {
-        view.show(edit app, station)
-      })
-
-      session.send_keys(down)
+      frame = screen.render(station)
+      screen.session.send_keys(down)
 
       // The page has a margin on each side, and the table always keeps a cell for its scroll bar.
       (expected, shown) = (rows_that_fit(wide, width - 3), squeezed_rows(frame))
