@@ -1,4 +1,4 @@
-import ./flocks
+import ./flocks { Correction }
 import ./plans { Limit, RamCount }
 
 // Describes each ewe who leaves her mob.
@@ -36,20 +36,13 @@ test "there may be no ewes" { expect moves(flocks.of(["R,,ram,,,,,"]), []) == []
 
 const four_joins = [("R1", "Flat"), ("R2", "Hill"), ("R3", "River"), ("R4", "Top")]
 
-// Each change is an animal's tag, a part of its row, and what replaces that part.
-fn four_mobs(changes: [(Str, Str, Str)]) -> Flock {
-  var rows = copy flocks.four_mobs_rows
-  for (tag, before, after) in changes {
-    edit row = rows.first_where(each => each.starts_with("{tag},")) else panic("there's no {tag}")
-    row = row.replace(before, after)
-  }
-
-  flocks.of(rows)
+fn four_mobs(corrections: [Correction]) -> Flock {
+  flocks.of(flocks.corrected(flocks.four_mobs_rows, corrections))
 }
 
-fn sold(tag: Str) -> (Str, Str, Str) { (tag, "active", "sold") }
+fn sold(tag: Str) -> Correction { (tag, :status, "sold") }
 
-const h2_is_active = ("H2", "unavailable", "active")
+const h2_is_active: Correction = ("H2", :status, "active")
 
 test "a lone ewe goes with a lot from her own mob" {
   expect moves(four_mobs([]), four_joins)
@@ -57,7 +50,7 @@ test "a lone ewe goes with a lot from her own mob" {
 }
 
 test "a lone ewe goes with the largest lot" {
-  expect moves(four_mobs([("T2", "Top", "Hill"), ("T3", "Top", "Hill")]), four_joins)
+  expect moves(four_mobs([("T2", :paddock, "Hill"), ("T3", :paddock, "Hill")]), four_joins)
     == ["F1 Top", "F2 River", "F3 Top", "F4 Top", "F5 River", "F6 Top"]
 }
 
@@ -66,12 +59,12 @@ test "a lone ewe goes by mob order if two lots are as large" {
     == ["F1 Hill", "F2 River", "F3 Hill", "F4 River", "F5 Hill"]
 
   // Here River's lot is begun before Hill's, and F6 would have gone to Top.
-  station = four_mobs([h2_is_active, sold("F5"), ("F1", "R1,,", "R1,D1,"), ("F6", "D1", "")])
+  station = four_mobs([h2_is_active, sold("F5"), ("F1", :dam, "D1"), ("F6", :dam, "")])
   expect moves(station, four_joins, 6) == ["F1 River", "F2 Hill", "F3 Hill", "F4 River", "F6 Hill"]
 }
 
 test "two lone ewes may join one lot, but none joins another mob's" {
-  station = four_mobs([sold("F5"), sold("F6"), ("T3", "2024,", "2024,R4")])
+  station = four_mobs([sold("F5"), sold("F6"), ("T3", :sire, "R4")])
   expect moves(station, four_joins) == ["F1 Hill", "F2 Hill", "F3 Hill", "F4 Hill", "T3 Flat"]
 }
 
@@ -86,7 +79,7 @@ test "a lone ewe passes over a lot whose ram is over the limit with her" {
 }
 
 test "a ewe still goes alone if every lot's ram is over the limit with her" {
-  expect moves(four_mobs([("R3", "2021,", "2021,S1")]), four_joins, 6.249)
+  expect moves(four_mobs([("R3", :sire, "S1")]), four_joins, 6.249)
     == ["F1 Hill", "F2 Hill", "F3 River", "F4 Hill", "F5 River", "F6 Top"]
 }
 

@@ -4,7 +4,25 @@ import ./pedigree { Id }
 
 pub const header = "tag,former_tags,sex,born,sire,dam,paddock,status\n"
 
-pub fn of(rows: [Text]) -> Flock { Flock.read(header + rows.join("\n")) }
+// These are in the header's order.
+pub type Column = tag | former_tags | sex | born | sire | dam | paddock | status
+
+// The tag of a row, one of its columns, and what that cell is changed to.
+pub type Correction = (Text, Column, Text)
+
+pub fn corrected(rows: [Text], corrections: [Correction]) -> List<Text> {
+  var cells = rows.map(row => row.split(',').map(cell => copy cell))
+  for (tag, column, value) in corrections {
+    edit row = cells.first_where(each => each[0] == tag) else panic("there's no {tag}")
+    row[Int(column)] = value
+  }
+
+  cells.map(row => row.join(","))
+}
+
+pub fn text_of(rows: [Text]) -> Text { header + rows.join("\n") }
+
+pub fn of(rows: [Text]) -> Flock { Flock.read(text_of(rows)) }
 
 pub fn id(herd: Flock, tag: Str) -> Id { herd.with_tag(tag) else panic("there's no {tag}") }
 
@@ -26,6 +44,16 @@ pub const station_rows: List<Text> = [
 ]
 
 pub fn station() -> Flock { of(station_rows) }
+
+// The station that the tests of the sheet use. Its mobs are Flat and Hill, and R1 is E1's sire.
+pub const two_mobs_rows: List<Text> = [
+  "R1,,ram,2021,,,Rams,active",
+  "R2,,ram,2021,,,Rams,active",
+  "R3,,ram,2021,,,Rams,active",
+  "E1,,ewe,2023,R1,,Flat,active",
+  "E2,,ewe,2023,,,Flat,active",
+  "H1,,ewe,2023,,,Hill,active",
+]
 
 // The station that the tests of the mating plan use. Its mobs are Flat, Hill and Top.
 pub const three_mobs_rows: List<Text> = [

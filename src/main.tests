@@ -4,12 +4,12 @@ import sockets { FakeSignals }
 import system { FakeDisk, FakeEnv, FakeLog, FakeStdin, FakeStdout }
 import unix { FakeTerminal }
 import extra/tui
-import ./flocks
+import ./flocks { corrected, four_mobs_rows, three_mobs_rows, two_mobs_rows }
 import ./screens { a_ram_in_each, down, escape, r1_in_flat, r2_in_flat, r2_in_hill }
 
 fn disk_with_records() -> FakeDisk {
   var disk = FakeDisk.new()
-  disk.files["flock.csv"] = concat([flocks.header, flocks.station_rows.join("\n")])
+  disk.files["flock.csv"] = flocks.text_of(flocks.station_rows).into_bytes()
   disk
 }
 
@@ -120,8 +120,6 @@ test "every lamb whose parent has lost or gained leading zeros is refused" {
   ]
 }
 
-const three_mobs = flocks.header + flocks.three_mobs_rows.join("\n")
-
 const saved_plan = """
   tag,action,from,to
   R1,join,Rams,Flat
@@ -134,16 +132,20 @@ const saved_plan = """
 
   """
 
-fn use_plan(name: Str, contents: Str? = none) {
+// Puts these records on the disk, and the plan unless it's none, and names both on the command
+// line.
+fn use_files(rows: [Text], plan: Str?, plan_path: Str = "plan.csv") {
   run_as_written()
-  Fs.files["flock.csv"] = copy three_mobs.bytes
-  if contents is some(text) { Fs.files[name] = copy text.bytes }
-  Env.arguments = ["flock.csv", "--plan", name]
+  Fs.files["flock.csv"] = flocks.text_of(rows).into_bytes()
+  if plan is some(text) { Fs.files[plan_path] = copy text.bytes }
+  Env.arguments = ["flock.csv", "--plan", plan_path]
 }
 
-// Types the keys, and returns the exit code. That's Ctrl-C's, 130, if they didn't end the program.
-fn run_with(keys: Str) -> u8 {
+// Types the keys, and any `later` ones once the screen has been drawn. Returns the exit code, which
+// is Ctrl-C's, 130, if they didn't end the program.
+fn run_with(keys: Str, later: Str? = none) -> u8 {
   Stdin.after(1s, keys)
+  if later is some(more) { Stdin.after(2s, more) }
   Stdin.after(9s, "\x03")
   main()
 }
@@ -158,18 +160,19 @@ fn last_screen() -> Text {
 fn file_text(name: Str) -> Text? { Fs.files.get(name).map(bytes => bytes.utf8_lossy()) }
 
 test "w saves a new plan, leaves the records alone, and q then quits without asking" {
-  use_plan("plan.csv")
+  use_files(three_mobs_rows, none)
   expect run_with("{a_ram_in_each}mwq") == 0
-  expect file_text("plan.csv") == saved_plan and file_text("flock.csv") == three_mobs
+  expect file_text("plan.csv") == saved_plan
+    and file_text("flock.csv") == flocks.text_of(three_mobs_rows)
 }
 
 test "nothing is saved without w on the plan page" {
-  use_plan("plan.csv")
+  use_files(three_mobs_rows, none)
   expect run_with("w{r1_in_flat}wm\rw") == 130 and Fs.files.keys() == ["flock.csv"]
 }
 
 test "a saved plan opens with the same rams, and is drafted at the new limit" {
-  use_plan("plan.csv", saved_plan)
+  use_files(three_mobs_rows, saved_plan)
   expect run_with("l12.5\rmw") == 130
   expect last_screen().contains("Flat 1 3 3.0 2 2 0 4.167%")
   expect last_screen().contains("Saved the plan in plan.csv")
@@ -177,25 +180,22 @@ test "a saved plan opens with the same rams, and is drafted at the new limit" {
 }
 
 test "the page stops saying that the plan is saved once it has changed" {
-  use_plan("plan.csv", saved_plan)
+  use_files(three_mobs_rows, saved_plan)
   expect run_with("mw{each("l5\r", "{r2_in_flat}m")}") == 130
   expect last_screen().contains("Mating plan") and not last_screen().contains("Saved")
 }
 
 test "a bad plan is refused, with a line for each problem" {
-  use_plan(
-    "plan.csv",
-    """
-      tag,action,from,to
-      R1,join,Rams,Flat
-      Y9,join,Rams,Hill
-      R4,join,,Hill
-      E1,join,Flat,Hill
-      R9,join,Rams,Hill
-      R2,join,Rams,Rams
-      R3,mate,Rams,Top
-      """,
-  )
+  use_files(three_mobs_rows, """
+    tag,action,from,to
+    R1,join,Rams,Flat
+    Y9,join,Rams,Hill
+    R4,join,,Hill
+    E1,join,Flat,Hill
+    R9,join,Rams,Hill
+    R2,join,Rams,Rams
+    R3,mate,Rams,Top
+    """)
   expect main() == 1 and Stdout.out.is_empty()
   expect Log.lines == [
     "flock: plan line 3: R1 is joined more than once",
@@ -208,19 +208,19 @@ test "a bad plan is refused, with a line for each problem" {
 }
 
 test "a plan that can't be read isn't taken for an empty one" {
-  use_plan("plan.csv", saved_plan)
+  use_files(three_mobs_rows, saved_plan)
   Fs.denied = ["plan.csv"]
   expect main() == 1 and Log.lines.size == 1 and Log.lines[0].contains("can't read the plan")
 }
 
 test "the records are refused as a plan" {
-  use_plan("flock.csv")
+  use_files(three_mobs_rows, none, plan_path: "flock.csv")
   expect main() == 1 and Log.lines == ["flock: plan line 1: the header isn't tag,action,from,to"]
-  expect file_text("flock.csv") == three_mobs
+  expect file_text("flock.csv") == flocks.text_of(three_mobs_rows)
 }
 
 test "a save to a folder that isn't there says why, and keeps the plan" {
-  use_plan("nowhere/plan.csv")
+  use_files(three_mobs_rows, none, plan_path: "nowhere/plan.csv")
   expect run_with("{r1_in_flat}mw") == 130
   expect last_screen()
     .contains("Couldn't save the plan: \"nowhere/plan.csv\": no such file or folder")
@@ -228,32 +228,32 @@ test "a save to a folder that isn't there says why, and keeps the plan" {
 }
 
 test "a save to a full disk leaves the old file whole" {
-  use_plan("plan.csv", saved_plan)
+  use_files(three_mobs_rows, saved_plan)
   Fs.free_bytes = each(0, 30)
   expect run_with("{r2_in_flat}mw") == 130 and last_screen().contains("Couldn't save the plan")
   expect file_text("plan.csv") == saved_plan
 }
 
 test "q asks first if a ram has been placed, moved or freed" {
-  use_plan("plan.csv", saved_plan)
+  use_files(three_mobs_rows, saved_plan)
   keys = each(r2_in_flat, r2_in_hill, "{r2_in_hill}mws", "{r2_in_flat}mw{r2_in_hill}")
   expect run_with("{keys}q{each("", "q", "\r")}") == 130
   expect last_screen().contains("Quit without saving?")
 }
 
 test "q doesn't ask if the places and the limit are those at the start" {
-  use_plan("plan.csv", saved_plan)
+  use_files(three_mobs_rows, saved_plan)
   expect run_with("{each("", "l25\rl6.250\r", "ms", "{r1_in_flat}j", "{r2_in_flat}{r2_in_hill}")}q")
     == 0
 }
 
 test "y quits without saving" {
-  use_plan("plan.csv", saved_plan)
+  use_files(three_mobs_rows, saved_plan)
   expect run_with("{r2_in_flat}qy") == 0 and file_text("plan.csv") == saved_plan
 }
 
 test "after q, I can go back and save" {
-  use_plan("plan.csv", saved_plan)
+  use_files(three_mobs_rows, saved_plan)
   expect run_with("{r2_in_flat}jq{each("n", escape)}mwq") == 0
   expect file_text("plan.csv") == """
     tag,action,from,to
@@ -267,7 +267,7 @@ test "after q, I can go back and save" {
 }
 
 test "q still asks after w if nothing was saved" {
-  use_plan("nowhere/plan.csv")
+  use_files(three_mobs_rows, none, plan_path: "nowhere/plan.csv")
   if each(true, false) { Env.arguments = ["flock.csv"] }
   expect run_with("{r1_in_flat}mwq") == 130 and last_screen().contains("Quit without saving?")
 }
@@ -294,13 +294,8 @@ const four_mobs_drafts = """
 const h2_removed = "H2,remove,Hill,\n"
 const four_mobs_sheet = four_joins + four_mobs_drafts + h2_removed
 
-fn use_four_mobs(contents: Str = four_joins) {
-  use_plan("plan.csv", contents)
-  Fs.files["flock.csv"] = concat([flocks.header, flocks.four_mobs_rows.join("\n")])
-}
-
 test "the plan page and the saved plan count a lone ewe where she now goes" {
-  use_four_mobs()
+  use_files(four_mobs_rows, four_joins)
   expect run_with("mw") == 130
   expect last_screen().contains("Hill 1 5 5.0 4 0 0 1.250%")
   expect last_screen().contains("River 1 4 4.0 2 0 0 0.000%")
@@ -309,7 +304,10 @@ test "the plan page and the saved plan count a lone ewe where she now goes" {
 }
 
 test "a plan that was saved with a ewe going alone opens with her among the others" {
-  use_four_mobs(four_joins + four_mobs_drafts.replace("F6,draft,Flat,Hill", "F6,draft,Flat,Top"))
+  use_files(
+    four_mobs_rows,
+    four_joins + four_mobs_drafts.replace("F6,draft,Flat,Hill", "F6,draft,Flat,Top"),
+  )
   expect run_with("m\r") == 130 and last_screen().contains("F6 R1 25.000% Hill")
 }
 
@@ -317,29 +315,29 @@ const about_places = "The rams' places have changed"
 const about_limit = "The limit has changed"
 
 test "q asks first if only the limit has changed, and says so" {
-  use_four_mobs()
+  use_files(four_mobs_rows, four_joins)
   expect run_with("{each("l25\r", "l6.251\r", "mwl5\r", "l25\rmwl6.25\r")}q") == 130
   expect last_screen().contains("Quit without saving?") and last_screen().contains(about_limit)
 }
 
 test "q asks about the places if they've changed, whatever the limit" {
-  use_plan("plan.csv", saved_plan)
+  use_files(three_mobs_rows, saved_plan)
   expect run_with("{r2_in_flat}{each("", "l25\r")}q") == 130
   expect last_screen().contains(about_places) and not last_screen().contains(about_limit)
 }
 
 test "q doesn't ask once the new limit is saved, or changed back" {
-  use_four_mobs(four_mobs_sheet)
+  use_files(four_mobs_rows, four_mobs_sheet)
   expect run_with("l25\rq{each("n", escape)}{each("mw", "l6.25\r", "mwl5\rl25\r")}q") == 0
 }
 
 test "y quits without saving the new limit's drafts" {
-  use_four_mobs()
+  use_files(four_mobs_rows, four_joins)
   expect run_with("l25\rqy") == 0 and file_text("plan.csv") == four_joins
 }
 
 test "a save that fails doesn't count for the limit" {
-  use_four_mobs(four_mobs_sheet)
+  use_files(four_mobs_rows, four_mobs_sheet)
   Fs.free_bytes = 0
   if each(true, false) {
     expect run_with("l25\rqnmwq") == 130 and last_screen().contains(about_limit)
@@ -349,57 +347,32 @@ test "a save that fails doesn't count for the limit" {
 }
 
 test "the starting limit is the one that --limit gives" {
-  use_four_mobs(four_joins + h2_removed)
+  use_files(four_mobs_rows, four_joins + h2_removed)
   Env.arguments = ["flock.csv", "--plan", "plan.csv", "--limit", "25"]
   (keys, exit_code) = each(("q", 0), ("l6.25\rq", 130))
   expect run_with(keys) == exit_code
 }
 
 test "q doesn't ask about the limit if no ram is placed" {
-  use_four_mobs("tag,action,from,to\n")
+  use_files(four_mobs_rows, "tag,action,from,to\n")
   if each(true, false) { Env.arguments = ["flock.csv"] }
   expect run_with("l25\rq") == 0
 }
 
 test "q asks if the last ram has been freed" {
-  use_plan("plan.csv", "tag,action,from,to\nR1,join,Rams,Flat\n")
+  use_files(three_mobs_rows, "tag,action,from,to\nR1,join,Rams,Flat\n")
   expect run_with("{r1_in_flat}l25\rq") == 130 and last_screen().contains(about_places)
 }
 
-const two_mobs = flocks.header + """
-  R1,,ram,2021,,,Rams,active
-  R2,,ram,2021,,,Rams,active
-  R3,,ram,2021,,,Rams,active
-  E1,,ewe,2023,R1,,Flat,active
-  E2,,ewe,2023,,,Flat,active
-  H1,,ewe,2023,,,Hill,active
-
-  """
-
 const two_joins = "tag,action,from,to\nR1,join,Rams,Flat\nR2,join,Rams,Hill\n"
 const e1_drafted = two_joins + "E1,draft,Flat,Hill\n"
-
-// Each changed row replaces the one that has its tag, or else is added at the end.
-fn use_two_mobs(changed: [Text] = [], contents: Str? = two_joins) {
-  var rows = two_mobs.lines().map(row => copy row)
-  for row in changed {
-    at = rows.find_where(each => each.cut(',').0 == row.cut(',').0)
-    if at is some(found) { rows[found] = row } else { rows.push(row) }
-  }
-
-  use_plan("plan.csv", contents)
-  Fs.files["flock.csv"] = concat([rows.join("\n")])
-}
 
 const stale_notice = "The sheet is out of date"
 const about_sheet = "The sheet for the yards is out of date"
 
 // Ends with q on the plan page, once that has been drawn, and says whether q asked first.
 fn asks_after(keys: Str) -> Bool {
-  Stdin.after(1s, "{keys}m")
-  Stdin.after(2s, "q")
-  Stdin.after(9s, "\x03")
-  has_asked = main() == 130
+  has_asked = run_with("{keys}m", later: "q") == 130
   expect last_screen().contains("Mating plan")
   has_asked
 }
@@ -412,7 +385,7 @@ fn is_stale_after(keys: Str) -> Bool {
 }
 
 test "a sheet that was saved at another limit is out of date, and opening it doesn't change it" {
-  use_two_mobs()
+  use_files(two_mobs_rows, two_joins)
   (limit, is_stale) = each(("25", false), ("6.25", true))
   Env.arguments = ["flock.csv", "--plan", "plan.csv", "--limit", limit]
   expect is_stale_after("") == is_stale and last_screen().contains(about_sheet) == is_stale
@@ -420,24 +393,24 @@ test "a sheet that was saved at another limit is out of date, and opening it doe
 }
 
 test "q asks about an old sheet even if the plan page was never opened" {
-  use_two_mobs()
+  use_files(two_mobs_rows, two_joins)
   expect run_with("q") == 130 and last_screen().contains(about_sheet)
 }
 
 test "a failed save leaves the sheet out of date" {
-  use_two_mobs()
+  use_files(two_mobs_rows, two_joins)
   Fs.free_bytes = 0
   expect is_stale_after("mw") and last_screen().contains("Couldn't save the plan")
 }
 
 test "w brings the sheet up to date, until the plan changes" {
-  use_two_mobs()
+  use_files(two_mobs_rows, two_joins)
   (keys, is_stale) = each(("mw", false), ("mwl25\r", true), ("mwl25\rl6.25\r", false))
   expect is_stale_after(keys) == is_stale and file_text("plan.csv") == e1_drafted
 }
 
 test "q gives the sheet as its reason only if it has no other" {
-  use_two_mobs()
+  use_files(two_mobs_rows, two_joins)
   (keys, reason) = each(("l5\r", about_limit), ("g\rj", about_places))
   expect is_stale_after(keys)
   expect last_screen().contains(reason) and not last_screen().contains(about_sheet)
@@ -451,17 +424,17 @@ test "a sheet that has only been through a spreadsheet isn't out of date" {
       `"R2","join","Rams","Hill"`,
       `"R1","join","Rams","Flat"`,
     ].join("\r\n")
-  use_two_mobs(contents: each(e1_drafted, rewritten))
+  use_files(two_mobs_rows, each(e1_drafted, rewritten))
   expect not is_stale_after("")
 }
 
 test "a sheet is out of date once the records are corrected, or a row is added by hand" {
   match each(0..3) {
-    0 => use_two_mobs(["H1,,ewe,2023,R2,,Hill,active"], e1_drafted)
-    1 => use_two_mobs([], e1_drafted + "E2,hold,Flat,\n")
+    0 => use_files(corrected(two_mobs_rows, [("H1", :sire, "R2")]), e1_drafted)
+    1 => use_files(two_mobs_rows, e1_drafted + "E2,hold,Flat,\n")
     else => {
-      use_two_mobs([], e1_drafted)
-      Fs.files["flock.csv"] = concat([two_mobs.replace("E1,,", "E9,E1,")])
+      retagged = corrected(two_mobs_rows, [("E1", :former_tags, "E1"), ("E1", :tag, "E9")])
+      use_files(retagged, e1_drafted)
     }
   }
 
@@ -469,7 +442,7 @@ test "a sheet is out of date once the records are corrected, or a row is added b
 }
 
 test "with no file, there's no sheet to be out of date" {
-  use_two_mobs(["R3,,ram,2021,,,Flat,active"], none)
+  use_files(corrected(two_mobs_rows, [("R3", :paddock, "Flat")]), none)
   if each(true, false) { Env.arguments = ["flock.csv"] }
   (keys, has_ram) = each(("", false), ("ms", true))
   expect asks_after(keys) == has_ram and not last_screen().contains("out of date")
@@ -487,15 +460,14 @@ type Event =
 
 type Events = List<Event> where it.size <= 4
 
-// Each is a column of the records, and what it's changed to.
-const corrections: List<(Size, Text)> = [
-  (4, "R1"),
-  (4, "R2"),
-  (4, ""),
-  (6, "Top"),
-  (6, "flat"),
-  (7, "unavailable"),
-  (7, "sold"),
+const corrections: List<(flocks.Column, Text)> = [
+  (:sire, "R1"),
+  (:sire, "R2"),
+  (:sire, ""),
+  (:paddock, "Top"),
+  (:paddock, "flat"),
+  (:status, "unavailable"),
+  (:status, "sold"),
 ]
 
 const presses: List<Text> = ["mw", "l25\r", "l12.5\r", "l6.25\r", "m", "ms", r1_in_flat, r2_in_flat]
@@ -513,13 +485,13 @@ test "whatever happened since a save, I'm warned just when w would change the sh
   events: Events,
   is_from_spreadsheet: Bool,
 ) {
-  var animals = cells_of(three_mobs), rows = copy cells_of(saved_plan)[1..], keys = ""
+  var animals = copy three_mobs_rows, rows = copy cells_of(saved_plan)[1..], keys = ""
   for event in events {
     match event {
-      // These are E1, E2, E4 and E6, so every mob keeps a ewe and the joins stay good.
+      // Only these ewes are corrected, so every mob keeps a ewe and the joins stay good.
       :correct(row, choice) => {
         (column, value) = corrections[choice % corrections.size]
-        animals[[5, 6, 8, 10][row % 4]][column] = value
+        animals = corrected(animals, [(["E1", "E2", "E4", "E6"][row % 4], column, value)])
       }
       :drop_row(row) => rows.remove(row % rows.size)
       :repeat_row(row) => if not rows[row % rows.size].any(cell => cell.contains("join")) {
@@ -541,8 +513,7 @@ test "whatever happened since a save, I'm warned just when w would change the sh
   })
 
   opened = "{if is_from_spreadsheet { "\u{feff}" } else { "" }}{lines.join("")}"
-  use_plan("plan.csv", opened)
-  Fs.files["flock.csv"] = concat([animals.map(row => row.join(",")).join("\n")])
+  use_files(animals, opened)
   has_asked = asks_after(keys)
   (screen, sheet) = (last_screen(), sorted_rows_in("plan.csv"))
 
@@ -563,22 +534,22 @@ fn saved_after_joins() -> List<Text> {
   rest.lines().map(row => copy row)
 }
 
-const r3_in_flat: List<Text> = ["R3,,ram,2021,,,Flat,active", "E2,,ewe,2023,R3,,Flat,active"]
+const r3_in_flat = corrected(two_mobs_rows, [("R3", :paddock, "Flat"), ("E2", :sire, "R3")])
 
 test "the sheet removes a free ram from the ewes' paddock" {
-  use_two_mobs([r3_in_flat[0].replace("active", each("active", "unavailable")), r3_in_flat[1]])
+  use_files(corrected(r3_in_flat, [("R3", :status, each("active", "unavailable"))]), two_joins)
   expect saved_after_joins() == ["E1,draft,Flat,Hill", "R3,remove,Flat,"]
 }
 
 test "a ram who is removed is counted on the plan page, but in no column" {
-  use_two_mobs(r3_in_flat)
+  use_files(r3_in_flat, two_joins)
   _ = run_with("m")
   expect last_screen().contains("1 animal to remove")
   expect last_screen().contains("Flat 1 1 1.0 0 1 0 0.000%")
 }
 
 test "a ram who is removed is named in his own mob's list" {
-  use_two_mobs(r3_in_flat)
+  use_files(r3_in_flat, two_joins)
   (keys, is_named) = each(("m\r", true), ("m{down}\r", false))
   _ = run_with(keys)
   expect last_screen().contains(": 1 ram") and last_screen().contains("R3") == is_named
@@ -586,37 +557,37 @@ test "a ram who is removed is named in his own mob's list" {
 
 test "a free ram is removed even if the mob has no ram" {
   without_r1 = two_joins.replace("R1,join,Rams,Flat\n", "")
-  use_two_mobs(r3_in_flat, without_r1)
+  use_files(r3_in_flat, without_r1)
   expect run_with("mwq") == 0 and file_text("plan.csv") == without_r1 + "R3,remove,Flat,\n"
 }
 
 test "a sold ram, a wether and a joined ram aren't removed" {
-  (row, join) = each(
-    ("R3,,ram,2021,,,Flat,sold", ""),
-    ("R3,,wether,2021,,,Flat,active", ""),
-    (r3_in_flat[0][..], "R3,join,Flat,Flat\n"),
-    (r3_in_flat[0][..], "R3,join,Flat,Hill\n"),
+  (rows, join) = each(
+    (corrected(r3_in_flat, [("R3", :status, "sold")]), ""),
+    (corrected(r3_in_flat, [("R3", :sex, "wether")]), ""),
+    (r3_in_flat, "R3,join,Flat,Flat\n"),
+    (r3_in_flat, "R3,join,Flat,Hill\n"),
   )
-  use_two_mobs([row, r3_in_flat[1]], two_joins + join)
+  use_files(rows, two_joins + join)
   _ = run_with("mw")
   expect last_screen().contains("Saved the plan") and not last_screen().contains("to remove")
   expect file_text("plan.csv") is some(saved) and not saved.contains("remove")
 }
 
 test "a plan's removals are accepted, and worked out afresh" {
-  use_two_mobs([], e1_drafted + "R3,remove,Flat,\nGone, Remove ,,Nowhere\n")
+  use_files(two_mobs_rows, e1_drafted + "R3,remove,Flat,\nGone, Remove ,,Nowhere\n")
   expect saved_after_joins() == ["E1,draft,Flat,Hill"]
 }
 
-const e1_unavailable = "E1,,ewe,2023,R1,,Flat,unavailable"
+const e1_unavailable = corrected(two_mobs_rows, [("E1", :status, "unavailable")])
 
 test "the sheet removes an unavailable ewe from a joined ram's paddock, whatever her sire" {
-  use_two_mobs([e1_unavailable.replace("R1", each("R1", ""))])
+  use_files(corrected(e1_unavailable, [("E1", :sire, each("R1", ""))]), two_joins)
   expect saved_after_joins() == ["E1,remove,Flat,"]
 }
 
 test "a ewe who is removed counts in no column, and her mob's list names her" {
-  use_two_mobs([e1_unavailable])
+  use_files(e1_unavailable, two_joins)
   (keys, shown) = each(("m", "Flat 1 1 1.0 0 0 0 0.000%"), ("m\r", "from the paddock: 1 E1"))
   _ = run_with(keys)
   expect last_screen().contains(shown) and not last_screen().contains("No ewe leaves")
@@ -625,28 +596,23 @@ test "a ewe who is removed counts in no column, and her mob's list names her" {
 test "a ewe isn't removed if her mob has no ram, or if she's sold" {
   (status, joins) =
     each(("unavailable", two_joins.replace("R1,join,Rams,Flat\n", "")), ("sold", two_joins))
-  use_two_mobs([e1_unavailable.replace("unavailable", status)], joins)
+  use_files(corrected(two_mobs_rows, [("E1", :status, status)]), joins)
   expect run_with("mwq") == 0 and file_text("plan.csv") == joins
 }
 
-const strays: List<Text> = [
-  "R3,,ram,2021,,,Hill,active",
-  e1_unavailable,
-  "R4,,ram,2021,,,flat,active",
-  "R5,,ram,2021,,,,active",
-  "N1,,ewe,2023,,,,active",
-]
+const strays = corrected(e1_unavailable, [("R3", :paddock, "Hill")])
+  + ["R4,,ram,2021,,,flat,active", "R5,,ram,2021,,,,active", "N1,,ewe,2023,,,,active"]
 
 const strays_removed = "E1,remove,Flat,\nR4,remove,flat,\nR3,remove,Hill,\n"
 
 test "removals go by mob and then by the records' order, and leave out a blank paddock" {
-  use_two_mobs(strays)
+  use_files(strays, two_joins)
   expect not is_stale_after("mw") and last_screen().contains("3 animals to remove")
   expect file_text("plan.csv") == two_joins + strays_removed
 }
 
 test "a sheet with removals opens with the same joins, and isn't out of date" {
-  use_two_mobs(strays, two_joins + strays_removed)
+  use_files(strays, two_joins + strays_removed)
   expect not is_stale_after("") and last_screen().contains("Rams placed: 2 of 5")
 }
 
@@ -662,10 +628,9 @@ fn expect_r1_kept_from_e1() {
 
 fn use_two_former_tags() {
   line_break = each("\n", "\r\n", "\r", "\u{b}", "\u{c}", "\u{85}", "\u{2028}", "\u{2029}")
-  use_two_mobs([
-    "R1,\"Y77{line_break}B12\",ram,2021,,,Rams,active",
-    "E1,,ewe,2023,Y77,,Flat,active",
-  ])
+  rows =
+    corrected(two_mobs_rows, [("R1", :former_tags, "\"Y77{line_break}B12\""), ("E1", :sire, "Y77")])
+  use_files(rows, two_joins)
 }
 
 test "a ram is kept from his daughter, whatever line break is between his former tags" {
@@ -681,17 +646,17 @@ test "each former tag finds its ram, whatever line break is between them" {
 
 test "a ram is kept from his daughter, whatever control character follows her sire's tag" {
   control = each("\u{0}", "\u{2}", "\u{3}", "\u{1d}", "\u{7f}", "\u{9d}")
-  use_two_mobs(["E1,,ewe,2023,R1{control},,Flat,active"])
+  use_files(corrected(two_mobs_rows, [("E1", :sire, "R1{control}")]), two_joins)
   expect_r1_kept_from_e1()
 }
 
 test "a control character doesn't split a mob" {
-  use_two_mobs(["E2,,ewe,2023,,,Flat\u{3},active"])
+  use_files(corrected(two_mobs_rows, [("E2", :paddock, "Flat\u{3}")]), two_joins)
   _ = run_with("g")
   expect last_screen().contains("Paddock Ewes Flat 2 Hill 1 enter")
 }
 
 test "a control character in a join is ignored" {
-  use_two_mobs([], two_joins.replace("R1", "R1\u{3}"))
+  use_files(two_mobs_rows, two_joins.replace("R1", "R1\u{3}"))
   expect saved_after_joins() == ["E1,draft,Flat,Hill"]
 }
