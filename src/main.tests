@@ -1,25 +1,13 @@
-// These tests run the real main on a fake terminal. Time is simulated, so waiting takes no time.
+// Starting the program and ending it.
 import csv
-import sockets { FakeSignals }
-import system { FakeDisk, FakeEnv, FakeLog, FakeStdin, FakeStdout }
-import unix { FakeTerminal }
-import extra/tui
 import ./flocks { corrected, four_mobs_rows, three_mobs_rows, two_mobs_rows }
 import ./screens { a_ram_in_each, down, escape, r1_in_flat, r2_in_flat, r2_in_hill }
-
-fn disk_with_records() -> FakeDisk {
-  var disk = FakeDisk.new()
-  disk.files["flock.csv"] = flocks.text_of(flocks.station_rows).into_bytes()
-  disk
+import ./sheets {
+  e1_drafted, four_joins, four_mobs_drafts, four_mobs_sheet, h2_removed, three_mobs_sheet,
+  two_joins,
 }
 
-with Env = FakeEnv { vars: Map(), arguments: ["flock.csv"] },
-  Fs, Disk, FileInfo, FileControl = disk_with_records(),
-  Log = FakeLog.new(),
-  Signals = FakeSignals.new(),
-  Stdin = FakeStdin { input: [], stays_open: true },
-  Stdout, Console = FakeStdout.new(),
-  Terminal = FakeTerminal.new()
+with main
 
 test "q quits, and the terminal is put back" {
   // If the q were lost, the program would rightly keep running.
@@ -120,49 +108,10 @@ test "every lamb whose parent has lost or gained leading zeros is refused" {
   ]
 }
 
-const saved_plan = """
-  tag,action,from,to
-  R1,join,Rams,Flat
-  R2,join,Rams,Hill
-  R3,join,Rams,Top
-  E1,draft,Flat,Hill
-  E2,draft,Flat,Top
-  E4,draft,Hill,Flat
-  E6,draft,Top,Hill
-
-  """
-
-// Puts these records on the disk, and the plan unless it's none, and names both on the command
-// line.
-fn use_files(rows: [Text], plan: Str?, plan_path: Str = "plan.csv") {
-  run_as_written()
-  Fs.files["flock.csv"] = flocks.text_of(rows).into_bytes()
-  if plan is some(text) { Fs.files[plan_path] = copy text.bytes }
-  Env.arguments = ["flock.csv", "--plan", plan_path]
-}
-
-// Types the keys, and any `later` ones once the screen has been drawn. Returns the exit code, which
-// is Ctrl-C's, 130, if they didn't end the program.
-fn run_with(keys: Str, later: Str? = none) -> u8 {
-  Stdin.after(1s, keys)
-  if later is some(more) { Stdin.after(2s, more) }
-  Stdin.after(9s, "\x03")
-  main()
-}
-
-// Returns what was on the screen when the program ended.
-fn last_screen() -> Text {
-  var pane = tui.Pane.new(80, 24, 0)
-  _ = pane.push(Stdout.out.cut_bytes("\x1b[?1049l").0)
-  screens.squeezed(pane.frame(0).text())
-}
-
-fn file_text(name: Str) -> Text? { Fs.files.get(name).map(bytes => bytes.utf8_lossy()) }
-
 test "w saves a new plan, leaves the records alone, and q then quits without asking" {
   use_files(three_mobs_rows, none)
   expect run_with("{a_ram_in_each}mwq") == 0
-  expect file_text("plan.csv") == saved_plan
+  expect file_text("plan.csv") == three_mobs_sheet
     and file_text("flock.csv") == flocks.text_of(three_mobs_rows)
 }
 
@@ -172,15 +121,15 @@ test "nothing is saved without w on the plan page" {
 }
 
 test "a saved plan opens with the same rams, and is drafted at the new limit" {
-  use_files(three_mobs_rows, saved_plan)
+  use_files(three_mobs_rows, three_mobs_sheet)
   expect run_with("l12.5\rmw") == 130
   expect last_screen().contains("Flat 1 3 3.0 2 2 0 4.167%")
   expect last_screen().contains("Saved the plan in plan.csv")
-  expect file_text("plan.csv") == saved_plan.replace("E6,draft,Top,Hill", "E6,draft,Top,Flat")
+  expect file_text("plan.csv") == three_mobs_sheet.replace("E6,draft,Top,Hill", "E6,draft,Top,Flat")
 }
 
 test "the page stops saying that the plan is saved once it has changed" {
-  use_files(three_mobs_rows, saved_plan)
+  use_files(three_mobs_rows, three_mobs_sheet)
   expect run_with("mw{each("l5\r", "{r2_in_flat}m")}") == 130
   expect last_screen().contains("Mating plan") and not last_screen().contains("Saved")
 }
@@ -208,7 +157,7 @@ test "a bad plan is refused, with a line for each problem" {
 }
 
 test "a plan that can't be read isn't taken for an empty one" {
-  use_files(three_mobs_rows, saved_plan)
+  use_files(three_mobs_rows, three_mobs_sheet)
   Fs.denied = ["plan.csv"]
   expect main() == 1 and Log.lines.size == 1 and Log.lines[0].contains("can't read the plan")
 }
@@ -228,32 +177,32 @@ test "a save to a folder that isn't there says why, and keeps the plan" {
 }
 
 test "a save to a full disk leaves the old file whole" {
-  use_files(three_mobs_rows, saved_plan)
+  use_files(three_mobs_rows, three_mobs_sheet)
   Fs.free_bytes = each(0, 30)
   expect run_with("{r2_in_flat}mw") == 130 and last_screen().contains("Couldn't save the plan")
-  expect file_text("plan.csv") == saved_plan
+  expect file_text("plan.csv") == three_mobs_sheet
 }
 
 test "q asks first if a ram has been placed, moved or freed" {
-  use_files(three_mobs_rows, saved_plan)
+  use_files(three_mobs_rows, three_mobs_sheet)
   keys = each(r2_in_flat, r2_in_hill, "{r2_in_hill}mws", "{r2_in_flat}mw{r2_in_hill}")
   expect run_with("{keys}q{each("", "q", "\r")}") == 130
   expect last_screen().contains("Quit without saving?")
 }
 
 test "q doesn't ask if the places and the limit are those at the start" {
-  use_files(three_mobs_rows, saved_plan)
+  use_files(three_mobs_rows, three_mobs_sheet)
   expect run_with("{each("", "l25\rl6.250\r", "ms", "{r1_in_flat}j", "{r2_in_flat}{r2_in_hill}")}q")
     == 0
 }
 
 test "y quits without saving" {
-  use_files(three_mobs_rows, saved_plan)
-  expect run_with("{r2_in_flat}qy") == 0 and file_text("plan.csv") == saved_plan
+  use_files(three_mobs_rows, three_mobs_sheet)
+  expect run_with("{r2_in_flat}qy") == 0 and file_text("plan.csv") == three_mobs_sheet
 }
 
 test "after q, I can go back and save" {
-  use_files(three_mobs_rows, saved_plan)
+  use_files(three_mobs_rows, three_mobs_sheet)
   expect run_with("{r2_in_flat}jq{each("n", escape)}mwq") == 0
   expect file_text("plan.csv") == """
     tag,action,from,to
@@ -272,28 +221,6 @@ test "q still asks after w if nothing was saved" {
   expect run_with("{r1_in_flat}mwq") == 130 and last_screen().contains("Quit without saving?")
 }
 
-const four_joins = """
-  tag,action,from,to
-  R1,join,Rams,Flat
-  R2,join,Rams,Hill
-  R3,join,Rams,River
-  R4,join,Rams,Top
-
-  """
-
-const four_mobs_drafts = """
-  F1,draft,Flat,Hill
-  F2,draft,Flat,Hill
-  F3,draft,Flat,River
-  F4,draft,Flat,Hill
-  F5,draft,Flat,River
-  F6,draft,Flat,Hill
-
-  """
-
-const h2_removed = "H2,remove,Hill,\n"
-const four_mobs_sheet = four_joins + four_mobs_drafts + h2_removed
-
 test "the plan page and the saved plan count a lone ewe where she now goes" {
   use_files(four_mobs_rows, four_joins)
   expect run_with("mw") == 130
@@ -311,9 +238,6 @@ test "a plan that was saved with a ewe going alone opens with her among the othe
   expect run_with("m\r") == 130 and last_screen().contains("F6 R1 25.000% Hill")
 }
 
-const about_places = "The rams' places have changed"
-const about_limit = "The limit has changed"
-
 test "q asks first if only the limit has changed, and says so" {
   use_files(four_mobs_rows, four_joins)
   expect run_with("{each("l25\r", "l6.251\r", "mwl5\r", "l25\rmwl6.25\r")}q") == 130
@@ -321,7 +245,7 @@ test "q asks first if only the limit has changed, and says so" {
 }
 
 test "q asks about the places if they've changed, whatever the limit" {
-  use_files(three_mobs_rows, saved_plan)
+  use_files(three_mobs_rows, three_mobs_sheet)
   expect run_with("{r2_in_flat}{each("", "l25\r")}q") == 130
   expect last_screen().contains(about_places) and not last_screen().contains(about_limit)
 }
@@ -362,26 +286,6 @@ test "q doesn't ask about the limit if no ram is placed" {
 test "q asks if the last ram has been freed" {
   use_files(three_mobs_rows, "tag,action,from,to\nR1,join,Rams,Flat\n")
   expect run_with("{r1_in_flat}l25\rq") == 130 and last_screen().contains(about_places)
-}
-
-const two_joins = "tag,action,from,to\nR1,join,Rams,Flat\nR2,join,Rams,Hill\n"
-const e1_drafted = two_joins + "E1,draft,Flat,Hill\n"
-
-const stale_notice = "The sheet is out of date"
-const about_sheet = "The sheet for the yards is out of date"
-
-// Ends with q on the plan page, once that has been drawn, and says whether q asked first.
-fn asks_after(keys: Str) -> Bool {
-  has_asked = run_with("{keys}m", later: "q") == 130
-  expect last_screen().contains("Mating plan")
-  has_asked
-}
-
-// Checks that the page and q agree.
-fn is_stale_after(keys: Str) -> Bool {
-  has_asked = asks_after(keys)
-  expect last_screen().contains(stale_notice) == has_asked
-  has_asked
 }
 
 test "a sheet that was saved at another limit is out of date, and opening it doesn't change it" {
@@ -485,7 +389,7 @@ test "whatever happened since a save, I'm warned just when w would change the sh
   events: Events,
   is_from_spreadsheet: Bool,
 ) {
-  var animals = copy three_mobs_rows, rows = copy cells_of(saved_plan)[1..], keys = ""
+  var animals = copy three_mobs_rows, rows = copy cells_of(three_mobs_sheet)[1..], keys = ""
   for event in events {
     match event {
       // Only these ewes are corrected, so every mob keeps a ewe and the joins stay good.
@@ -508,7 +412,7 @@ test "whatever happened since a save, I'm warned just when w would change the sh
     }
   }
 
-  lines = (cells_of(saved_plan)[..1] + rows).map(row => {
+  lines = (cells_of(three_mobs_sheet)[..1] + rows).map(row => {
     if is_from_spreadsheet { "\"{row.join("\",\"")}\"\r\n" } else { "{row.join(",")}\n" }
   })
 
