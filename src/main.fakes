@@ -30,6 +30,9 @@ pub fn use_files(rows: [Text], plan: Str?, plan_path: Str = "plan.csv") {
   Env.arguments = ["flock.csv", "--plan", plan_path]
 }
 
+// Returns the exit code of a start that's refused, which needs no keys.
+pub fn run() -> u8 { main() }
+
 // Types the keys, and any `later` ones once the screen has been drawn. Returns the exit code, which
 // is Ctrl-C's, 130, if they didn't end the program.
 pub fn run_with(keys: Str, later: Str? = none) -> u8 {
