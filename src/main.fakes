@@ -6,6 +6,7 @@ import unix { FakeTerminal }
 import extra/tui
 import ./flocks
 import ./screens
+import ./sheets { two_joins }
 
 fn disk_with_records() -> FakeDisk {
   var disk = FakeDisk.new()
@@ -70,4 +71,12 @@ pub fn is_stale_after(keys: Str) -> Bool {
   has_asked = asks_after(keys)
   expect last_screen().contains(stale_notice) == has_asked
   has_asked
+}
+
+// Saves the plan, and returns the rows after the two joins.
+pub fn saved_after_joins() -> List<Text> {
+  expect run_with("mwq") == 0
+  saved = file_text("plan.csv") else panic("nothing was saved")
+  rest = saved.strip_prefix(two_joins) else panic("it saved {saved}")
+  rest.lines().map(row => copy row)
 }

@@ -107,96 +107,6 @@ test "every lamb whose parent has lost or gained leading zeros is refused" {
   ]
 }
 
-// Saves the plan, and returns the rows after the two joins.
-fn saved_after_joins() -> List<Text> {
-  expect run_with("mwq") == 0
-  saved = file_text("plan.csv") else panic("nothing was saved")
-  rest = saved.strip_prefix(two_joins) else panic("it saved {saved}")
-  rest.lines().map(row => copy row)
-}
-
-const r3_in_flat = corrected(two_mobs_rows, [("R3", :paddock, "Flat"), ("E2", :sire, "R3")])
-
-test "the sheet removes a free ram from the ewes' paddock" {
-  use_files(corrected(r3_in_flat, [("R3", :status, each("active", "unavailable"))]), two_joins)
-  expect saved_after_joins() == ["E1,draft,Flat,Hill", "R3,remove,Flat,"]
-}
-
-test "a ram who is removed is counted on the plan page, but in no column" {
-  use_files(r3_in_flat, two_joins)
-  _ = run_with("m")
-  expect last_screen().contains("1 animal to remove")
-  expect last_screen().contains("Flat 1 1 1.0 0 1 0 0.000%")
-}
-
-test "a ram who is removed is named in his own mob's list" {
-  use_files(r3_in_flat, two_joins)
-  (keys, is_named) = each(("m\r", true), ("m{down}\r", false))
-  _ = run_with(keys)
-  expect last_screen().contains(": 1 ram") and last_screen().contains("R3") == is_named
-}
-
-test "a free ram is removed even if the mob has no ram" {
-  without_r1 = two_joins.replace("R1,join,Rams,Flat\n", "")
-  use_files(r3_in_flat, without_r1)
-  expect run_with("mwq") == 0 and file_text("plan.csv") == without_r1 + "R3,remove,Flat,\n"
-}
-
-test "a sold ram, a wether and a joined ram aren't removed" {
-  (rows, join) = each(
-    (corrected(r3_in_flat, [("R3", :status, "sold")]), ""),
-    (corrected(r3_in_flat, [("R3", :sex, "wether")]), ""),
-    (r3_in_flat, "R3,join,Flat,Flat\n"),
-    (r3_in_flat, "R3,join,Flat,Hill\n"),
-  )
-  use_files(rows, two_joins + join)
-  _ = run_with("mw")
-  expect last_screen().contains("Saved the plan") and not last_screen().contains("to remove")
-  expect file_text("plan.csv") is some(saved) and not saved.contains("remove")
-}
-
-test "a plan's removals are accepted, and worked out afresh" {
-  use_files(two_mobs_rows, e1_drafted + "R3,remove,Flat,\nGone, Remove ,,Nowhere\n")
-  expect saved_after_joins() == ["E1,draft,Flat,Hill"]
-}
-
-const e1_unavailable = corrected(two_mobs_rows, [("E1", :status, "unavailable")])
-
-test "the sheet removes an unavailable ewe from a joined ram's paddock, whatever her sire" {
-  use_files(corrected(e1_unavailable, [("E1", :sire, each("R1", ""))]), two_joins)
-  expect saved_after_joins() == ["E1,remove,Flat,"]
-}
-
-test "a ewe who is removed counts in no column, and her mob's list names her" {
-  use_files(e1_unavailable, two_joins)
-  (keys, shown) = each(("m", "Flat 1 1 1.0 0 0 0 0.000%"), ("m\r", "from the paddock: 1 E1"))
-  _ = run_with(keys)
-  expect last_screen().contains(shown) and not last_screen().contains("No ewe leaves")
-}
-
-test "a ewe isn't removed if her mob has no ram, or if she's sold" {
-  (status, joins) =
-    each(("unavailable", two_joins.replace("R1,join,Rams,Flat\n", "")), ("sold", two_joins))
-  use_files(corrected(two_mobs_rows, [("E1", :status, status)]), joins)
-  expect run_with("mwq") == 0 and file_text("plan.csv") == joins
-}
-
-const strays = corrected(e1_unavailable, [("R3", :paddock, "Hill")])
-  + ["R4,,ram,2021,,,flat,active", "R5,,ram,2021,,,,active", "N1,,ewe,2023,,,,active"]
-
-const strays_removed = "E1,remove,Flat,\nR4,remove,flat,\nR3,remove,Hill,\n"
-
-test "removals go by mob and then by the records' order, and leave out a blank paddock" {
-  use_files(strays, two_joins)
-  expect not is_stale_after("mw") and last_screen().contains("3 animals to remove")
-  expect file_text("plan.csv") == two_joins + strays_removed
-}
-
-test "a sheet with removals opens with the same joins, and isn't out of date" {
-  use_files(strays, two_joins + strays_removed)
-  expect not is_stale_after("") and last_screen().contains("Rams placed: 2 of 5")
-}
-
 // R1 is E1's sire, however the records write that.
 fn expect_r1_kept_from_e1() {
   if each(true, false) {

@@ -3,25 +3,22 @@ import ./chance
 import ./flocks
 import ./plans { Limit, RamCount }
 import ./refusals { problems_in }
+import ./sheets
 import ./spellings { controls }
 
 const top = "tag,action,from,to\n"
 
-fn text_of(station: Flock, mating: Plan, limit: chance.Percent = 6.25) -> Text {
-  write(station, mating, Outcome(station, mating, limit))
-}
-
 // The rams have the same places, and the sheet isn't out of date.
 fn opens_the_same(station: Flock, mating: Plan, limit: chance.Percent = 6.25) -> Bool {
   sheet = Sheet(station, mating, Outcome(station, mating, limit))
-  read(station, text_of(station, mating, limit)) == Opened { mating, sheet }
+  read(station, sheets.of(station, mating, limit)) == Opened { mating, sheet }
 }
 
 test "only the tag and the mob of a join are read, and drafts are worked out afresh" {
   station = flocks.three_mobs()
   mating = read(station, "{top}y9,join,,FLAT\nE3,draft,Flat,Hill\n").mating
   expect mating == plans.of(station, [("R1", "Flat")])
-  expect text_of(station, mating) == "{top}R1,join,Rams,Flat\nE1,hold,Flat,\nE2,hold,Flat,\n"
+  expect sheets.of(station, mating) == "{top}R1,join,Rams,Flat\nE1,hold,Flat,\nE2,hold,Flat,\n"
 }
 
 test "rows go by mob, and then by the records' order" {
@@ -30,7 +27,7 @@ test "rows go by mob, and then by the records' order" {
     "B1,,ewe,,W,,b,", "A2,,ewe,,Y,,a,", "A1,,ewe,,Y,B1,A,", "A3,,ewe,,Z,A1,A,", "N,,ewe,,X,B1,,",
   ])
   mating = plans.of(station, [("X", "No paddock"), ("W", "b"), ("Y", "a"), ("Z", "a")])
-  expect text_of(station, mating, 0).lines()[1..] == [
+  expect sheets.of(station, mating, 0).lines()[1..] == [
     "Z,join,,a", "Y,join,Shed,a", "W,join,,b", "X,join,,",
     "A2,draft,a,", "A1,draft,A,", "A3,draft,A,", "B1,draft,b,a", "N,draft,,a",
   ]
@@ -98,74 +95,6 @@ test "the counts, the lists and the file agree on where every ewe goes" (seed: u
   }
 }
 
-// Moves the animals as the yards would, from the file alone. Returns the key of the paddock that
-// each is then in, which is blank if it has none, or was taken out.
-fn paddocks_after(station: Flock, text: Str) -> List<Text> {
-  var paddocks = station.animals.map(animal => spelling.key(animal.paddock))
-  for cells in csv.rows(text, ',')[1..] {
-    paddocks[flocks.id(station, cells[0])] = spelling.key(cells[3])
-  }
-
-  paddocks
-}
-
-test "once a sheet is followed, a mob's paddock has just the rams joined to it" (
-  seed: u32,
-  limit: Limit,
-) {
-  (station, mating) = plans.drawn_with_mixed_paddocks(seed)
-  paddocks = paddocks_after(station, text_of(station, mating, limit.percent))
-  for mob, group in mating.mobs.value {
-    own = spelling.key(station.animals[group.ewes[0]].paddock)
-    if own.is_empty() { continue }
-    for id, animal in station.animals {
-      if animal.sex is not :ram or animal.status is :sold | :culled | :dead { continue }
-      expect (paddocks[id] == own) == (mating.places.get(id) == some(mob))
-    }
-  }
-}
-
-test "once a sheet is followed, a joined ram is with only active ewes who suit him" (
-  seed: u32,
-  limit: Limit,
-) {
-  (station, mating) = plans.drawn_with_mixed_paddocks(seed)
-  paddocks = paddocks_after(station, text_of(station, mating, limit.percent))
-  for ram, mob in mating.places {
-    if paddocks[ram].is_empty() { continue }
-    for id, animal in station.animals {
-      if animal.sex is not :ewe or animal.status is :sold | :culled | :dead { continue }
-      if paddocks[id] != paddocks[ram] { continue }
-      expect animal.status is :active
-      expect plans.suits(station, mating.places, mob, id, limit.percent)
-    }
-  }
-}
-
-test "a sheet ends with each animal that's to be removed, and no other" (seed: u32, limit: Limit) {
-  (station, mating) = plans.drawn_with_mixed_paddocks(seed)
-  var expected = List<Text>()
-  for mob, group in mating.mobs.value {
-    own = spelling.key(station.animals[group.ewes[0]].paddock)
-    for id in station.listed {
-      animal = station.animals[id]
-      is_removed = match (animal.sex, animal.status) {
-        (:ram, :active | :unavailable) => not mating.places.has(id)
-        (:ewe, :unavailable) => mating.places.values().has(mob)
-        else => false
-      }
-
-      if is_removed and not own.is_empty() and spelling.key(animal.paddock) == own {
-        expected.push("{animal.tag},remove,{animal.paddock},")
-      }
-    }
-  }
-
-  rows = text_of(station, mating, limit.percent).lines().map(row => copy row)
-  expect rows.last_items(expected.size) == expected
-  expect rows.count(row => row.contains(",remove,")) == expected.size
-}
-
 const awkward: List<Text> = [
   "No paddock",
   "",
@@ -226,7 +155,7 @@ const varied_plan = top + "Y7,join,Rams,Côte\n\n,,,\n\"R2\",join,,\n"
 fn sheet_or_problems(records_text: Str, plan_text: Str) -> Text {
   {
     station = Flock.read(records_text)
-    text_of(station, read(station, plan_text).mating)
+    sheets.of(station, read(station, plan_text).mating)
   } catch invalid {
     refusals.described(invalid).join("\n")
   }

@@ -1,4 +1,14 @@
 // Plan files for other tests to use, with the stations in src/flocks.tests.
+import ./chance { Percent }
+import ./flock { Flock }
+import ./outcome { Outcome }
+import ./plan { Plan }
+import ./plan_csv
+
+// Returns the file that would be saved for this plan.
+pub fn of(station: Flock, mating: Plan, limit: Percent = 6.25) -> Text {
+  plan_csv.write(station, mating, Outcome(station, mating, limit))
+}
 
 // These are for `two_mobs_rows`. With E1 drafted, the sheet is up to date at the starting limit.
 pub const two_joins = "tag,action,from,to\nR1,join,Rams,Flat\nR2,join,Rams,Hill\n"
