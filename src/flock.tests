@@ -3,6 +3,7 @@ import ./flocks
 import ./pedigrees
 import ./records { Year }
 import ./refusals { problems_in }
+import ./screens { rams_shown }
 import ./spellings { Change, respelled }
 
 fn lamb_of(station: Flock, ram: Str, ewe: Str) -> Text {
@@ -211,10 +212,46 @@ test "a word for unknown relates nobody, however it's punctuated" {
   expect station.animals.size == 2 and lamb_of(station, "R", "E") == "0.000%"
 }
 
+test "sires that aren't known relate nobody, but a numbered syndicate is one animal" {
+  (sire, row) = each(
+    ("N/K", "1 R1 0.000% 0.000% 6 of 6 unknown"),
+    ("n.k.", "1 R1 0.000% 0.000% 6 of 6 unknown"),
+    ("SYNDICATE", "1 R1 0.000% 0.000% 6 of 6 unknown"),
+    ("Syndicate 2", "1 R1 12.500% 12.500% OVER LIMIT with 1 ewe 5 of 6 unknown"),
+  )
+  station = flocks.of(["R1,,ram,2020,{sire},,Rams,active", "E1,,ewe,2023,{sire},,Flat,active"])
+  expect rams_shown(station) == [row]
+}
+
 test "a lamb isn't older than an ancestor, whatever years are missing between them" {
   rows: List<Text> = ["G,,ram,2024,,,,", "S,,ram,,G,,,", "L,,ewe,2015,S,,,", "M,,ewe,2024,S,,,"]
   expect problems_in(() => flocks.of(rows))
     == ["4: L was born in 2015, before its ancestor G in 2024"]
+}
+
+test "a parent with a separator may be a gap, or an animal that has a row" {
+  station = flocks.of([
+    "A|B,,ram,2020,,,Rams,active",
+    "E1,,ewe,2023,21/045,?;?,Flat,active",
+    "E2,,ewe,2023,A|B,,Flat,active",
+  ])
+  expect screens.after("", station)[3..] == [
+    "A|B ram 2020 Rams active ? ?",
+    "E1 ewe 2023 Flat active 21/045 ?",
+    "E2 ewe 2023 Flat active A|B ?",
+    "21/045 ram ? unlisted ? ?",
+  ]
+  expect rams_shown(station) == ["1 A|B 12.500% 25.000% OVER LIMIT with 1 ewe 6 of 6 unknown"]
+}
+
+test "tags that differ in their leading zeros are two animals if both have rows" {
+  station = flocks.of([
+    "123,,ram,2020,,,Rams,active", "0123,,ram,2020,,,Rams,active", "E1,,ewe,2023,123,,Flat,active",
+  ])
+  expect rams_shown(station) == [
+    "1 0123 0.000% 0.000% 6 of 6 unknown",
+    "2 123 25.000% 25.000% OVER LIMIT with 1 ewe 6 of 6 unknown",
+  ]
 }
 
 const list_marks: List<Text> = [

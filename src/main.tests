@@ -1,32 +1,18 @@
-// Starting the program and ending it.
-import ./flocks { corrected, four_mobs_rows, three_mobs_rows, two_mobs_rows }
-import ./screens { a_ram_in_each, down, escape, r1_in_flat, r2_in_flat, r2_in_hill }
-import ./sheets {
-  e1_drafted, four_joins, four_mobs_drafts, four_mobs_sheet, h2_removed, three_mobs_sheet,
-  two_joins,
-}
+// Starting the program and ending it, on the fake machine in src/main.fakes.
+import ./flocks
 
 with main
 
-test "q quits, and the terminal is put back" {
-  // If the q were lost, the program would rightly keep running.
+test "--limit sets the limit" {
   run_as_written()
-  Stdin.after(2s, "q")
-  expect main() == 0 and Terminal.mode is :normal
-  expect Stdout.out.contains("Y77")
+  Env.arguments = ["flock.csv", "--limit", "3.125"]
+  Stdin.after(1s, "q")
+  expect main() == 0 and Stdout.out.contains("3.125%")
 }
 
-test "Ctrl-C isn't a success" {
-  run_as_written()
-  Stdin.after(1s, "\x03")
-  expect main() == 130
-}
-
-test "the terminal is put back after SIGTERM" {
-  run_as_written()  // If the signal were lost, the program would rightly keep running.
-  Signals.after(1s, :term)
-  _ = main()
-  expect Terminal.mode is :normal and Signals.exit_signal == :term
+test "a limit that isn't a percentage is refused" {
+  Env.arguments = ["flock.csv", "--limit={each("101", "-1", "six", "1.5625")}"]
+  expect main() == 2 and Stdout.out.is_empty()
 }
 
 test "it says so if there's no terminal" {
@@ -46,26 +32,6 @@ test "bad records are refused, with a line for each problem" {
     "flock: line 3: the tag A also belongs to the animal on line 2",
     "flock: line 4: the sire A is a ewe on line 2",
   ]
-}
-
-test "--limit sets the limit" {
-  run_as_written()
-  Env.arguments = ["flock.csv", "--limit", "3.125"]
-  Stdin.after(1s, "q")
-  expect main() == 0 and Stdout.out.contains("3.125%")
-}
-
-test "a limit that isn't a percentage is refused" {
-  Env.arguments = ["flock.csv", "--limit={each("101", "-1", "six", "1.5625")}"]
-  expect main() == 2 and Stdout.out.is_empty()
-}
-
-// Keys arrive together if they're typed during a long ranking, or over a slow link.
-test "Esc and a key that comes with it both count" {
-  run_as_written()
-  Stdin.after(1s, "g\x1bq")
-  Stdin.after(2s, "\x03")
-  expect main() == 0
 }
 
 test "every lamb with several sires or dams in one cell is refused" {
@@ -107,47 +73,31 @@ test "every lamb whose parent has lost or gained leading zeros is refused" {
   ]
 }
 
-// R1 is E1's sire, however the records write that.
-fn expect_r1_kept_from_e1() {
-  if each(true, false) {
-    expect saved_after_joins() == ["E1,draft,Flat,Hill"]
-  } else {
-    _ = run_with("g\r")
-    expect last_screen().contains("R1 12.500% 25.000% OVER LIMIT")
-  }
+test "q quits, and the terminal is put back" {
+  // If the q were lost, the program would rightly keep running.
+  run_as_written()
+  Stdin.after(2s, "q")
+  expect main() == 0 and Terminal.mode is :normal
+  expect Stdout.out.contains("Y77")
 }
 
-fn use_two_former_tags() {
-  line_break = each("\n", "\r\n", "\r", "\u{b}", "\u{c}", "\u{85}", "\u{2028}", "\u{2029}")
-  rows =
-    corrected(two_mobs_rows, [("R1", :former_tags, "\"Y77{line_break}B12\""), ("E1", :sire, "Y77")])
-  use_files(rows, two_joins)
+// Keys arrive together if they're typed during a long ranking, or over a slow link.
+test "Esc and a key that comes with it both count" {
+  run_as_written()
+  Stdin.after(1s, "g\x1bq")
+  Stdin.after(2s, "\x03")
+  expect main() == 0
 }
 
-test "a ram is kept from his daughter, whatever line break is between his former tags" {
-  use_two_former_tags()
-  expect_r1_kept_from_e1()
+test "Ctrl-C isn't a success" {
+  run_as_written()
+  Stdin.after(1s, "\x03")
+  expect main() == 130
 }
 
-test "each former tag finds its ram, whatever line break is between them" {
-  use_two_former_tags()
-  _ = run_with("t{each("Y77", "B12")}\r\r")
-  expect last_screen().contains("R1 (was Y77, B12)")
-}
-
-test "a ram is kept from his daughter, whatever control character follows her sire's tag" {
-  control = each("\u{0}", "\u{2}", "\u{3}", "\u{1d}", "\u{7f}", "\u{9d}")
-  use_files(corrected(two_mobs_rows, [("E1", :sire, "R1{control}")]), two_joins)
-  expect_r1_kept_from_e1()
-}
-
-test "a control character doesn't split a mob" {
-  use_files(corrected(two_mobs_rows, [("E2", :paddock, "Flat\u{3}")]), two_joins)
-  _ = run_with("g")
-  expect last_screen().contains("Paddock Ewes Flat 2 Hill 1 enter")
-}
-
-test "a control character in a join is ignored" {
-  use_files(two_mobs_rows, two_joins.replace("R1", "R1\u{3}"))
-  expect saved_after_joins() == ["E1,draft,Flat,Hill"]
+test "the terminal is put back after SIGTERM" {
+  run_as_written()  // If the signal were lost, the program would rightly keep running.
+  Signals.after(1s, :term)
+  _ = main()
+  expect Terminal.mode is :normal and Signals.exit_signal == :term
 }

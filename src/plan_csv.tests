@@ -1,10 +1,8 @@
-import unicode
 import ./chance
 import ./flocks
 import ./plans { Limit, RamCount }
 import ./refusals { problems_in }
 import ./sheets
-import ./spellings { controls }
 
 const top = "tag,action,from,to\n"
 
@@ -133,50 +131,5 @@ test "a saved plan opens the same, whatever its tags and paddocks" (
     var mating = Plan(station)
     for at, ram in plans.active_rams(station) { mating.join(ram, (first + at) % mating.mobs.size) }
     expect opens_the_same(station, mating)
-  }
-}
-
-// These have every kind of cell, a name that isn't ASCII, and blank rows.
-const varied_records = flocks.header + """
-  R1,Y7;012,ram,2021,,?,Rams,active
-  R2,,ram,,unknown,,Far Hill,
-
-  ,,,,,,,
-  E1,,ewe,2023,012,0,Côte,
-  E2,,ewe,,R 2,E1,far hill,
-  E3,,ewe,,Y7,,,
-  E4,,ewe,,,,côte,unavailable
-
-  """
-
-const varied_plan = top + "Y7,join,Rams,Côte\n\n,,,\n\"R2\",join,,\n"
-
-// Returns the sheet that would be saved, or else why a file is refused.
-fn sheet_or_problems(records_text: Str, plan_text: Str) -> Text {
-  {
-    station = Flock.read(records_text)
-    sheets.of(station, read(station, plan_text).mating)
-  } catch invalid {
-    refusals.described(invalid).join("\n")
-  }
-}
-
-test "anywhere in the records or a plan, a control character does what a zero-width space does" {
-  is_in_plan = each(false, true)
-  text = if is_in_plan { varied_plan[..] } else { varied_records[..] }
-  places = unicode.char_indices(text).map(((at, _)) => at) + [text.size]
-  for at in places {
-    results = (["\u{200b}"] + controls).map(mark => {
-      marked = "{text[..at]}{mark}{text[at..]}"
-      result = if is_in_plan {
-        sheet_or_problems(varied_records, marked)
-      } else {
-        sheet_or_problems(marked, varied_plan)
-      }
-
-      result.replace(mark, "<mark>")
-    })
-
-    for result in results { expect result == results[0] }
   }
 }

@@ -37,6 +37,12 @@ pub fn after(keys: Str, station: Flock = flocks.station()) -> List<Text> {
   rows[1..rows.size - 1].filter(row => not row.is_empty())
 }
 
+// Returns the rams' rows in the ranking for the first paddock, after these keys.
+pub fn rams_shown(station: Flock, keys: Str = "") -> List<Text> {
+  rows = after("{keys}g\r", station)
+  copy rows[4..rows.size - 1]
+}
+
 pub fn selected_after(keys: Str) -> Text {
   squeezed(ui.highlighted_text(frame_after(flocks.station(), keys)))
 }

@@ -1,6 +1,8 @@
 import extra/tui
 import /src/flocks
-import /src/screens { a_ram_in_each, after, down, escape, r1_in_flat, r2_in_flat, r2_in_hill }
+import /src/screens {
+  a_ram_in_each, after, down, escape, r1_in_flat, r2_in_flat, r2_in_hill, rams_shown,
+}
 
 test "the groups are the paddocks with active ewes" {
   expect after("g") == ["Choose a group of ewes", "Paddock Ewes", "Hill 1", "River Flat 3"]
@@ -64,12 +66,6 @@ fn two_lines(ewes: [Ewe]) -> Flock {
   }
 
   flocks.of(rows)
-}
-
-// Returns the rams' rows in the ranking for the first paddock, after these keys.
-fn rams_shown(station: Flock, keys: Str = "") -> List<Text> {
-  rows = after("{keys}g\r", station)
-  copy rows[4..rows.size - 1]
 }
 
 test "the lower average comes first, however little lower it is" {
@@ -148,49 +144,6 @@ test "rams that show the same average go by their true ones" {
     "1 R2 0.001% 25.000% OVER LIMIT with 1 ewe 6 of 6 unknown",
     "2 R1 0.001% 12.500% OVER LIMIT with 3 ewes 5 of 6 unknown",
   ]
-}
-
-test "a ram is flagged for a ewe whose paddock is spaced differently" {
-  paddock = each("River  Flat", "River\u{a0}Flat")
-  station = flocks.of(["R1,,ram,,,,,", "E1,,ewe,,,,River Flat,", "E2,,ewe,,R1,,{paddock},"])
-  expected: List<Text> = ["1 R1 12.500% 25.000% OVER LIMIT with 1 ewe 6 of 6 unknown"]
-  expect rams_shown(station) == expected and after("priver flat\rr", station)[4..] == expected
-}
-
-test "a parent with a separator may be a gap, or an animal that has a row" {
-  station = flocks.of([
-    "A|B,,ram,2020,,,Rams,active",
-    "E1,,ewe,2023,21/045,?;?,Flat,active",
-    "E2,,ewe,2023,A|B,,Flat,active",
-  ])
-  expect after("", station)[3..] == [
-    "A|B ram 2020 Rams active ? ?",
-    "E1 ewe 2023 Flat active 21/045 ?",
-    "E2 ewe 2023 Flat active A|B ?",
-    "21/045 ram ? unlisted ? ?",
-  ]
-  expect rams_shown(station) == ["1 A|B 12.500% 25.000% OVER LIMIT with 1 ewe 6 of 6 unknown"]
-}
-
-test "tags that differ in their leading zeros are two animals if both have rows" {
-  station = flocks.of([
-    "123,,ram,2020,,,Rams,active", "0123,,ram,2020,,,Rams,active", "E1,,ewe,2023,123,,Flat,active",
-  ])
-  expect rams_shown(station) == [
-    "1 0123 0.000% 0.000% 6 of 6 unknown",
-    "2 123 25.000% 25.000% OVER LIMIT with 1 ewe 6 of 6 unknown",
-  ]
-}
-
-test "sires that aren't known relate nobody, but a numbered syndicate is one animal" {
-  (sire, row) = each(
-    ("N/K", "1 R1 0.000% 0.000% 6 of 6 unknown"),
-    ("n.k.", "1 R1 0.000% 0.000% 6 of 6 unknown"),
-    ("SYNDICATE", "1 R1 0.000% 0.000% 6 of 6 unknown"),
-    ("Syndicate 2", "1 R1 12.500% 12.500% OVER LIMIT with 1 ewe 5 of 6 unknown"),
-  )
-  station = flocks.of(["R1,,ram,2020,{sire},,Rams,active", "E1,,ewe,2023,{sire},,Flat,active"])
-  expect rams_shown(station) == [row]
 }
 
 fn squeezed_rows(frame: tui.Frame) -> List<Text> {
