@@ -55,6 +55,9 @@ pub const two_mobs_rows: List<Text> = [
   "H1,,ewe,2023,,,Hill,active",
 ]
 
+// The same, with no ram to spare.
+pub const two_rams_rows = two_mobs_rows.filter(row => not row.starts_with("R3,"))
+
 // The station that the tests of the mating plan use. Its mobs are Flat, Hill and Top.
 pub const three_mobs_rows: List<Text> = [
   "R1,Y9,ram,2020,,,Rams,active",

@@ -1,5 +1,6 @@
 // Starting the program and ending it, on the fake machine in src/main.fakes.
-import ./flocks
+import ./flocks { two_rams_rows }
+import ./sheets { e1_drafted }
 
 with main
 
@@ -32,6 +33,15 @@ test "bad records are refused, with a line for each problem" {
     "flock: line 3: the tag A also belongs to the animal on line 2",
     "flock: line 4: the sire A is a ewe on line 2",
   ]
+}
+
+test "records with an unclosed quote are refused for that alone" {
+  (added, problem) = each(
+    ("\nX1,ewe", "flock: line 8: a row has a different number of cells than the header"),
+    ("\nX1,ewe\n\"X2", "flock: line 9: a quote isn't closed"),
+  )
+  use_files(two_rams_rows + [added], e1_drafted)
+  expect main() == 1 and Log.lines == [problem]
 }
 
 test "every lamb with several sires or dams in one cell is refused" {

@@ -1,6 +1,6 @@
 // When the plan page and q say that the sheet is out of date, in the whole program.
 import csv
-import ./flocks { corrected, three_mobs_rows, two_mobs_rows }
+import ./flocks { corrected, three_mobs_rows, two_mobs_rows, two_rams_rows }
 import ./main {
   about_limit, about_places, about_sheet, asks_after, file_text, is_stale_after, last_screen,
   run_with, stale_notice, use_files,
@@ -72,6 +72,40 @@ test "with no file, there's no sheet to be out of date" {
   if each(true, false) { Env.arguments = ["flock.csv"] }
   (keys, has_ram) = each(("", false), ("ms", true))
   expect asks_after(keys) == has_ram and not last_screen().contains("out of date")
+}
+
+test "a header that's spelled another way doesn't make a sheet out of date, and w rewrites it" {
+  opened = e1_drafted.replace("tag,action,from,to", "Tag, Action,From,To")
+  use_files(two_rams_rows, opened)
+  (keys, left) = each(("", opened[..]), ("mw", e1_drafted[..]))
+  expect not is_stale_after(keys) and file_text("plan.csv") == left
+}
+
+test "a sheet can be out of date with no active ewes, and w then empties it" {
+  sold = corrected(two_rams_rows, [
+    ("E1", :status, "sold"),
+    ("E2", :status, "sold"),
+    ("H1", :status, "sold"),
+  ])
+  use_files(sold, "{sheets.header}E1,draft,Flat,Hill\n")
+  if each(true, false) {
+    expect is_stale_after("") and last_screen().contains(about_sheet)
+  } else {
+    expect not is_stale_after("mqnw") and file_text("plan.csv") == sheets.header
+  }
+
+  expect last_screen().contains("The records have no active ewes.")
+}
+
+test "an empty plan that's saved is a sheet, which goes out of date as any other does" {
+  use_files(two_rams_rows, none)
+  (keys, is_stale, rows) = each(
+    ("mw", false, ""),
+    ("mws", true, ""),
+    ("mwsqnw", false, "R2,join,Rams,Flat\nR1,join,Rams,Hill\n"),
+  )
+  expect is_stale_after(keys) == is_stale and last_screen().contains(about_places) == is_stale
+  expect file_text("plan.csv") == sheets.header + rows
 }
 
 // What can happen to the records, to the sheet or on the screen, once a sheet has been saved.

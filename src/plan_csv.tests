@@ -4,8 +4,6 @@ import ./plans { Limit, RamCount }
 import ./refusals { problems_in }
 import ./sheets
 
-const top = "tag,action,from,to\n"
-
 // The rams have the same places, and the sheet isn't out of date.
 fn opens_the_same(station: Flock, mating: Plan, limit: chance.Percent = 6.25) -> Bool {
   sheet = Sheet(station, mating, Outcome(station, mating, limit))
@@ -14,9 +12,10 @@ fn opens_the_same(station: Flock, mating: Plan, limit: chance.Percent = 6.25) ->
 
 test "only the tag and the mob of a join are read, and drafts are worked out afresh" {
   station = flocks.three_mobs()
-  mating = read(station, "{top}y9,join,,FLAT\nE3,draft,Flat,Hill\n").mating
+  mating = read(station, "{sheets.header}y9,join,,FLAT\nE3,draft,Flat,Hill\n").mating
   expect mating == plans.of(station, [("R1", "Flat")])
-  expect sheets.of(station, mating) == "{top}R1,join,Rams,Flat\nE1,hold,Flat,\nE2,hold,Flat,\n"
+  expect sheets.of(station, mating)
+    == "{sheets.header}R1,join,Rams,Flat\nE1,hold,Flat,\nE2,hold,Flat,\n"
 }
 
 test "rows go by mob, and then by the records' order" {
@@ -55,7 +54,7 @@ test "each wrong row is refused, even after another, and up to a row that isn't 
     E1,draft,Flat,HillR2,join,Rams,Top
     "R2,join
     """
-  found = problems_in(() => read(flocks.three_mobs(), top + rows))
+  found = problems_in(() => read(flocks.three_mobs(), sheets.header + rows))
   expect found[..6] == [
     "2: R1 is joined to no mob: there are no active ewes in No paddock",
     "3: R1 is joined more than once",

@@ -1,8 +1,8 @@
 // Opening a plan and saving it, in the whole program.
-import ./flocks { four_mobs_rows, three_mobs_rows }
-import ./main { file_text, last_screen, run_with, use_files }
+import ./flocks { four_mobs_rows, three_mobs_rows, two_rams_rows }
+import ./main { about_limit, asks_after, file_text, last_screen, run_with, stale_notice, use_files }
 import ./screens { a_ram_in_each, r1_in_flat, r2_in_flat }
-import ./sheets { four_joins, four_mobs_drafts, four_mobs_sheet, three_mobs_sheet }
+import ./sheets { e1_drafted, four_joins, four_mobs_drafts, four_mobs_sheet, three_mobs_sheet }
 
 with main
 
@@ -44,6 +44,15 @@ test "a bad plan is refused, with a line for each problem" {
   ]
 }
 
+test "a plan with an unclosed quote is refused for the rows before it too" {
+  use_files(two_rams_rows, e1_drafted + "\nX1,ewe\n\"X2")
+  expect main.run() == 1
+  expect Log.lines == [
+    "flock: plan line 6: a row has a different number of cells than the header",
+    "flock: plan line 7: a quote isn't closed",
+  ]
+}
+
 test "a plan that can't be read isn't taken for an empty one" {
   use_files(three_mobs_rows, three_mobs_sheet)
   Fs.denied = ["plan.csv"]
@@ -82,6 +91,14 @@ test "the page stops saying that the plan is saved once it has changed" {
   use_files(three_mobs_rows, three_mobs_sheet)
   expect run_with("mw{each("l5\r", "{r2_in_flat}m")}") == 130
   expect last_screen().contains("Mating plan") and not last_screen().contains("Saved")
+}
+
+test "the page says that the plan is saved only at the limit that it was saved at" {
+  use_files(two_rams_rows, e1_drafted)
+  (keys, is_saved) = each(("mw", true), ("mwl12.5\r", false), ("mwl12.5\rqnl6.25\r", true))
+  expect asks_after(keys) != is_saved and last_screen().contains(about_limit) != is_saved
+  expect last_screen().contains("Saved the plan") == is_saved
+  expect not last_screen().contains(stale_notice)
 }
 
 test "a save to a folder that isn't there says why, and keeps the plan" {

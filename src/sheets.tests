@@ -10,8 +10,10 @@ pub fn of(station: Flock, mating: Plan, limit: Percent = 6.25) -> Text {
   plan_csv.write(station, mating, Outcome(station, mating, limit))
 }
 
+pub const header = "tag,action,from,to\n"
+
 // These are for `two_mobs_rows`. With E1 drafted, the sheet is up to date at the starting limit.
-pub const two_joins = "tag,action,from,to\nR1,join,Rams,Flat\nR2,join,Rams,Hill\n"
+pub const two_joins = header + "R1,join,Rams,Flat\nR2,join,Rams,Hill\n"
 pub const e1_drafted = two_joins + "E1,draft,Flat,Hill\n"
 
 pub const three_mobs_sheet = """
