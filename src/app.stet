@@ -11,7 +11,7 @@ import ./pages/plan_page { PlanPage }
 import ./pages/ram_page { RamPage }
 import ./pages/ranking_page { RankingPage }
 import ./pedigree { Id }
-import ./plan { Mob, Plan }
+import ./plan { MobId, Plan }
 import ./plan_csv { Opened }
 import ./plan_file { Paths, PlanFile, Unsaved }
 import ./ranking { Pairing }
@@ -36,11 +36,11 @@ pub type Link =
   | animal(Id)
   | groups
   | ranking(Group)
-  | mob_ranking(Mob)
+  | mob_ranking(MobId)
   | ram(Id, Group)
   | pairing(Id, Pairing)
   | plan
-  | mob(Mob)
+  | mob(MobId)
 
 pub data LimitForm { typed: Text = "", was_refused: Bool = false }
 

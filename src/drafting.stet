@@ -2,11 +2,11 @@
 import ./chance { Percent, certain }
 import ./flock { Flock }
 import ./pedigree { Id }
-import ./plan { Mob, Plan }
+import ./plan { MobId, Plan }
 import ./textbook { is_shallow }
 
 // `from` is a ewe's own mob, and `to` is the one that she runs with, or none if she's held.
-pub data Posting { ewe: Id, from: Mob, to: Mob? }
+pub data Posting { ewe: Id, from: MobId, to: MobId? }
 
 pub fn Posting.leaves(self) -> Bool { @to != some(@from) }
 
@@ -76,7 +76,7 @@ spec fn has_ram_over(station: Flock, mating: Plan, mob: Int, ewe: Int, limit: Pe
 }
 
 // `unsuited` has the ewes that each mob doesn't suit.
-fn post(ewes: [Id], own_mobs: [Mob], rams: [List<Id>], unsuited: [Set<Id>]) -> List<Posting> {
+fn post(ewes: [Id], own_mobs: [MobId], rams: [List<Id>], unsuited: [Set<Id>]) -> List<Posting> {
   proved require own_mobs.size == ewes.size and unsuited.size == rams.size
   proved require every own in own_mobs { own < rams.size }
 
@@ -94,7 +94,7 @@ fn post(ewes: [Id], own_mobs: [Mob], rams: [List<Id>], unsuited: [Set<Id>]) -> L
   var postings = List<Posting>()
   for at, ewe in ewes {
     from = own_mobs[at]
-    var to: Mob? = from
+    var to: MobId? = from
     if unsuited[from].has(ewe) {
       to = emptiest(ewe, rams, unsuited, sizes)
       if to is some(mob) { sizes[mob] += 1 }
@@ -117,7 +117,7 @@ spec fn is_allowed(posting: Posting, rams: [List<Id>], unsuited: [Set<Id>]) -> B
 
 // A lot is the ewes drafted from one mob to one other. This has the size of each lot that leaves
 // one mob, by where it goes.
-type Lots = Map<Mob, Int>
+type Lots = Map<MobId, Int>
 
 // The lots are counted once, so a ewe who joins one doesn't change where another goes.
 fn send_lone_ewes_with_others(postings: [Posting], unsuited: [Set<Id>]) -> List<Posting> {
@@ -186,7 +186,7 @@ spec fn comes_first(size: Int, mob: Int, other_size: Int, other: Int) -> Bool {
 fn lots_by_mob(postings: [Posting], mobs: Size) -> List<Lots> {
   claim result.size == mobs
   claim every from, own in result {
-    every to: Mob { (own.get(to) else 0) == lot_size(postings, from, to) }
+    every to: MobId { (own.get(to) else 0) == lot_size(postings, from, to) }
   }
 
   var lots = List<Lots>.filled(mobs, Map())
@@ -199,7 +199,7 @@ fn lots_by_mob(postings: [Posting], mobs: Size) -> List<Lots> {
 
 // Of the lots of two or more whose mobs suit this ewe, returns where the largest goes. Ties go by
 // mob order.
-fn largest_lot(ewe: Id, lots: Lots, unsuited: [Set<Id>]) -> Mob? {
+fn largest_lot(ewe: Id, lots: Lots, unsuited: [Set<Id>]) -> MobId? {
   claim if result is some(mob) {
     (lots.get(mob) else 0) >= 2 and mob < unsuited.size and not unsuited[mob].has(ewe)
   }
@@ -210,7 +210,7 @@ fn largest_lot(ewe: Id, lots: Lots, unsuited: [Set<Id>]) -> Mob? {
     }
   }
 
-  var best: Mob? = none, most = 0
+  var best: MobId? = none, most = 0
   for mob, size in lots {
     invariant if best is some(chosen) { lots.get(chosen) == some(most) }
 
@@ -253,13 +253,13 @@ fn over_limit(station: Flock, rams: [Id], ewes: [Id], limit: Percent) -> Set<Id>
 }
 
 // Returns each ewe's own mob.
-fn mobs_of(station: Flock, mating: Plan, ewes: [Id]) -> List<Mob> {
+fn mobs_of(station: Flock, mating: Plan, ewes: [Id]) -> List<MobId> {
   claim result.size == ewes.size
   claim every at, mob in result {
     mob < mating.mobs.size and mating.mobs[mob].ewes.has(ewes[at])
   }
 
-  var by_id = List<Mob?>.filled(station.animals.size, none)
+  var by_id = List<MobId?>.filled(station.animals.size, none)
   for mob, group in mating.mobs.value {
     for ewe in group.ewes { by_id[ewe] = mob }
   }
@@ -268,7 +268,7 @@ fn mobs_of(station: Flock, mating: Plan, ewes: [Id]) -> List<Mob> {
 }
 
 // Of the mobs that have rams and suit this ewe, returns the first with the fewest ewes per ram.
-fn emptiest(ewe: Id, rams: [List<Id>], unsuited: [Set<Id>], sizes: [Size]) -> Mob? {
+fn emptiest(ewe: Id, rams: [List<Id>], unsuited: [Set<Id>], sizes: [Size]) -> MobId? {
   proved require unsuited.size == rams.size and sizes.size == rams.size
 
   claim if result is some(mob) {
@@ -277,7 +277,7 @@ fn emptiest(ewe: Id, rams: [List<Id>], unsuited: [Set<Id>], sizes: [Size]) -> Mo
     every mob, own in rams { own.is_empty() or unsuited[mob].has(ewe) }
   }
 
-  var best: Mob? = none
+  var best: MobId? = none
   for mob, own in rams {
     if own.is_empty() or unsuited[mob].has(ewe) { continue }
     if best is some(other) and sizes[other] * own.size <= sizes[mob] * rams[other].size { continue }

@@ -84,7 +84,7 @@ test "a ewe still goes alone if every lot's ram is over the limit with her" {
 }
 
 // Each ewe is from mob 0, and her id is her position. Returns where each goes in the end.
-fn sent(first: [Mob?], unsuited: [List<Id>]) -> List<Mob?> {
+fn sent(first: [MobId?], unsuited: [List<Id>]) -> List<MobId?> {
   postings = List.filled_by(first.size, ewe => Posting { ewe, from: 0, to: first[ewe] })
   send_lone_ewes_with_others(postings, unsuited.map(ewes => Set.of(ewes))).map(each => each.to)
 }
@@ -94,7 +94,7 @@ test "a lot doesn't become the largest by taking a lone ewe" {
 }
 
 test "ewes who are held or stay aren't a lot, and aren't alone in one" {
-  others: Mob? = each(none, some(0))
+  others: MobId? = each(none, some(0))
   expect sent([others, others, 1], [[], []]) == [others, others, 1]
   expect sent([others, 1, 1], [[], []]) == [others, 1, 1]
 }
@@ -110,7 +110,7 @@ fn draft_by_hand(station: Flock, mating: Plan, limit: Percent) -> List<Posting> 
 
   for at in 0..postings.size {
     if postings[at].to is not none { continue }
-    var choices = List<(F64, Mob)>()
+    var choices = List<(F64, MobId)>()
     for mob in 0..mating.mobs.size {
       rams = mating.places.count((_, his_mob) => his_mob == mob)
       if rams > 0 and plans.suits(station, mating.places, mob, postings[at].ewe, limit) {
@@ -130,7 +130,7 @@ fn send_by_hand(station: Flock, mating: Plan, limit: Percent, first: [Posting]) 
   for edit hers in postings {
     drafted = first.filter(each => each.from == hers.from and each.leaves() and each.to is not none)
     if drafted.filter(each => each.to == hers.to).map(each => each.ewe) != [hers.ewe] { continue }
-    var choices = List<(Int, Mob)>()
+    var choices = List<(Int, MobId)>()
     for mob in 0..mating.mobs.size {
       size = drafted.count(each => each.to == some(mob))
       if size >= 2 and plans.suits(station, mating.places, mob, hers.ewe, limit) {

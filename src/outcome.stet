@@ -3,7 +3,7 @@ import ./chance { Percent }
 import ./drafting { Posting }
 import ./flock { Flock }
 import ./pedigree { Id }
-import ./plan { Mob, Places, Plan }
+import ./plan { MobId, Places, Plan }
 import ./ranking { Pairing }
 import ./removal
 
@@ -29,7 +29,7 @@ pub data Tally {
 
 // A ewe who is drafted to another mob, or is held if `to` is none. The pairing is hers with the
 // worst ram of her own mob.
-pub data Leaver { to: Mob?, worst_ram: Id, pairing: Pairing }
+pub data Leaver { to: MobId?, worst_ram: Id, pairing: Pairing }
 
 // Drafting is too slow to repeat for each key, so the pages share the latest outcome.
 pub type Cache { latest: Frozen<Outcome>? = none }
@@ -89,7 +89,7 @@ pub fn Tally.held(self) -> Size { @leavers.count(each => each.to is none) }
 
 fn tally(
   station: Flock,
-  mob: Mob,
+  mob: MobId,
   name: Str,
   rams: [Id],
   postings: [Posting],

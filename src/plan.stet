@@ -4,11 +4,11 @@ import ./pedigree { Id }
 import ./search { Group }
 
 // A mob's position among a plan's mobs.
-pub type Mob = Size
+pub type MobId = Size
 
 // The mob of each ram that's placed. Any other ram is free. A key has one value, so no ram can be
 // in two mobs.
-pub type Places = Map<Id, Mob>
+pub type Places = Map<Id, MobId>
 
 pub type Plan { pub readonly mobs: Frozen<List<Group>>, pub readonly places: Places = Map() }
   claim every _, mob in @places { mob < @mobs.size }
@@ -17,7 +17,7 @@ pub type Plan { pub readonly mobs: Frozen<List<Group>>, pub readonly places: Pla
 pub fn Plan.new(station: Flock) -> Plan { Plan { mobs: Frozen.of(search.paddock_groups(station)) } }
 
 // A ram who was in another mob leaves it.
-pub fn Plan.join(edit self, ram: Id, mob: Mob) {
+pub fn Plan.join(edit self, ram: Id, mob: MobId) {
   require mob < @mobs.size
 
   claim @mobs == old @mobs
@@ -28,7 +28,7 @@ pub fn Plan.join(edit self, ram: Id, mob: Mob) {
   @places[ram] = mob
 }
 
-pub fn Plan.join_or_free(edit self, ram: Id, mob: Mob) {
+pub fn Plan.join_or_free(edit self, ram: Id, mob: MobId) {
   claim @places.get(ram) == if (old @places).get(ram) == some(mob) { none } else { some(mob) }
   claim every other: Id {
     other == ram or @places.get(other) == (old @places).get(other)

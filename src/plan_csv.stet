@@ -4,7 +4,7 @@ import unicode
 import ./flock { Flock }
 import ./outcome { Outcome }
 import ./pedigree { Id }
-import ./plan { Mob, Plan }
+import ./plan { MobId, Plan }
 import ./records { Invalid, Problem }
 import ./spelling
 
@@ -59,7 +59,7 @@ fn row(station: Flock, id: Id, action: Action, to: Str) -> List<Text> {
 }
 
 // The mob with no paddock has a name on the screen, but a real paddock could have that name too.
-fn paddock(station: Flock, mating: Plan, mob: Mob) -> Text {
+fn paddock(station: Flock, mating: Plan, mob: MobId) -> Text {
   group = mating.mobs[mob]
   if spelling.key(station.animals[group.ewes[0]].paddock).is_empty() { "" } else { group.name }
 }
@@ -113,7 +113,7 @@ fn read_join(
   edit named: Set<Id>,
   cells: [Text],
   line: Size,
-) -> (Id, Mob)? {
+) -> (Id, MobId)? {
   [tag, word, _, to] = cells.map(cell => unicode.trim(cell))
     else fail Problem { line, message: "a row has a different number of cells than the header" }
   action = Action.from_name(word.lower_ascii())

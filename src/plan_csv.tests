@@ -76,7 +76,7 @@ test "the counts, the lists and the file agree on where every ewe goes" (seed: u
   drafted = Outcome(station, mating, limit.percent)
 
   // Move the ewes as the yards would, from the file alone.
-  var mobs = mating.mobs.map(group => group.ewes), moves = List<(Id, Mob?)>()
+  var mobs = mating.mobs.map(group => group.ewes), moves = List<(Id, MobId?)>()
   for line in write(station, mating, drafted).lines() {
     [tag, "draft" | "hold", _, name] = line.split(',').list() else continue
     (ewe, to) = (flocks.id(station, tag), mating.mobs.find_where(group => group.name == name))

@@ -3,7 +3,7 @@ import bitset { BitSet }
 import ./chance { Percent }
 import ./flock { Flock }
 import ./pedigree { Id }
-import ./plan { Mob, Plan }
+import ./plan { MobId, Plan }
 import ./search { Group }
 
 const ewes_per_ram = 50
@@ -14,7 +14,7 @@ data FreeRam { id: Id, barred: List<BitSet> }
 
 // The new places, while rams are being tried in them.
 type Trial {
-  places: List<Mob>,
+  places: List<MobId>,
   // The first rams fill the places, in order, and any others stay free.
   rams: List<FreeRam>,
   // For each mob, the ewes that the rams who were already in it let stay.
@@ -46,8 +46,8 @@ pub fn place_free_rams(station: Flock, edit mating: Plan, limit: Percent) {
 }
 
 // Returns the mob of each new place. `counts` has the number of rams that each mob starts with.
-fn new_places(mobs: [Group], take counts: List<Size>, free_rams: Size) -> List<Mob> {
-  var places = List<Mob>()
+fn new_places(mobs: [Group], take counts: List<Size>, free_rams: Size) -> List<MobId> {
+  var places = List<MobId>()
   while places.size < free_rams {
     mob = neediest(mobs, counts) else break
     if counts[mob] * ewes_per_ram >= mobs[mob].ewes.size { break }
@@ -59,9 +59,9 @@ fn new_places(mobs: [Group], take counts: List<Size>, free_rams: Size) -> List<M
 }
 
 // Returns the mob with the fewest rams per ewe. A tie goes to the larger mob, and then the first.
-fn neediest(mobs: [Group], counts: [Size]) -> Mob? {
+fn neediest(mobs: [Group], counts: [Size]) -> MobId? {
   if mobs.is_empty() { return none }
-  var best: Mob = 0
+  var best: MobId = 0
   for mob, group in mobs {
     (ewes, best_ewes) = (group.ewes.size, mobs[best].ewes.size)
     if (counts[mob] * best_ewes, -ewes) < (counts[best] * ewes, -best_ewes) { best = mob }
@@ -75,7 +75,7 @@ fn Trial.new(
   mobs: [Group],
   placed: [List<Id>],
   free: [Id],
-  places: [Mob],
+  places: [MobId],
   limit: Percent,
 ) -> Trial {
   claim every ram in result.rams { free.has(ram.id) }
@@ -149,7 +149,7 @@ fn Trial.ewes_lost(self, at: Size, ram: FreeRam) -> Size {
 }
 
 // Works out `at_stake` for each of a mob's places, from the rams before it and then those after it.
-fn Trial.find_stakes(edit self, mob: Mob) {
+fn Trial.find_stakes(edit self, mob: MobId) {
   own = List<Size>.filled_by(@places.size, at => at).filter(at => @places[at] == mob)
   var staying = copy @suited[mob]
   for at in own {

@@ -6,10 +6,10 @@ import /src/chance
 import /src/flock { Flock }
 import /src/outcome { Leaver, Outcome }
 import /src/pedigree { Id }
-import /src/plan { Mob }
+import /src/plan { MobId }
 import ./widgets
 
-pub type MobPage { mob: Mob, selected: Size = 0 }
+pub type MobPage { mob: MobId, selected: Size = 0 }
 
 // Electronic tags differ only in their last digits, so it's a mob's name that's cut if anything is.
 const columns = [
@@ -22,7 +22,7 @@ const columns = [
 // A tag can have single spaces in it, so tags in a row are further apart than that.
 const tag_gap = "   "
 
-pub fn MobPage.new(mob: Mob) -> MobPage { MobPage { mob } }
+pub fn MobPage.new(mob: MobId) -> MobPage { MobPage { mob } }
 
 pub fn MobPage.show(edit self, station: Flock, drafted: Outcome) -> Link? {
   mob = drafted.mobs[@mob]

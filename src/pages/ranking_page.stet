@@ -5,7 +5,7 @@ import /src/app { Link }
 import /src/chance { Percent }
 import /src/flock { Flock }
 import /src/pedigree { Id }
-import /src/plan { Mob, Plan }
+import /src/plan { MobId, Plan }
 import /src/ranking { Candidate }
 import /src/search { Group }
 import ./widgets
@@ -13,7 +13,7 @@ import ./widgets
 pub type RankingPage {
   group: Frozen<Group>,
   // This is none for a search or one ewe, which no ram can be joined to.
-  mob: Mob?,
+  mob: MobId?,
   // The limit that `rams` was worked out with.
   limit: Percent,
   rams: Frozen<List<Candidate>>,
@@ -44,7 +44,7 @@ pub fn RankingPage.new(
   station: Flock,
   take group: Group,
   limit: Percent,
-  mob: Mob? = none,
+  mob: MobId? = none,
 ) -> RankingPage {
   rams = Frozen.of(ranking.rank(station, group.ewes, limit))
   RankingPage { group: Frozen.of(group), mob, limit, widths: Widths(station, rams.value), rams }
