@@ -1,6 +1,7 @@
 // The page that's open, and those that led to it. Each page keeps its own state in src/pages/.
 import ./chance { Percent }
 import ./flock { Flock }
+import ./groups { Group }
 import ./outcome
 import ./pages/animal_page { AnimalPage }
 import ./pages/find_page { FindPage }
@@ -15,7 +16,6 @@ import ./plan { MobId, Plan }
 import ./plan_csv { Opened }
 import ./plan_file { Paths, PlanFile, Unsaved }
 import ./ranking { Pairing }
-import ./search { Group }
 
 // The inbreeding of a lamb whose parents are first cousins.
 pub const default_limit: Percent = 6.25

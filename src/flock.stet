@@ -5,6 +5,7 @@ import ./births
 import ./kinship { Kinship }
 import ./pedigree { Id, Parents, Pedigree }
 import ./records { Animal, Invalid, Problem, Row }
+import ./spelling
 import ./tags { Tags }
 
 pub type Flock {
@@ -233,6 +234,9 @@ pub fn Flock.with_tag(self, tag: Str) -> Id? {
 }
 
 pub fn Flock.parents(self, id: Id) -> Parents { @kinship.pedigree.parents[id] }
+
+// Two animals are in the same paddock if this is the same for both, and isn't empty.
+pub fn paddock_key(station: Flock, id: Id) -> Text { spelling.key(station.animals[id].paddock) }
 
 fn Draft.add(edit self, animal: Animal) {
   claim @problems.size >= old @problems.size

@@ -1,8 +1,31 @@
 import ./flocks { corrected, two_rams_rows }
 import ./main { file_text, is_stale_after, last_screen, run_with, use_files }
 import ./sheets { e1_drafted }
+import ./spellings { Change, respelled }
 
 with main
+
+test "each active ewe is in her paddock's group" {
+  station = flocks.of([
+    "Y120,,ewe,2024,Stud,,River Flat,",
+    "Y121,,ewe,2023,,,river flat,",
+    "B7,Y12,ewe,2019,,,Hill,",
+    "R1,,ram,2024,,,Ram Paddock,",
+    "Y9,,ewe,,,,,",
+    "Y8,,ewe,2024,,,Hill,sold",
+  ])
+  expect of(station).map(mob => "{mob.name}: {flocks.tags(station, mob.ewes).join(" ")}")
+    == ["Hill: B7", "River Flat: Y120 Y121", "No paddock: Y9"]
+}
+
+test "however a paddock is written, it's one group" (changes: [Change; 10]) {
+  herd = flocks.of([
+    "A,,ewe,,,,Côte-B 1 2,",
+    "B,,ewe,,,,Côte-B 12,",
+    "C,,ewe,,,,\"{respelled("Côte-B 1 2", changes)}\",",
+  ])
+  expect of(herd).map(mob => flocks.tags(herd, mob.ewes)) == [["A", "C"], ["B"]]
+}
 
 test "a mob's paddock is spelled as on the first row that has it, even a sold ewe's" {
   use_files(["X1,,ewe,2019,,,FLAT,sold"] + two_rams_rows, e1_drafted)

@@ -1,7 +1,8 @@
 // Which rams the manager has joined to which mobs.
 import ./flock { Flock }
+import ./groups { Group }
+import ./mobs
 import ./pedigree { Id }
-import ./search { Group }
 
 // A mob's position among a plan's mobs.
 pub type MobId = Size
@@ -14,7 +15,7 @@ pub type Plan { pub readonly mobs: Frozen<List<Group>>, pub readonly places: Pla
   claim every _, mob in @places { mob < @mobs.size }
 
 // Returns a plan in which every ram is free.
-pub fn Plan.new(station: Flock) -> Plan { Plan { mobs: Frozen.of(search.paddock_groups(station)) } }
+pub fn Plan.new(station: Flock) -> Plan { Plan { mobs: Frozen.of(mobs.of(station)) } }
 
 // A ram who was in another mob leaves it.
 pub fn Plan.join(edit self, ram: Id, mob: MobId) {

@@ -1,8 +1,7 @@
 // Finds the animals that the records have in a mob's paddock, but that have no place in its mating.
-import ./flock { Flock }
+import ./flock { Flock, paddock_key }
 import ./pedigree { Id }
 import ./plan { Plan }
-import ./search { paddock_key }
 
 // Returns the animals to be taken out of each mob's paddock, in the records' order.
 pub fn by_mob(station: Flock, mating: Plan) -> List<List<Id>> {

@@ -1,5 +1,5 @@
-// Finds animals, and the groups of ewes that rams are ranked for.
-import ./flock { Flock }
+// Finds animals by tag, birth year or paddock.
+import ./flock { Flock, paddock_key }
 import ./pedigree { Id }
 import ./records { Animal }
 import ./spelling
@@ -7,10 +7,6 @@ import ./tags
 
 // What the manager has typed. An animal has to match every part that isn't blank.
 pub data Query { tag: Text = "", year: Text = "", paddock: Text = "" }
-
-pub type Group { pub readonly name: Text, pub readonly ewes: List<Id> } where ewes.size > 0
-  // A ewe who was there twice would count twice in every ram's average.
-  claim @ewes.all_distinct(id => id)
 
 pub fn Query.description(self) -> Text {
   parts = [("tag", @tag[..]), ("year", @year[..]), ("paddock", @paddock[..])]
@@ -80,107 +76,3 @@ fn move_to_front(edit ids: List<Id>, first: Id) {
 fn has_tag(animal: Animal, matches: fn(Str) -> Bool) -> Bool {
   matches(tags.key(animal.tag)) or animal.former_tags.any(tag => matches(tags.key(tag)))
 }
-
-// Returns the active ewes among these animals, or none if there aren't any.
-pub fn group_of(station: Flock, name: Str, animals: [Id]) -> Group? {
-  proved require animals.all_distinct(id => id)
-
-  // No active ewe is left out, and nothing else is let in.
-  claim every id in animals {
-    (result is some(group) and group.ewes.has(id)) == is_active_ewe(station.animals[id])
-  }
-
-  claim if result is some(group) {
-    every ewe in group.ewes { animals.has(ewe) }
-  }
-
-  ewes = animals.filter(id => station.animals[id].is_active(:ewe))
-  if ewes.is_empty() { none } else { Group { name, ewes } }
-}
-
-// Returns a group for each paddock that has active ewes, in order of name, and then one for any
-// that have no paddock.
-pub fn paddock_groups(station: Flock) -> List<Group> {
-  // Each active ewe is in a group.
-  claim every id, animal in station.animals {
-    if is_active_ewe(animal) {
-      any group in result { group.ewes.has(id) }
-    }
-  }
-
-  // A group has only active ewes, and all from one paddock.
-  claim every group in result { is_one_paddock(station, group) }
-
-  // No two groups are for the same paddock, so no ewe is in both.
-  claim result.all_distinct(group => paddock_key(station, group.ewes[0]))
-
-  paddocks = by_paddock(station)
-  var groups = List<Group>()
-  for at, paddock in paddocks {
-    invariant every done in 0..at {
-      every id in paddocks[done].value {
-        if is_active_ewe(station.animals[id]) {
-          any group in groups { group.ewes.has(id) }
-        }
-      }
-    }
-
-    invariant every group in groups { is_one_paddock(station, group) }
-    invariant every group in groups {
-      every later in at..paddocks.size {
-        paddock_key(station, group.ewes[0]) != paddocks[later].key
-      }
-    }
-
-    name = if paddock.key.is_empty() {
-      "No paddock"
-    } else {
-      station.animals[paddock.value[0]].paddock[..]
-    }
-
-    if group_of(station, name, paddock.value) is some(group) { groups.push(group) }
-  }
-
-  groups
-}
-
-spec fn is_active_ewe(animal: Animal) -> Bool { animal.sex is :ewe and animal.status is :active }
-
-spec fn is_one_paddock(station: Flock, group: Group) -> Bool {
-  (every ewe in group.ewes {
-    ewe < station.animals.size and is_active_ewe(station.animals[ewe])
-  })
-    and every ewe in group.ewes {
-      paddock_key(station, ewe) == paddock_key(station, group.ewes[0])
-    }
-}
-
-// Returns the animals in each paddock, in order of name, and then those that have no paddock.
-fn by_paddock(station: Flock) -> List<MapEntry<Text, List<Id>>> {
-  claim result.all_distinct(paddock => paddock.key)
-  claim every id in 0..station.animals.size {
-    any paddock in result { paddock.value.has(id) }
-  }
-
-  claim every paddock in result { paddock.value.all_distinct(id => id) }
-  claim every paddock in result {
-    every id in paddock.value {
-      id < station.animals.size and paddock_key(station, id) == paddock.key
-    }
-  }
-
-  paddocks = station.listed.group_by(id => paddock_key(station, id))
-
-  // Every animal is listed, so each is in its own paddock's entry before they're sorted.
-  prove every id in 0..station.animals.size {
-    paddocks.get(paddock_key(station, id)) is some(animals) and animals.has(id)
-  }
-
-  prove every id in 0..station.animals.size {
-    any paddock in paddocks.entry_list() { paddock.value.has(id) }
-  }
-
-  paddocks.entry_list().sorted_by(each => (each.key.is_empty(), each.key[..]))
-}
-
-pub fn paddock_key(station: Flock, id: Id) -> Text { spelling.key(station.animals[id].paddock) }

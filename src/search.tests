@@ -35,23 +35,6 @@ test "every part has to match" {
   expect found(Query { year: "last" }) == []
 }
 
-test "each active ewe is in her paddock's group" {
-  groups = paddock_groups(station()).map(group => {
-    "{group.name}: {flocks.tags(station(), group.ewes).join(" ")}"
-  })
-
-  expect groups == ["Hill: B7", "River Flat: Y120 Y121", "No paddock: Y9"]
-}
-
-test "however a paddock is written, it's one group" (changes: [Change; 10]) {
-  herd = flocks.of([
-    "A,,ewe,,,,Côte-B 1 2,",
-    "B,,ewe,,,,Côte-B 12,",
-    "C,,ewe,,,,\"{respelled("Côte-B 1 2", changes)}\",",
-  ])
-  expect paddock_groups(herd).map(group => flocks.tags(herd, group.ewes)) == [["A", "C"], ["B"]]
-}
-
 test "however a search is written, it finds the same animals" (
   written: [Change; 10],
   typed: [Change; 10],

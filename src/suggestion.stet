@@ -2,9 +2,9 @@
 import bitset { BitSet }
 import ./chance { Percent }
 import ./flock { Flock }
+import ./groups { Group }
 import ./pedigree { Id }
 import ./plan { MobId, Plan }
-import ./search { Group }
 
 const ewes_per_ram = 50
 

@@ -3,8 +3,8 @@ import extra/term_ui as ui
 import /src/app { Link }
 import /src/chance
 import /src/flock { Flock }
+import /src/groups
 import /src/pedigree { Id }
-import /src/search
 import ./tree
 import ./widgets { Detail }
 
@@ -49,7 +49,7 @@ pub fn AnimalPage.show(edit self, station: Flock) -> Link? {
   var link: Link? = none
   if parents.sire is some(sire) and ui.is_pressed(:char('s'), help: "sire") { link = :animal(sire) }
   if parents.dam is some(dam) and ui.is_pressed(:char('d'), help: "dam") { link = :animal(dam) }
-  if search.group_of(station, station.animals[@id].tag, [@id]) is some(group) {
+  if groups.of(station, station.animals[@id].tag, [@id]) is some(group) {
     if ui.is_pressed(:char('r'), help: "rank rams for her") { link = :ranking(group) }
   }
 

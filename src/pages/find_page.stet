@@ -2,6 +2,7 @@
 import extra/term_ui as ui
 import /src/app { Link }
 import /src/flock { Flock }
+import /src/groups
 import /src/pedigree { Id }
 import /src/search { Query }
 import ./widgets { Detail }
@@ -40,7 +41,7 @@ pub fn FindPage.show(edit self, station: Flock) -> Link? {
 
   has_ewes = @found.any(id => station.animals[id].is_active(:ewe))
   if has_ewes and ui.is_pressed(:char('r'), help: "rank rams for these") {
-    return :ranking(try search.group_of(station, @query.description(), @found.value))
+    return :ranking(try groups.of(station, @query.description(), @found.value))
   }
 
   none

@@ -1,8 +1,8 @@
 // The groups of ewes to choose from, with one for each paddock.
 import extra/term_ui as ui
 import /src/app { Link }
+import /src/groups { Group }
 import /src/plan { Plan }
-import /src/search { Group }
 import ./widgets
 
 pub type GroupsPage { groups: Frozen<List<Group>>, selected: Size = 0 }

@@ -3,9 +3,9 @@ import extra/term_ui as ui
 import /src/app { Link }
 import /src/chance { Percent }
 import /src/flock { Flock }
+import /src/groups { Group }
 import /src/pedigree { Id }
 import /src/ranking { Pairing }
-import /src/search { Group }
 import ./widgets
 
 pub type RamPage { ram: Id, group_name: Text, pairings: Frozen<List<Pairing>>, selected: Size = 0 }

@@ -4,10 +4,10 @@ import extra/tui
 import /src/app { Link }
 import /src/chance { Percent }
 import /src/flock { Flock }
+import /src/groups { Group }
 import /src/pedigree { Id }
 import /src/plan { MobId, Plan }
 import /src/ranking { Candidate }
-import /src/search { Group }
 import ./widgets
 
 pub type RankingPage {
