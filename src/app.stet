@@ -77,7 +77,7 @@ pub fn App.open(edit self, station: Flock, link: Link) {
     :animal(id) => :animal(AnimalPage(station, id))
     :groups => :groups(GroupsPage(@plan))
     :ranking(group) => :ranking(RankingPage(station, group, @limit))
-    :mob_ranking(mob) => :ranking(RankingPage(station, @plan.mobs[mob], @limit, mob))
+    :mob_ranking(mob) => :ranking(RankingPage(station, @plan.mobs[mob].group(), @limit, mob))
     :ram(ram, group) => :ram(RamPage(station, ram, group))
     :pairing(ram, pairing) => :pairing(PairingPage(station, ram, pairing))
     :plan => :plan(PlanPage(station))

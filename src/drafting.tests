@@ -5,7 +5,7 @@ import ./plans { Limit, RamCount }
 fn moves(station: Flock, joins: [(Str, Str)], limit: Percent = 6.25) -> List<Text> {
   mating = plans.of(station, joins)
   draft(station, mating, limit).filter(each => each.leaves()).map(each => {
-    "{station.animals[each.ewe].tag} {each.to.map(mob => mating.mobs[mob].name) else "held"}"
+    "{station.animals[each.ewe].tag} {each.to.map(mob => mating.mobs[mob].name()) else "held"}"
   })
 }
 

@@ -7,6 +7,12 @@ pub type Group { pub readonly name: Text, pub readonly ewes: List<Id> } where ew
   // A ewe who was there twice would count twice in every ram's average.
   claim @ewes.all_distinct(id => id)
 
+pub fn Group.new(take name: Text, take ewes: List<Id>) -> Group {
+  proved require ewes.size > 0 and ewes.all_distinct(id => id)
+
+  Group { name, ewes }
+}
+
 // Returns the active ewes among these animals, or none if there aren't any.
 pub fn of(station: Flock, name: Str, animals: [Id]) -> Group? {
   proved require animals.all_distinct(id => id)

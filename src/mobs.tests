@@ -14,7 +14,7 @@ test "each active ewe is in her paddock's group" {
     "Y9,,ewe,,,,,",
     "Y8,,ewe,2024,,,Hill,sold",
   ])
-  expect of(station).map(mob => "{mob.name}: {flocks.tags(station, mob.ewes).join(" ")}")
+  expect of(station).map(mob => "{mob.name()}: {flocks.tags(station, mob.ewes).join(" ")}")
     == ["Hill: B7", "River Flat: Y120 Y121", "No paddock: Y9"]
 }
 

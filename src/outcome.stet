@@ -59,7 +59,7 @@ pub fn Outcome.new(station: Flock, mating: Plan, limit: Percent) -> Outcome {
   removed = removal.by_mob(station, mating)
   var mobs = List<Tally>()
   for mob, rams in mating.rams_by_mob(station) {
-    mobs.push(tally(station, mob, mating.mobs[mob].name, rams, postings, removed[mob]))
+    mobs.push(tally(station, mob, mating.mobs[mob].name(), rams, postings, removed[mob]))
   }
 
   Outcome { places: mating.places, limit, mobs }

@@ -1,7 +1,6 @@
 // Which rams the manager has joined to which mobs.
 import ./flock { Flock }
-import ./groups { Group }
-import ./mobs
+import ./mobs { Mob }
 import ./pedigree { Id }
 
 // A mob's position among a plan's mobs.
@@ -11,7 +10,7 @@ pub type MobId = Size
 // in two mobs.
 pub type Places = Map<Id, MobId>
 
-pub type Plan { pub readonly mobs: Frozen<List<Group>>, pub readonly places: Places = Map() }
+pub type Plan { pub readonly mobs: Frozen<List<Mob>>, pub readonly places: Places = Map() }
   claim every _, mob in @places { mob < @mobs.size }
 
 // Returns a plan in which every ram is free.

@@ -2,6 +2,7 @@
 import csv
 import unicode
 import ./flock { Flock }
+import ./mobs { Mob }
 import ./outcome { Outcome }
 import ./pedigree { Id }
 import ./plan { MobId, Plan }
@@ -34,14 +35,14 @@ fn rows_for(station: Flock, mating: Plan, drafted: Outcome) -> List<List<Text>> 
   var rows = List<List<Text>>()
   for mob, tally in drafted.mobs {
     for ram in tally.rams {
-      rows.push(row(station, ram, :join, paddock(station, mating, mob)))
+      rows.push(row(station, ram, :join, mating.mobs[mob].paddock))
     }
   }
 
   for tally in drafted.mobs {
     for leaver in tally.leavers {
       rows.push(match leaver.to {
-        some(mob) => row(station, leaver.pairing.ewe, :draft, paddock(station, mating, mob))
+        some(mob) => row(station, leaver.pairing.ewe, :draft, mating.mobs[mob].paddock)
         none => row(station, leaver.pairing.ewe, :hold, "")
       })
     }
@@ -58,12 +59,6 @@ fn row(station: Flock, id: Id, action: Action, to: Str) -> List<Text> {
   [station.animals[id].tag, action.name, station.animals[id].paddock, to]
 }
 
-// The mob with no paddock has a name on the screen, but a real paddock could have that name too.
-fn paddock(station: Flock, mating: Plan, mob: MobId) -> Text {
-  group = mating.mobs[mob]
-  if spelling.key(station.animals[group.ewes[0]].paddock).is_empty() { "" } else { group.name }
-}
-
 // A plan, and the sheet that it came from, which is none if there's no file.
 pub data Opened { mating: Plan, sheet: Sheet? = none }
 
@@ -78,7 +73,6 @@ pub fn read(station: Flock, text: Str) -> Opened {
 
   var reader = csv.reader(text, ','), mating = Plan(station)
   var rows = List<List<Text>>(), named = Set<Id>(), problems = List<Problem>()
-  mobs = List.filled_by(mating.mobs.size, mob => spelling.key(paddock(station, mating, mob)))
   {
     if not reader.next() or reader.row.map(name => spelling.key(name)) != header {
       fail Problem { line: reader.line, message: "the header isn't {header.join(",")}" }
@@ -87,7 +81,13 @@ pub fn read(station: Flock, text: Str) -> Opened {
     while reader.next() {
       if reader.row.all(each => spelling.is_blank(each)) { continue }
       rows.push(reader.row)
-      join = read_join(station, mobs, edit named, reader.row, reader.line) catch problem {
+      join = read_join(
+        station,
+        mating.mobs.value,
+        edit named,
+        reader.row,
+        reader.line,
+      ) catch problem {
         problems.push(problem)
         continue
       }
@@ -105,11 +105,11 @@ pub fn read(station: Flock, text: Str) -> Opened {
   Opened { mating, sheet: Sheet.of(rows) }
 }
 
-// Returns none for any other action. `mobs` has the key of each mob's paddock, and `named` has the
-// rams of the joins so far, even those that were refused.
+// Returns none for any other action. `named` has the rams of the joins so far, even those that were
+// refused.
 fn read_join(
   station: Flock,
-  mobs: [Text],
+  mobs: [Mob],
   edit named: Set<Id>,
   cells: [Text],
   line: Size,
@@ -130,7 +130,8 @@ fn read_join(
   }
 
   place = if to.is_empty() { "without a paddock" } else { "in {to}" }
-  mob = mobs.find(spelling.key(to)) else fail Problem {
+  key = spelling.key(to)
+  mob = mobs.find_where(each => each.paddock_key == key) else fail Problem {
     line,
     message: "{tag} is joined to no mob: there are no active ewes {place}",
   }

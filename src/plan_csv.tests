@@ -79,7 +79,7 @@ test "the counts, the lists and the file agree on where every ewe goes" (seed: u
   var mobs = mating.mobs.map(group => group.ewes), moves = List<(Id, MobId?)>()
   for line in write(station, mating, drafted).lines() {
     [tag, "draft" | "hold", _, name] = line.split(',').list() else continue
-    (ewe, to) = (flocks.id(station, tag), mating.mobs.find_where(group => group.name == name))
+    (ewe, to) = (flocks.id(station, tag), mating.mobs.find_where(each => each.name() == name))
     for edit ewes in mobs { ewes.retain(other => other != ewe) }
     if to is some(mob) { mobs[mob].push(ewe) }
     moves.push((ewe, to))

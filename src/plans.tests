@@ -10,7 +10,7 @@ import ./plan { Plan }
 pub fn of(station: Flock, joins: [(Str, Str)]) -> Plan {
   var mating = Plan(station)
   for (tag, name) in joins {
-    mob = mating.mobs.find_where(group => group.name == name) else panic("there's no {name}")
+    mob = mating.mobs.find_where(each => each.name() == name) else panic("there's no {name}")
     mating.join(flocks.id(station, tag), mob)
   }
 

@@ -2,7 +2,7 @@
 import bitset { BitSet }
 import ./chance { Percent }
 import ./flock { Flock }
-import ./groups { Group }
+import ./mobs { Mob }
 import ./pedigree { Id }
 import ./plan { MobId, Plan }
 
@@ -46,7 +46,7 @@ pub fn place_free_rams(station: Flock, edit mating: Plan, limit: Percent) {
 }
 
 // Returns the mob of each new place. `counts` has the number of rams that each mob starts with.
-fn new_places(mobs: [Group], take counts: List<Size>, free_rams: Size) -> List<MobId> {
+fn new_places(mobs: [Mob], take counts: List<Size>, free_rams: Size) -> List<MobId> {
   var places = List<MobId>()
   while places.size < free_rams {
     mob = neediest(mobs, counts) else break
@@ -59,11 +59,11 @@ fn new_places(mobs: [Group], take counts: List<Size>, free_rams: Size) -> List<M
 }
 
 // Returns the mob with the fewest rams per ewe. A tie goes to the larger mob, and then the first.
-fn neediest(mobs: [Group], counts: [Size]) -> MobId? {
+fn neediest(mobs: [Mob], counts: [Size]) -> MobId? {
   if mobs.is_empty() { return none }
   var best: MobId = 0
-  for mob, group in mobs {
-    (ewes, best_ewes) = (group.ewes.size, mobs[best].ewes.size)
+  for mob, each in mobs {
+    (ewes, best_ewes) = (each.ewes.size, mobs[best].ewes.size)
     if (counts[mob] * best_ewes, -ewes) < (counts[best] * ewes, -best_ewes) { best = mob }
   }
 
@@ -72,7 +72,7 @@ fn neediest(mobs: [Group], counts: [Size]) -> MobId? {
 
 fn Trial.new(
   station: Flock,
-  mobs: [Group],
+  mobs: [Mob],
   placed: [List<Id>],
   free: [Id],
   places: [MobId],
@@ -91,13 +91,13 @@ fn Trial.new(
   })
 
   // One pass over the pedigree gives a ram's figures for all the mobs.
-  all_ewes = mobs.flat_map(group => group.ewes)
+  all_ewes = mobs.flat_map(mob => mob.ewes)
   rams = free.map(id => {
     lambs = station.kinship.lamb_inbreeding(id, all_ewes)
     var barred = List<BitSet>(), first = 0
-    for group in mobs {
-      barred.push(over_limit(lambs[first..first + group.ewes.size], limit))
-      first += group.ewes.size
+    for mob in mobs {
+      barred.push(over_limit(lambs[first..first + mob.ewes.size], limit))
+      first += mob.ewes.size
     }
 
     FreeRam { id, barred }

@@ -55,7 +55,7 @@ fn counts_by_hand(station: Flock, start: Plan) -> List<Int> {
 }
 
 // `over` has each ram with each ewe that he's over the limit with.
-fn staying(mobs: [Group], places: Places, over: Set<(Id, Id)>) -> Int {
+fn staying(mobs: [Mob], places: Places, over: Set<(Id, Id)>) -> Int {
   var total = 0
   for mob, group in mobs {
     rams = places.keys().filter(ram => places.get(ram) == some(mob))

@@ -93,7 +93,7 @@ pub fn RankingPage.show(edit self, station: Flock, limit: Percent, edit mating: 
 
 // Names a ram's mob, and explains the marks if there's room.
 fn show_place(station: Flock, mating: Plan, ram: Id) {
-  place = mating.places.get(ram).map(mob => "in {mating.mobs[mob].name}") else "free"
+  place = mating.places.get(ram).map(mob => "in {mating.mobs[mob].name()}") else "free"
   sentence = "{station.animals[ram].tag} is {place}"
   with_marks = "{sentence}   ({in_this_mob} this mob, {in_another_mob} another)"
   ui.with_size(height: :fit, (width, _) => {
