@@ -3,13 +3,13 @@ import ./chance { Percent }
 import ./drafting { Posting }
 import ./flock { Flock }
 import ./pedigree { Id }
-import ./plan { MobId, Places, Plan }
+import ./plan { MobId, Plan }
 import ./ranking { Pairing }
 import ./removal
 
 pub type Outcome {
   // These two are what `mobs` was worked out from.
-  places: Places,
+  pub readonly mating: Plan,
   pub readonly limit: Percent,
   pub readonly mobs: List<Tally>,
 }
@@ -44,7 +44,7 @@ pub fn Cache.get(edit self, station: Flock, mating: Plan, limit: Percent) -> Fro
 }
 
 pub fn Outcome.new(station: Flock, mating: Plan, limit: Percent) -> Outcome {
-  claim result.places == mating.places and result.limit == limit
+  claim result.mating == mating and result.limit == limit
   claim result.mobs.size == mating.mobs.size
 
   // Each mob has the rams that were joined to it, and the ewes that were posted to it or from it.
@@ -62,7 +62,7 @@ pub fn Outcome.new(station: Flock, mating: Plan, limit: Percent) -> Outcome {
     mobs.push(tally(station, mob, mating.mobs[mob].name(), rams, postings, removed[mob]))
   }
 
-  Outcome { places: mating.places, limit, mobs }
+  Outcome { mating, limit, mobs }
 }
 
 spec fn is_tally(found: Tally, mob: Int, postings: [Posting]) -> Bool {
@@ -80,7 +80,7 @@ spec fn are_leavers(found: [Leaver], leaving: [Posting]) -> Bool {
 }
 
 pub fn Outcome.is_for(self, mating: Plan, limit: Percent) -> Bool {
-  @places == mating.places and @limit == limit
+  @mating.places == mating.places and @limit == limit
 }
 
 pub fn Tally.drafted_out(self) -> Size { @leavers.count(each => each.to is not none) }

@@ -13,36 +13,34 @@ const header: List<Text> = ["tag", "action", "from", "to"]
 
 type Action = join | draft | hold | remove
 
+// One row of a file.
+pub type Cells = List<Text>
+
 // The rows under a file's header. Two sheets are equal if they have the same rows, in any order.
-pub type Sheet { sorted_rows: Frozen<List<List<Text>>> }
+pub type Sheet { sorted_rows: Frozen<List<Cells>> }
 
-fn Sheet.of(rows: [List<Text>]) -> Sheet { Sheet { sorted_rows: Frozen.of(rows.sorted()) } }
+pub fn Sheet.new(rows: [Cells]) -> Sheet { Sheet { sorted_rows: Frozen.of(rows.sorted()) } }
 
-// Returns the sheet that `write` makes.
-pub fn Sheet.new(station: Flock, mating: Plan, drafted: Outcome) -> Sheet {
-  Sheet.of(rows_for(station, mating, drafted))
-}
-
-pub fn write(station: Flock, mating: Plan, drafted: Outcome) -> Text {
+pub fn write(rows: [Cells]) -> Text {
   // Each cell is as it is in the records, with no marks for a spreadsheet, so that it reads back.
   var out = csv.Writer.for_programs(',', line_ending: :lf)
   out.write_row(header)
-  for cells in rows_for(station, mating, drafted) { out.write_row(cells) }
+  for cells in rows { out.write_row(cells) }
   out.take_text()
 }
 
-fn rows_for(station: Flock, mating: Plan, drafted: Outcome) -> List<List<Text>> {
-  var rows = List<List<Text>>()
+// Returns the rows that go under the header, in the order that they're saved.
+pub fn rows_for(station: Flock, drafted: Outcome) -> List<Cells> {
+  mobs = drafted.mating.mobs
+  var rows = List<Cells>()
   for mob, tally in drafted.mobs {
-    for ram in tally.rams {
-      rows.push(row(station, ram, :join, mating.mobs[mob].paddock))
-    }
+    for ram in tally.rams { rows.push(row(station, ram, :join, mobs[mob].paddock)) }
   }
 
   for tally in drafted.mobs {
     for leaver in tally.leavers {
       rows.push(match leaver.to {
-        some(mob) => row(station, leaver.pairing.ewe, :draft, mating.mobs[mob].paddock)
+        some(mob) => row(station, leaver.pairing.ewe, :draft, mobs[mob].paddock)
         none => row(station, leaver.pairing.ewe, :hold, "")
       })
     }
@@ -55,7 +53,7 @@ fn rows_for(station: Flock, mating: Plan, drafted: Outcome) -> List<List<Text>> 
   rows
 }
 
-fn row(station: Flock, id: Id, action: Action, to: Str) -> List<Text> {
+fn row(station: Flock, id: Id, action: Action, to: Str) -> Cells {
   [station.animals[id].tag, action.name, station.animals[id].paddock, to]
 }
 
@@ -72,7 +70,7 @@ pub fn read(station: Flock, text: Str) -> Opened {
   }
 
   var reader = csv.reader(text, ','), mating = Plan(station)
-  var rows = List<List<Text>>(), named = Set<Id>(), problems = List<Problem>()
+  var rows = List<Cells>(), named = Set<Id>(), problems = List<Problem>()
   {
     if not reader.next() or reader.row.map(name => spelling.key(name)) != header {
       fail Problem { line: reader.line, message: "the header isn't {header.join(",")}" }
@@ -102,7 +100,7 @@ pub fn read(station: Flock, text: Str) -> Opened {
   }
 
   if not problems.is_empty() { fail Invalid { problems } }
-  Opened { mating, sheet: Sheet.of(rows) }
+  Opened { mating, sheet: Sheet(rows) }
 }
 
 // Returns none for any other action. `named` has the rams of the joins so far, even those that were

@@ -6,7 +6,7 @@ import ./sheets
 
 // The rams have the same places, and the sheet isn't out of date.
 fn opens_the_same(station: Flock, mating: Plan, limit: chance.Percent = 6.25) -> Bool {
-  sheet = Sheet(station, mating, Outcome(station, mating, limit))
+  sheet = Sheet(rows_for(station, Outcome(station, mating, limit)))
   read(station, sheets.of(station, mating, limit)) == Opened { mating, sheet }
 }
 
@@ -77,7 +77,7 @@ test "the counts, the lists and the file agree on where every ewe goes" (seed: u
 
   // Move the ewes as the yards would, from the file alone.
   var mobs = mating.mobs.map(group => group.ewes), moves = List<(Id, MobId?)>()
-  for line in write(station, mating, drafted).lines() {
+  for line in write(rows_for(station, drafted)).lines() {
     [tag, "draft" | "hold", _, name] = line.split(',').list() else continue
     (ewe, to) = (flocks.id(station, tag), mating.mobs.find_where(each => each.name() == name))
     for edit ewes in mobs { ewes.retain(other => other != ewe) }

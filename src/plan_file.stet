@@ -58,31 +58,27 @@ pub fn PlanFile.unsaved(
   if @kept_limit != limit and not mating.places.is_empty() { return :only_limit }
   if @sheet is none { return none }
   drafted = outcomes.get(station, mating, limit)
-  if @is_out_of_date(station, mating, drafted) { :only_sheet } else { none }
+  if @is_out_of_date(station, drafted) { :only_sheet } else { none }
 }
 
 // Says whether there's a file, and its rows aren't those that would be saved now.
-pub fn PlanFile.is_out_of_date(
-  edit self,
-  station: Flock,
-  mating: Plan,
-  drafted: Frozen<Outcome>,
-) -> Bool {
+pub fn PlanFile.is_out_of_date(edit self, station: Flock, drafted: Frozen<Outcome>) -> Bool {
   sheet = @sheet else return false
-  if @last_comparison is some(last) and last.to.is_for(mating, drafted.limit) {
+  if @last_comparison is some(last) and last.to.is_for(drafted.mating, drafted.limit) {
     return last.differs
   }
 
-  differs = sheet != Sheet(station, mating, drafted.value)
+  differs = sheet != Sheet(plan_csv.rows_for(station, drafted.value))
   @last_comparison = Comparison { to: drafted, differs }
   differs
 }
 
-pub fn PlanFile.save(edit self, station: Flock, mating: Plan, drafted: Frozen<Outcome>) {
-  (is_saved, message) = try_to_save(@paths, plan_csv.write(station, mating, drafted.value))
+pub fn PlanFile.save(edit self, station: Flock, drafted: Frozen<Outcome>) {
+  rows = plan_csv.rows_for(station, drafted.value)
+  (is_saved, message) = try_to_save(@paths, plan_csv.write(rows))
   if is_saved {
-    (@kept, @kept_limit) = (mating.places, drafted.limit)
-    (@sheet, @last_comparison) = (Sheet(station, mating, drafted.value), none)
+    (@kept, @kept_limit) = (drafted.mating.places, drafted.limit)
+    (@sheet, @last_comparison) = (Sheet(rows), none)
   }
 
   @last_try = Report { of: drafted, is_saved, message }

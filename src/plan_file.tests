@@ -10,7 +10,7 @@ fn save_joins(joins: [(Str, Str)]) -> Report {
   station = flocks.three_mobs()
   mating = plans.of(station, joins)
   var file = PlanFile(Paths { plan: "plan.csv", records: "flock.csv" }, load(station, none), 6.25)
-  file.save(station, mating, Frozen.of(Outcome(station, mating, 6.25)))
+  file.save(station, Frozen.of(Outcome(station, mating, 6.25)))
   file.report(mating, 6.25) else panic("it was just saved")
 }
 

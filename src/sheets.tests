@@ -7,7 +7,7 @@ import ./plan_csv
 
 // Returns the file that would be saved for this plan.
 pub fn of(station: Flock, mating: Plan, limit: Percent = 6.25) -> Text {
-  plan_csv.write(station, mating, Outcome(station, mating, limit))
+  plan_csv.write(plan_csv.rows_for(station, Outcome(station, mating, limit)))
 }
 
 pub const header = "tag,action,from,to\n"

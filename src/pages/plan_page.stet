@@ -49,7 +49,7 @@ pub fn PlanPage.show(
     ui.text("{count} to remove from the mobs' paddocks", style: widgets.flagged_if(true))
   }
 
-  if file.is_out_of_date(station, mating, drafted) {
+  if file.is_out_of_date(station, drafted) {
     ui.text(
       "The sheet is out of date. Press w before you print it.",
       style: widgets.flagged_if(true),
@@ -60,7 +60,7 @@ pub fn PlanPage.show(
     ui.text(report.message, style: widgets.flagged_if(not report.is_saved))
   }
 
-  if ui.is_pressed(:char('w'), help: "save") { file.save(station, mating, drafted) }
+  if ui.is_pressed(:char('w'), help: "save") { file.save(station, drafted) }
   if drafted.mobs.is_empty() { return none }
   if ui.is_pressed(:char('s'), help: "suggest") {
     suggestion.place_free_rams(station, edit mating, limit)
