@@ -2,7 +2,6 @@
 import ./chance { Percent }
 import ./flock { Flock }
 import ./groups { Group }
-import ./outcome
 import ./pages/animal_page { AnimalPage }
 import ./pages/find_page { FindPage }
 import ./pages/groups_page { GroupsPage }
@@ -12,10 +11,9 @@ import ./pages/plan_page { PlanPage }
 import ./pages/ram_page { RamPage }
 import ./pages/ranking_page { RankingPage }
 import ./pedigree { Id }
-import ./plan { MobId, Plan }
-import ./plan_csv { Opened }
-import ./plan_file { Paths, PlanFile, Unsaved }
+import ./plan { MobId }
 import ./ranking { Pairing }
+import ./working_plan { Unsaved, WorkingPlan }
 
 // The inbreeding of a lamb whose parents are first cousins.
 pub const default_limit: Percent = 6.25
@@ -47,37 +45,25 @@ pub data LimitForm { typed: Text = "", was_refused: Bool = false }
 pub type App {
   pub page: Page,
   pub readonly earlier: List<Page> = [],
-  pub limit: Percent,
-  pub plan: Plan,
-  pub plan_file: PlanFile,
-  pub outcomes: outcome.Cache = outcome.Cache.new(),
+  pub plan: WorkingPlan,
   // This is open while the manager is typing a new limit.
   pub limit_form: LimitForm? = none,
   // This is set while the manager is being asked whether to quit without saving.
   pub quit_question: Unsaved? = none,
 }
 
-pub fn App.new(
-  station: Flock,
-  limit: Percent,
-  take loaded: Opened,
-  take paths: Paths? = none,
-) -> App {
-  App {
-    page: :find(FindPage(station)),
-    limit,
-    plan_file: PlanFile(paths, loaded, limit),
-    plan: loaded.mating,
-  }
+pub fn App.new(station: Flock, take plan: WorkingPlan) -> App {
+  App { page: :find(FindPage(station)), plan }
 }
 
 pub fn App.open(edit self, station: Flock, link: Link) {
   page: Page = match link {
     :find => :find(FindPage(station))
     :animal(id) => :animal(AnimalPage(station, id))
-    :groups => :groups(GroupsPage(@plan))
-    :ranking(group) => :ranking(RankingPage(station, group, @limit))
-    :mob_ranking(mob) => :ranking(RankingPage(station, @plan.mobs[mob].group(), @limit, mob))
+    :groups => :groups(GroupsPage(@plan.mating))
+    :ranking(group) => :ranking(RankingPage(station, group, @plan.limit))
+    :mob_ranking(mob) =>
+      :ranking(RankingPage(station, @plan.mating.mobs[mob].group(), @plan.limit, mob))
     :ram(ram, group) => :ram(RamPage(station, ram, group))
     :pairing(ram, pairing) => :pairing(PairingPage(station, ram, pairing))
     :plan => :plan(PlanPage(station))

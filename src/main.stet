@@ -10,9 +10,10 @@ import extra/term_ui as ui
 import ./app { App }
 import ./chance { Percent }
 import ./flock { Flock }
-import ./plan_file
+import ./plan_file { PlanFile }
 import ./records
 import ./view
+import ./working_plan { WorkingPlan }
 
 // Browses a sheep station's family trees, and ranks its rams for each group of ewes.
 data Options {
@@ -57,16 +58,16 @@ fn main() -> u8 {
   text = io.read_text(options.file.path()) catch e { return io.report(1, "flock: {e}") }
   station = Flock.read(text) catch records.Invalid(invalid) { return refuse("line", invalid) }
 
-  paths =
-    options.plan.map(file => plan_file.Paths { plan: file.path(), records: options.file.path() })
-  loaded = plan_file.load(station, paths?.plan) catch e {
+  file =
+    options.plan.map(named => PlanFile { path: named.path(), records_path: options.file.path() })
+  plan = WorkingPlan.open(station, options.limit, file) catch e {
     return match e {
       records.Invalid(invalid) => refuse("plan line", invalid)
       io.Error(error) => io.report(1, "flock: can't read the plan: {error}")
     }
   }
 
-  var app = App.new(station, options.limit, loaded, paths)
+  var app = App.new(station, plan)
   ending = run_on_screen(edit app, station) catch e {
     return io.report(1, "flock: can't use the terminal: {e}")
   }

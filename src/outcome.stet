@@ -31,18 +31,6 @@ pub data Tally {
 // worst ram of her own mob.
 pub data Leaver { to: MobId?, worst_ram: Id, pairing: Pairing }
 
-// Drafting is too slow to repeat for each key, so the pages share the latest outcome.
-pub type Cache { latest: Frozen<Outcome>? = none }
-
-pub fn Cache.new() -> Cache { Cache {} }
-
-pub fn Cache.get(edit self, station: Flock, mating: Plan, limit: Percent) -> Frozen<Outcome> {
-  if @latest is some(known) and known.is_for(mating, limit) { return known }
-  drafted = Frozen.of(Outcome(station, mating, limit))
-  @latest = drafted
-  drafted
-}
-
 pub fn Outcome.new(station: Flock, mating: Plan, limit: Percent) -> Outcome {
   claim result.mating == mating and result.limit == limit
   claim result.mobs.size == mating.mobs.size

@@ -57,8 +57,8 @@ fn row(station: Flock, id: Id, action: Action, to: Str) -> Cells {
   [station.animals[id].tag, action.name, station.animals[id].paddock, to]
 }
 
-// A plan, and the sheet that it came from, which is none if there's no file.
-pub data Opened { mating: Plan, sheet: Sheet? = none }
+// A plan, and the sheet that it came from.
+pub data Opened { mating: Plan, sheet: Sheet }
 
 // The plan uses only the tag and the mob of each join. Fails with `Invalid`, which has each row
 // that's wrong.

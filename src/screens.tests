@@ -4,9 +4,8 @@ import extra/tui
 import ./app { App, default_limit }
 import ./flock { Flock }
 import ./flocks
-import ./plan { Plan }
-import ./plan_csv { Opened }
 import ./view
+import ./working_plan { WorkingPlan }
 
 pub const down = "\x1b[B"
 pub const escape = "\x1b"
@@ -16,7 +15,7 @@ pub type Screen { app: App, pub session: ui.Session }
 
 pub fn Screen.new(station: Flock, size: (Int, Int) = (80, 24)) -> Screen {
   Screen {
-    app: App.new(station, default_limit, Opened { mating: Plan(station) }),
+    app: App.new(station, WorkingPlan(station, default_limit)),
     session: ui.Session.new(size),
   }
 }

@@ -4,7 +4,7 @@ import extra/tui { Style }
 import ./app { App, LimitForm, Link }
 import ./chance
 import ./flock { Flock }
-import ./plan_file { Unsaved }
+import ./working_plan { Unsaved }
 
 const title_bar = Style { color: :white, background: :blue }
 
@@ -12,7 +12,7 @@ const title_bar = Style { color: :white, background: :blue }
 pub fn show(edit app: App, station: Flock) {
   ui.row(gap: 2, padding: (1, 0), style: title_bar, () => {
     ui.label("Flock Pedigree Browser", style: Style { bold: true }, width: :fill)
-    ui.label("f find   g groups   m plan   l limit {app.limit}%   q quit")
+    ui.label("f find   g groups   m plan   l limit {app.plan.limit}%   q quit")
   })
 
   // Each page is a component of its own, so that it doesn't inherit the last one's focus.
@@ -22,12 +22,11 @@ pub fn show(edit app: App, station: Flock) {
       :find(page) => page.show(station)
       :animal(page) => page.show(station)
       :groups(page) => page.show()
-      :ranking(page) => page.show(station, app.limit, edit app.plan)
-      :ram(page) => page.show(station, app.limit)
-      :pairing(page) => page.show(station, app.limit)
-      :plan(page) =>
-        page.show(station, app.limit, edit app.plan, edit app.outcomes, edit app.plan_file)
-      :mob(page) => page.show(station, app.outcomes.get(station, app.plan, app.limit).value)
+      :ranking(page) => page.show(station, app.plan.limit, edit app.plan.mating)
+      :ram(page) => page.show(station, app.plan.limit)
+      :pairing(page) => page.show(station, app.plan.limit)
+      :plan(page) => page.show(station, edit app.plan)
+      :mob(page) => page.show(station, app.plan.outcome(station).value)
     }
   }))
 
@@ -37,7 +36,7 @@ pub fn show(edit app: App, station: Flock) {
   if link is some(chosen) { app.open(station, chosen) }
   if not app.earlier.is_empty() and ui.is_pressed(:escape, help: "back") { app.go_back() }
   if ui.is_pressed(:char('q')) {
-    app.quit_question = app.plan_file.unsaved(station, app.plan, app.limit, edit app.outcomes)
+    app.quit_question = app.plan.unsaved(station)
     if app.quit_question is none { ui.quit() }
   }
 
@@ -51,8 +50,8 @@ fn quit_dialog(edit app: App, unsaved: Unsaved) {
   ui.dialog("quit", "Quit without saving?", () => {
     ui.text(match unsaved {
       :places => "The rams' places have changed, and aren't saved."
-      :only_limit => "The limit has changed, and its drafts aren't saved."
-      :only_sheet => "The sheet for the yards is out of date."
+      :limit => "The limit has changed, and its drafts aren't saved."
+      :sheet => "The sheet for the yards is out of date."
     })
 
     if ui.is_pressed(:char('y'), help: "quit") { ui.quit() }
@@ -69,9 +68,9 @@ fn limit_dialog(edit app: App) {
   var is_done = false
   ui.dialog("limit", "Inbreeding limit", () => {
     ui.text("Flag a ram if a lamb of his would be over this percentage:")
-    if ui.text_input("percent", edit form.typed, placeholder: "{app.limit}") {
+    if ui.text_input("percent", edit form.typed, placeholder: "{app.plan.limit}") {
       if chance.read_percent(form.typed) is some(limit) {
-        (app.limit, is_done) = (limit, true)
+        (app.plan.limit, is_done) = (limit, true)
       } else {
         (form.was_refused, is_done) = (true, form.typed.is_blank())
       }

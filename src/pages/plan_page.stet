@@ -1,12 +1,10 @@
 // The mating plan, with a row for each mob as it will be after drafting.
 import extra/term_ui as ui
 import /src/app { Link }
-import /src/chance { Percent }
 import /src/flock { Flock }
 import /src/outcome { Tally }
-import /src/plan { Plan }
-import /src/plan_file { PlanFile }
 import /src/suggestion
+import /src/working_plan { SaveReport, WorkingPlan }
 import ./widgets
 
 pub type PlanPage { active_rams: Size, selected: Size = 0 }
@@ -26,20 +24,13 @@ pub fn PlanPage.new(station: Flock) -> PlanPage {
   PlanPage { active_rams: station.animals.count(animal => animal.is_active(:ram)) }
 }
 
-pub fn PlanPage.show(
-  edit self,
-  station: Flock,
-  limit: Percent,
-  edit mating: Plan,
-  edit outcomes: outcome.Cache,
-  edit file: PlanFile,
-) -> Link? {
-  drafted = outcomes.get(station, mating, limit)
+pub fn PlanPage.show(edit self, station: Flock, edit plan: WorkingPlan) -> Link? {
+  drafted = plan.outcome(station)
   ui.label("Mating plan, after drafting", style: widgets.heading)
   if drafted.mobs.is_empty() {
     ui.label("The records have no active ewes.")
   } else {
-    ui.label("Rams placed: {mating.places.size} of {@active_rams}")
+    ui.label("Rams placed: {plan.mating.places.size} of {@active_rams}")
     @show_table(drafted.mobs)
   }
 
@@ -49,24 +40,32 @@ pub fn PlanPage.show(
     ui.text("{count} to remove from the mobs' paddocks", style: widgets.flagged_if(true))
   }
 
-  if file.is_out_of_date(station, drafted) {
+  if plan.is_sheet_out_of_date(station) {
     ui.text(
       "The sheet is out of date. Press w before you print it.",
       style: widgets.flagged_if(true),
     )
   }
 
-  if file.report(mating, limit) is some(report) {
-    ui.text(report.message, style: widgets.flagged_if(not report.is_saved))
-  }
+  if plan.save_report() is some(report) { show_report(report) }
 
-  if ui.is_pressed(:char('w'), help: "save") { file.save(station, drafted) }
+  if ui.is_pressed(:char('w'), help: "save") { plan.save(station) }
   if drafted.mobs.is_empty() { return none }
   if ui.is_pressed(:char('s'), help: "suggest") {
-    suggestion.place_free_rams(station, edit mating, limit)
+    suggestion.place_free_rams(station, edit plan.mating, plan.limit)
   }
 
   if ui.is_pressed(:enter, help: "rams and drafts") { :mob(@selected) } else { none }
+}
+
+fn show_report(report: SaveReport) {
+  message: Text = match report {
+    :saved(file_name) => "Saved the plan in {file_name}"
+    :failed(reason) => "Couldn't save the plan: {reason}"
+    :no_file => "To save a plan, start the program with --plan FILE."
+  }
+
+  ui.text(message, style: widgets.flagged_if(report is not :saved(_)))
 }
 
 // The names take what's left, so that no figure is cut short.
