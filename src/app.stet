@@ -10,6 +10,7 @@ import ./pages/pairing_page { PairingPage }
 import ./pages/plan_page { PlanPage }
 import ./pages/ram_page { RamPage }
 import ./pages/ranking_page { RankingPage }
+import ./pages/widgets { TagWidths }
 import ./pedigree { Id }
 import ./plan { MobId }
 import ./ranking { Pairing }
@@ -46,6 +47,7 @@ pub type App {
   pub page: Page,
   pub readonly earlier: List<Page> = [],
   pub plan: WorkingPlan,
+  pub readonly tag_widths: TagWidths,
   // This is open while the manager is typing a new limit.
   pub limit_form: LimitForm? = none,
   // This is set while the manager is being asked whether to quit without saving.
@@ -53,7 +55,7 @@ pub type App {
 }
 
 pub fn App.new(station: Flock, take plan: WorkingPlan) -> App {
-  App { page: :find(FindPage(station)), plan }
+  App { page: :find(FindPage(station)), plan, tag_widths: TagWidths(station) }
 }
 
 pub fn App.open(edit self, station: Flock, link: Link) {

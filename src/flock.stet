@@ -1,6 +1,5 @@
 // A station's animals, linked to their parents.
 import graph
-import unicode
 import ./births
 import ./kinship { Kinship }
 import ./pedigree { Id, Parents, Pedigree }
@@ -15,9 +14,6 @@ pub type Flock {
   // Every animal, in the file's order. Parents that have no row come last.
   pub readonly listed: Frozen<List<Id>>,
   pub readonly unlisted_count: Size,
-  // These are in cells on a screen. The second is for all of one animal's former tags together.
-  pub readonly widest_tag: Int,
-  pub readonly widest_former_tags: Int,
   // These give positions in `listed`.
   tags: Tags,
 }
@@ -394,14 +390,8 @@ fn Draft.into_flock(take self, order: [Size], row_count: Size) -> Flock {
     kinship: Kinship(family),
     unlisted_count: ids.size - row_count,
     listed: Frozen.of(ids),
-    widest_tag: widest(@animals, animal => animal.tag),
-    widest_former_tags: widest(@animals, animal => animal.former_tags_text()),
     tags: @tags,
   }
-}
-
-fn widest(animals: [Animal], text_of: fn(Animal) -> Text) -> Int {
-  animals.map(animal => unicode.display_width(text_of(animal))).max() else 0
 }
 
 spec fn is_renumbered(by_id: Parents, by_number: Parents, ids: [Id]) -> Bool {

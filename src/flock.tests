@@ -1,3 +1,4 @@
+import unicode
 import ./chance
 import ./flocks
 import ./pedigrees

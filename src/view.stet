@@ -19,8 +19,8 @@ pub fn show(edit app: App, station: Flock) {
   var link: Link? = none
   ui.column(height: :fill, padding: (1, 0), () => ui.component("{app.earlier.size}", () => {
     link = match edit app.page {
-      :find(page) => page.show(station)
-      :animal(page) => page.show(station)
+      :find(page) => page.show(station, app.tag_widths)
+      :animal(page) => page.show(station, app.tag_widths)
       :groups(page) => page.show()
       :ranking(page) => page.show(station, app.plan.limit, edit app.plan.mating)
       :ram(page) => page.show(station, app.plan.limit)

@@ -6,7 +6,7 @@ import /src/flock { Flock }
 import /src/groups
 import /src/pedigree { Id }
 import ./tree
-import ./widgets { Detail }
+import ./widgets { Detail, TagWidths }
 
 table Relation  | title: Str      | key: Char {
   offspring     | "Offspring"     | 'o'
@@ -40,7 +40,7 @@ fn Relation.find(self, station: Flock, id: Id) -> List<Id> {
   found.sorted_by(other => station.animals[other].line)
 }
 
-pub fn AnimalPage.show(edit self, station: Flock) -> Link? {
+pub fn AnimalPage.show(edit self, station: Flock, tag_widths: TagWidths) -> Link? {
   heading(station, @id)
   for row in tree.draw(station, @id) { ui.styled_text(row, wraps: false) }
   ui.separator()
@@ -57,7 +57,7 @@ pub fn AnimalPage.show(edit self, station: Flock) -> Link? {
 
   relatives = @relatives[@tab]
   ui.component("{@tab}", () => {
-    @selected = widgets.animal_table(station, details, relatives, @selected)
+    @selected = widgets.animal_table(station, tag_widths, details, relatives, @selected)
   })
 
   if relatives.get(@selected) is some(id) and ui.is_pressed(:enter, help: "open") {

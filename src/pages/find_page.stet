@@ -5,7 +5,7 @@ import /src/flock { Flock }
 import /src/groups
 import /src/pedigree { Id }
 import /src/search { Query }
-import ./widgets { Detail }
+import ./widgets { Detail, TagWidths }
 
 // The state is copied at each key, so here and on the other pages, long lists are Frozen.
 pub type FindPage { query: Query = Query {}, found: Frozen<List<Id>>, selected: Size = 0 }
@@ -16,7 +16,7 @@ const details: List<Detail> = [:tag, :former, :sex, :born, :paddock, :status, :s
 // Every page is kept for Esc to go back to, so a new search mustn't copy the flock's list.
 pub fn FindPage.new(station: Flock) -> FindPage { FindPage { found: station.listed } }
 
-pub fn FindPage.show(edit self, station: Flock) -> Link? {
+pub fn FindPage.show(edit self, station: Flock, tag_widths: TagWidths) -> Link? {
   var query = @query
   ui.row(gap: 2, () => {
     field("Tag", 't', edit query.tag, :fill)
@@ -34,7 +34,7 @@ pub fn FindPage.show(edit self, station: Flock) -> Link? {
 
   ui.label(@summary(station), style: widgets.muted)
   ui.autofocus("animals")
-  @selected = widgets.animal_table(station, details, @found.value, @selected)
+  @selected = widgets.animal_table(station, tag_widths, details, @found.value, @selected)
   if @found.get(@selected) is some(id) and ui.is_pressed(:enter, help: "open") {
     return :animal(id)
   }

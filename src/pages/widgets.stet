@@ -1,8 +1,10 @@
 // What several pages draw.
+import unicode
 import extra/term_ui as ui
 import extra/tui { Style }
 import /src/flock { Flock }
 import /src/pedigree { Id }
+import /src/records { Animal }
 
 pub const gap_style = Style { color: :yellow }
 pub const heading = Style { bold: true }
@@ -31,16 +33,37 @@ pub fn gaps_text(station: Flock, id: Id) -> Text {
   if count == 0 { "" } else { "{count} of 6 unknown" }
 }
 
+// The cells that a flock's widest tag takes, and the most that one animal's former tags take
+// together. A large flock is too slow to measure for each page, so the App keeps these.
+pub type TagWidths { current: Int, former: Int }
+
+pub fn TagWidths.new(station: Flock) -> TagWidths {
+  TagWidths {
+    current: widest(station.animals, animal => animal.tag),
+    former: widest(station.animals, animal => animal.former_tags_text()),
+  }
+}
+
+fn widest(animals: [Animal], text_of: fn(Animal) -> Text) -> Int {
+  animals.map(animal => unicode.display_width(text_of(animal))).max() else 0
+}
+
 // Draws a table with a row for each animal, and returns the row that's selected.
 //
 // Electronic tags differ only in their last digits, so on a narrow screen, this leaves out whole
 // columns in preference to cutting every tag short.
-pub fn animal_table(station: Flock, details: [Detail], ids: [Id], selected: Size) -> Size {
+pub fn animal_table(
+  station: Flock,
+  tag_widths: TagWidths,
+  details: [Detail],
+  ids: [Id],
+  selected: Size,
+) -> Size {
   var now_selected = selected
   ui.with_size((width, _) => {
     var shown = copy details
     for detail in [Detail.former, :dam, :sire] {
-      needed = shown.sum(each => each.width(station) + 1)
+      needed = shown.sum(each => each.width(tag_widths) + 1)
       if needed > width { shown.retain(each => each != detail) }
     }
 
@@ -57,10 +80,10 @@ pub fn animal_table(station: Flock, details: [Detail], ids: [Id], selected: Size
 }
 
 // About how many cells a column needs.
-fn Detail.width(self, station: Flock) -> Int {
+fn Detail.width(self, tag_widths: TagWidths) -> Int {
   match self {
-    :tag | :sire | :dam => max(station.widest_tag, @title.size)
-    :former => max(station.widest_former_tags, @title.size)
+    :tag | :sire | :dam => max(tag_widths.current, @title.size)
+    :former => max(tag_widths.former, @title.size)
     :sex | :status => 6
     :born => 4
     :paddock => 10
