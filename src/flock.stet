@@ -1,9 +1,10 @@
 // A station's animals, linked to their parents.
 import graph
 import ./births
+import ./doubtful_parents { doubt_about, hides_no_parent, numbered_tags }
 import ./kinship { Kinship }
 import ./pedigree { Id, Parents, Pedigree }
-import ./records { Animal, Invalid, Problem, Row }
+import ./records { Animal, Invalid, Problem, Row, all_tags, has_worn }
 import ./spelling
 import ./tags { Tags }
 
@@ -52,13 +53,6 @@ type Draft {
       every tag in all_tags(animal) { @tags.owner(tag) == some(number) }
     }
   }
-
-spec fn all_tags(animal: Animal) -> [Text] { [animal.tag] + animal.former_tags }
-
-// This is the animal's tag, or one that was replaced.
-pub spec fn has_worn(animal: Animal, tag: Str) -> Bool {
-  any worn in all_tags(animal) { tags.key(worn) == tags.key(tag) }
-}
 
 type Role = sire | dam
 
@@ -125,18 +119,6 @@ spec fn is_named(animals: [Animal], parent: Id?, written: Text?) -> Bool {
   parent is some(id) and id < animals.size and has_worn(animals[id], tag)
 }
 
-// Either this is the tag of a row, or it's one tag, and not a row's number with other zeros.
-spec fn hides_no_parent(rows: [Row], written: Text?) -> Bool {
-  tag = written else return true
-  (any row in rows { has_worn(row.animal, tag) })
-    or (not tags.lists_several(tag) and every row in rows { not has_number(row.animal, tag) })
-}
-
-spec fn has_number(animal: Animal, tag: Str) -> Bool {
-  tags.as_number(tag) is some(number)
-    and any worn in all_tags(animal) { tags.as_number(worn) == some(number) }
-}
-
 fn link(rows: [Row]) -> Flock {
   claim if succeeds { result.is_made_of(rows) }
   claim if succeeds {
@@ -189,35 +171,6 @@ fn link(rows: [Row]) -> Flock {
   }
 
   draft.into_flock(order, rows.size)
-}
-
-// Returns the rows' tags that are only digits, old and new, by the number that each one is.
-fn numbered_tags(rows: [Row]) -> Map<Text, Text> {
-  claim every row in rows {
-    every tag in all_tags(row.animal) {
-      if tags.as_number(tag) is some(number) { result.has(number) }
-    }
-  }
-
-  var numbered = Map<Text, Text>()
-  for row in rows {
-    for tag in [row.animal.tag] + row.animal.former_tags {
-      if tags.as_number(tag) is some(number) { numbered[number] = tag }
-    }
-  }
-
-  numbered
-}
-
-// Says why a parent that has no row can't be taken for a new animal, and how to mend it.
-fn doubt_about(tag: Str, numbered: Map<Text, Text>) -> Text? {
-  if tags.lists_several(tag) {
-    return "\"{tag}\" lists several tags: give one tag or leave it blank"
-  }
-
-  similar = try numbered.get(try tags.as_number(tag))
-  "{tag} differs from {similar} only in its leading zeros: "
-    + "correct the tag or give that parent its own row"
 }
 
 // Returns the animal that has this tag, or once had it.

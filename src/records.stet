@@ -44,6 +44,13 @@ pub fn Animal.is_active(self, sex: Sex) -> Bool { @sex == sex and @status is :ac
 
 pub fn Animal.former_tags_text(self) -> Text { @former_tags.join(", ") }
 
+pub spec fn all_tags(animal: Animal) -> [Text] { [animal.tag] + animal.former_tags }
+
+// This is the animal's tag, or one that was replaced.
+pub spec fn has_worn(animal: Animal, tag: Str) -> Bool {
+  any worn in all_tags(animal) { tags.key(worn) == tags.key(tag) }
+}
+
 pub fn read(text: Str) -> List<Row> {
   read_rows(text) catch csv.ParseError(e) {
     fail Invalid { problems: [Problem { line: e.line, message: "{e.kind.message()}" }] }

@@ -1,7 +1,7 @@
 // Finds animals by tag, birth year or paddock.
 import ./flock { Flock, paddock_key }
 import ./pedigree { Id }
-import ./records { Animal }
+import ./records { Animal, has_worn }
 import ./spelling
 import ./tags
 
@@ -23,7 +23,7 @@ pub fn find(station: Flock, query: Query) -> List<Id> {
   // Whether a tag is worn now or was replaced, a search for it has that animal first.
   claim if spelling.key(query.year).is_empty() and spelling.key(query.paddock).is_empty() {
     every id, animal in station.animals {
-      if flock.has_worn(animal, query.tag) { result.first() == some(id) }
+      if has_worn(animal, query.tag) { result.first() == some(id) }
     }
   }
 
