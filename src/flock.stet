@@ -3,6 +3,7 @@ import graph
 import ./births
 import ./doubtful_parents { doubt_about, hides_no_parent, numbered_tags }
 import ./kinship { Kinship }
+import ./ordering { is_ordering, parents_first }
 import ./pedigree { Id, Parents, Pedigree }
 import ./records { Animal, Invalid, Problem, Row, all_tags, has_worn }
 import ./spelling
@@ -36,7 +37,7 @@ pub type Flock {
   }
 
 // Records while they're being linked. Animals are numbered by their rows, and not yet by Id.
-type Draft {
+type Linker {
   animals: List<Animal> = [],
   parents: List<Parents> = [],
   tags: Tags = Tags.new(),
@@ -127,50 +128,50 @@ fn link(rows: [Row]) -> Flock {
     }
   }
 
-  var draft = Draft {}
+  var linker = Linker {}
   for number, row in rows {
-    invariant draft.animals.size == number
+    invariant linker.animals.size == number
 
-    draft.add(row.animal)
+    linker.add(row.animal)
   }
 
   // This comes after all the tags are known, since a parent's row may follow its lamb's.
   numbered = numbered_tags(rows)
   for number, row in rows {
-    invariant every at, each in rows { draft.animals[at] == each.animal }
-    invariant if draft.problems.is_empty() {
+    invariant every at, each in rows { linker.animals[at] == each.animal }
+    invariant if linker.problems.is_empty() {
       every done in 0..number {
-        are_named(draft.animals, draft.parents[done], rows[done])
-          and are_possible(draft.animals, rows[done].animal, draft.parents[done])
+        are_named(linker.animals, linker.parents[done], rows[done])
+          and are_possible(linker.animals, rows[done].animal, linker.parents[done])
       }
     }
 
-    invariant if draft.problems.is_empty() {
+    invariant if linker.problems.is_empty() {
       every done in 0..number {
         hides_no_parent(rows, rows[done].sire) and hides_no_parent(rows, rows[done].dam)
       }
     }
 
-    invariant every at in rows.size..draft.animals.size {
-      draft.animals[at].status is :unlisted and draft.parents[at] == Parents {}
+    invariant every at in rows.size..linker.animals.size {
+      linker.animals[at].status is :unlisted and linker.parents[at] == Parents {}
     }
 
-    draft.parents[number] = Parents {
-      sire: draft.find_parent(row.animal, :sire, row.sire, numbered),
-      dam: draft.find_parent(row.animal, :dam, row.dam, numbered),
+    linker.parents[number] = Parents {
+      sire: linker.find_parent(row.animal, :sire, row.sire, numbered),
+      dam: linker.find_parent(row.animal, :dam, row.dam, numbered),
     }
   }
 
-  order = draft.parents_first() catch graph.Cycle(cycle) {
-    draft.report_cycle(cycle)
+  order = parents_first(linker.parents) catch graph.Cycle(cycle) {
+    linker.report_cycle(cycle)
     []
   }
 
-  if not draft.problems.is_empty() {
-    fail Invalid { problems: draft.problems.sorted_by(each => each.line) }
+  if not linker.problems.is_empty() {
+    fail Invalid { problems: linker.problems.sorted_by(each => each.line) }
   }
 
-  draft.into_flock(order, rows.size)
+  linker.into_flock(order, rows.size)
 }
 
 // Returns the animal that has this tag, or once had it.
@@ -187,7 +188,7 @@ pub fn Flock.parents(self, id: Id) -> Parents { @kinship.pedigree.parents[id] }
 // Two animals are in the same paddock if this is the same for both, and isn't empty.
 pub fn paddock_key(station: Flock, id: Id) -> Text { spelling.key(station.animals[id].paddock) }
 
-fn Draft.add(edit self, animal: Animal) {
+fn Linker.add(edit self, animal: Animal) {
   claim @problems.size >= old @problems.size
   claim @animals == old @animals + [animal] and @parents == old @parents + [Parents {}]
 
@@ -219,7 +220,7 @@ fn Draft.add(edit self, animal: Animal) {
 
 // A parent with no row, such as another stud's ram, is added, since its lambs are still related.
 // One that may stand for other animals is refused, since it would hide their lambs.
-fn Draft.find_parent(
+fn Linker.find_parent(
   edit self,
   lamb: Animal,
   role: Role,
@@ -280,29 +281,8 @@ fn Draft.find_parent(
   number
 }
 
-// Orders the animals by how many generations descend from them, with the most first. Any order with
-// parents first would be right. This one is fast, since most lambs never breed, and with those at
-// the end, a pass over the pedigree can stop early.
-fn Draft.parents_first(self) -> List<Size> {
-  claim if succeeds { is_ordering(result, @parents.size) }
-
-  descent = graph.Graph.of(@parents, (edges, parents) => {
-    for parent in parents.known() { edges.add(parent) }
-  })
-
-  order = descent.reverse_toposort()
-  var generations_below = List.filled(order.size, 0)
-  for _, lamb in reverse order {
-    for parent in @parents[lamb].known() {
-      generations_below[parent] = max(generations_below[parent], generations_below[lamb] + 1)
-    }
-  }
-
-  List<Size>.filled_by(order.size, number => number).sorted_by(number => -generations_below[number])
-}
-
 // Gives each animal its place in `order` as its Id.
-fn Draft.into_flock(take self, order: [Size], row_count: Size) -> Flock {
+fn Linker.into_flock(take self, order: [Size], row_count: Size) -> Flock {
   proved require @problems.is_empty() and is_ordering(order, @animals.size)
   proved require every number, parents in @parents {
     are_possible(@animals, @animals[number], parents)
@@ -355,15 +335,7 @@ spec fn is_id_of(id: Id?, number: Size?, ids: [Id]) -> Bool {
   if number is some(at) { at < ids.size and id == some(ids[at]) } else { id is none }
 }
 
-// Each number below `size` is there once.
-spec fn is_ordering(numbers: [Size], size: Int) -> Bool {
-  numbers.size == size
-    and (every number in numbers { number < size })
-    and (every number in 0..size { numbers.has(number) })
-    and numbers.all_distinct(number => number)
-}
-
-fn Draft.report_cycle(edit self, cycle: graph.Cycle) {
+fn Linker.report_cycle(edit self, cycle: graph.Cycle) {
   claim not @problems.is_empty()
 
   first = @animals[cycle.nodes[0]]
@@ -371,6 +343,6 @@ fn Draft.report_cycle(edit self, cycle: graph.Cycle) {
   @report(first, "{first.tag} is its own ancestor: {line.join(", lamb of ")}")
 }
 
-fn Draft.report(edit self, animal: Animal, take message: Text) {
+fn Linker.report(edit self, animal: Animal, take message: Text) {
   @problems.push(Problem { line: animal.line, message })
 }
