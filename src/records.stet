@@ -1,4 +1,4 @@
-// Reads the rows of a records file. src/flock.stet checks that they agree with each other.
+// Reads the rows of a records file. src/linking.stet checks that they agree with each other.
 import csv
 import unicode
 import ./spelling
