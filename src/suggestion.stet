@@ -12,14 +12,15 @@ const ewes_per_ram = 50
 // by her position in her mob.
 data FreeRam { id: Id, barred: List<BitSet> }
 
-// The new places, while rams are being tried in them.
+// The vacancies, while rams are being tried in them.
 type Trial {
-  places: List<MobId>,
-  // The first rams fill the places, in order, and any others stay free.
+  // A vacancy is room for one more ram, and this has the mob of each.
+  vacancies: List<MobId>,
+  // The first rams fill the vacancies, in order, and any others stay free.
   rams: List<FreeRam>,
   // For each mob, the ewes that the rams who were already in it let stay.
   suited: List<BitSet>,
-  // For each place, the ewes that all the mob's other rams let stay.
+  // For each vacancy, the ewes that all the mob's other rams let stay.
   at_stake: List<BitSet>,
 }
 
@@ -34,28 +35,29 @@ pub fn place_free_rams(station: Flock, edit mating: Plan, limit: Percent) {
   free =
     station.listed.filter(id => station.animals[id].is_active(:ram) and not mating.places.has(id))
   placed = mating.rams_by_mob(station)
-  places = new_places(mating.mobs.value, placed.map(rams => rams.size), free.size)
-  if places.is_empty() { return }
+  vacancies = find_vacancies(mating.mobs.value, placed.map(rams => rams.size), free.size)
+  if vacancies.is_empty() { return }
 
-  var trial = Trial(station, mating.mobs.value, placed, free, places, limit)
+  var trial = Trial(station, mating.mobs.value, placed, free, vacancies, limit)
   while trial.swap_for_the_better() {
     invariant every ram in trial.rams { free.has(ram.id) }
   }
 
-  for at, mob in places { mating.join(trial.rams[at].id, mob) }
+  for at, mob in vacancies { mating.join(trial.rams[at].id, mob) }
 }
 
-// Returns the mob of each new place. `counts` has the number of rams that each mob starts with.
-fn new_places(mobs: [Mob], take counts: List<Size>, free_rams: Size) -> List<MobId> {
-  var places = List<MobId>()
-  while places.size < free_rams {
+// Returns the mob of each vacancy to fill. `counts` has the number of rams that each mob starts
+// with.
+fn find_vacancies(mobs: [Mob], take counts: List<Size>, free_rams: Size) -> List<MobId> {
+  var vacancies = List<MobId>()
+  while vacancies.size < free_rams {
     mob = neediest(mobs, counts) else break
     if counts[mob] * ewes_per_ram >= mobs[mob].ewes.size { break }
     counts[mob] += 1
-    places.push(mob)
+    vacancies.push(mob)
   }
 
-  places
+  vacancies
 }
 
 // Returns the mob with the fewest rams per ewe. A tie goes to the larger mob, and then the first.
@@ -75,7 +77,7 @@ fn Trial.new(
   mobs: [Mob],
   placed: [List<Id>],
   free: [Id],
-  places: [MobId],
+  vacancies: [MobId],
   limit: Percent,
 ) -> Trial {
   claim every ram in result.rams { free.has(ram.id) }
@@ -103,7 +105,13 @@ fn Trial.new(
     FreeRam { id, barred }
   })
 
-  var trial = Trial { places: copy places, rams, suited, at_stake: places.map(_ => BitSet.new()) }
+  var trial = Trial {
+    vacancies: copy vacancies,
+    rams,
+    suited,
+    at_stake: vacancies.map(_ => BitSet.new()),
+  }
+
   for mob in 0..mobs.size { trial.find_stakes(mob) }
   trial
 }
@@ -125,16 +133,16 @@ fn Trial.swap_for_the_better(edit self) -> Bool {
   }
 
   var has_swapped = false
-  for first in 0..@places.size {
+  for first in 0..@vacancies.size {
     for second in first + 1..@rams.size {
-      if @places.get(second) == some(@places[first]) { continue }
+      if @vacancies.get(second) == some(@vacancies[first]) { continue }
       now = @ewes_lost(first, @rams[first]) + @ewes_lost(second, @rams[second])
       swapped = @ewes_lost(first, @rams[second]) + @ewes_lost(second, @rams[first])
       if swapped >= now { continue }
 
       @rams.swap(first, second)
-      @find_stakes(@places[first])
-      if @places.get(second) is some(mob) { @find_stakes(mob) }
+      @find_stakes(@vacancies[first])
+      if @vacancies.get(second) is some(mob) { @find_stakes(mob) }
       has_swapped = true
     }
   }
@@ -144,13 +152,14 @@ fn Trial.swap_for_the_better(edit self) -> Bool {
 
 // Counts the ewes that would leave only because this ram was at this position among the rams.
 fn Trial.ewes_lost(self, at: Size, ram: FreeRam) -> Size {
-  mob = @places.get(at) else return 0
+  mob = @vacancies.get(at) else return 0
   @at_stake[at].count_shared(ram.barred[mob])
 }
 
-// Works out `at_stake` for each of a mob's places, from the rams before it and then those after it.
+// Works out `at_stake` for each of a mob's vacancies, from the rams before it and then those after
+// it.
 fn Trial.find_stakes(edit self, mob: MobId) {
-  own = List<Size>.filled_by(@places.size, at => at).filter(at => @places[at] == mob)
+  own = List<Size>.filled_by(@vacancies.size, at => at).filter(at => @vacancies[at] == mob)
   var staying = copy @suited[mob]
   for at in own {
     @at_stake[at] = copy staying
