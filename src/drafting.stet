@@ -75,7 +75,8 @@ spec fn has_ram_over(station: Flock, mating: Plan, mob: Int, ewe: Int, limit: Pe
   any ram, his_mob in mating.places { his_mob == mob and can_be_over(station, ram, ewe, limit) }
 }
 
-// `unsuited` has the ewes that each mob doesn't suit.
+// Posts each ewe who can't stay to the emptiest mob that suits her, or holds her, and then sends
+// lone ewes with the others. `unsuited` has the ewes that each mob doesn't suit.
 fn post(ewes: [Id], own_mobs: [MobId], rams: [List<Id>], unsuited: [Set<Id>]) -> List<Posting> {
   proved require own_mobs.size == ewes.size and unsuited.size == rams.size
   proved require every own in own_mobs { own < rams.size }
@@ -104,6 +105,26 @@ fn post(ewes: [Id], own_mobs: [MobId], rams: [List<Id>], unsuited: [Set<Id>]) ->
   }
 
   send_lone_ewes_with_others(postings, unsuited)
+}
+
+// Of the mobs that have rams and suit this ewe, returns the first with the fewest ewes per ram.
+fn emptiest(ewe: Id, rams: [List<Id>], unsuited: [Set<Id>], sizes: [Size]) -> MobId? {
+  proved require unsuited.size == rams.size and sizes.size == rams.size
+
+  claim if result is some(mob) {
+    mob < rams.size and not rams[mob].is_empty() and not unsuited[mob].has(ewe)
+  } else {
+    every mob, own in rams { own.is_empty() or unsuited[mob].has(ewe) }
+  }
+
+  var best: MobId? = none
+  for mob, own in rams {
+    if own.is_empty() or unsuited[mob].has(ewe) { continue }
+    if best is some(other) and sizes[other] * own.size <= sizes[mob] * rams[other].size { continue }
+    best = mob
+  }
+
+  best
 }
 
 spec fn is_allowed(posting: Posting, rams: [List<Id>], unsuited: [Set<Id>]) -> Bool {
@@ -260,29 +281,9 @@ fn mobs_of(station: Flock, mating: Plan, ewes: [Id]) -> List<MobId> {
   }
 
   var by_id = List<MobId?>.filled(station.animals.size, none)
-  for mob, group in mating.mobs.value {
-    for ewe in group.ewes { by_id[ewe] = mob }
+  for mob, each in mating.mobs.value {
+    for ewe in each.ewes { by_id[ewe] = mob }
   }
 
   ewes.map(ewe => by_id[ewe] else panic("each active ewe is in a mob"))
-}
-
-// Of the mobs that have rams and suit this ewe, returns the first with the fewest ewes per ram.
-fn emptiest(ewe: Id, rams: [List<Id>], unsuited: [Set<Id>], sizes: [Size]) -> MobId? {
-  proved require unsuited.size == rams.size and sizes.size == rams.size
-
-  claim if result is some(mob) {
-    mob < rams.size and not rams[mob].is_empty() and not unsuited[mob].has(ewe)
-  } else {
-    every mob, own in rams { own.is_empty() or unsuited[mob].has(ewe) }
-  }
-
-  var best: MobId? = none
-  for mob, own in rams {
-    if own.is_empty() or unsuited[mob].has(ewe) { continue }
-    if best is some(other) and sizes[other] * own.size <= sizes[mob] * rams[other].size { continue }
-    best = mob
-  }
-
-  best
 }

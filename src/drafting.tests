@@ -99,7 +99,7 @@ test "ewes who are held or stay aren't a lot, and aren't alone in one" {
   expect sent([others, 1, 1], [[], []]) == [others, 1, 1]
 }
 
-// Follows the ticket's words, and counts everything again for each ewe. Lone ewes still go alone.
+// Follows README.md's words, and counts everything again for each ewe. Lone ewes still go alone.
 fn draft_by_hand(station: Flock, mating: Plan, limit: Percent) -> List<Posting> {
   var postings = List<Posting>()
   for ewe in station.listed.value {
@@ -124,7 +124,7 @@ fn draft_by_hand(station: Flock, mating: Plan, limit: Percent) -> List<Posting> 
   postings
 }
 
-// Follows the ticket's words too, except that a lot's mob has to suit the ewe who joins it.
+// Sends each lone ewe with the largest lot from her mob that suits her, counting the lots afresh.
 fn send_by_hand(station: Flock, mating: Plan, limit: Percent, first: [Posting]) -> List<Posting> {
   var postings = copy first
   for edit hers in postings {

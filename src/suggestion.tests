@@ -41,7 +41,7 @@ test "a ram who's left free is swapped in if he's better" {
   expect suggested(station, Plan(station)) == plans.of(station, [("Stranger", "Flat")])
 }
 
-// Follows the ticket's words, and returns how many rams each mob ends with.
+// Follows NOTES.md's rule for `s`, and returns how many rams each mob ends with.
 fn counts_by_hand(station: Flock, start: Plan) -> List<Int> {
   sizes = start.mobs.map(group => group.ewes.size)
   var counts = List.filled_by(sizes.size, mob => Int(start.places.count((_, his) => his == mob)))

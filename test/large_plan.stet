@@ -32,7 +32,7 @@ fn to_csv(parents: [List<Int>]) -> Text {
   text
 }
 
-// Presses the keys, and checks that the screen has this text within the ticket's five seconds.
+// Presses the keys, and checks that the screen has this text within five seconds.
 fn answer(edit flock: Driver, keys: Str, expected: Str) {
   start = Clock.monotonic()
   flock.press(keys)

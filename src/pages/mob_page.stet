@@ -29,6 +29,8 @@ pub fn MobPage.show(edit self, station: Flock, drafted: Outcome) -> Link? {
   rams = if mob.rams.is_empty() { "NO RAM" } else { mob.rams.size.with_noun("ram", "rams") }
   ui.label("{mob.name}: {rams}", style: widgets.heading)
   ui.with_size((width, rows) => {
+    // Most of the screen is kept for the ewes that leave. The rams may take a third of it, or if
+    // there are animals to remove, each list may take a fifth, since that one has a heading too.
     most_rows = max(if mob.removed.is_empty() { rows / 3 } else { rows / 5 }, 1)
     if show_tags(station, "rams", mob.rams, width, most_rows) {
       ui.label("Tab moves between the rams and the ewes.", style: widgets.muted)

@@ -91,13 +91,16 @@ fn Column.cell(self, mob: Tally) -> Text {
     :rams => "{mob.rams.size}"
     :ewes => "{mob.ewes.size}"
     :per_ram if mob.rams.is_empty() => ""
-    :per_ram => {
-      tenths = (20 * mob.ewes.size + mob.rams.size) / (2 * mob.rams.size)
-      "{tenths / 10}.{tenths % 10}"
-    }
+    :per_ram => ewes_per_ram(mob.ewes.size, mob.rams.size)
     :drafted_in => "{mob.drafted_in}"
     :drafted_out => "{mob.drafted_out()}"
     :held => "{mob.held()}"
     :average => mob.average.map(percent => "{percent}%") else ""
   }
+}
+
+fn ewes_per_ram(ewes: Size, rams: Size) -> Text {
+  // This is 10 * ewes / rams + 1/2 as one fraction, so dividing rounds to the nearest tenth.
+  tenths = (20 * ewes + rams) / (2 * rams)
+  "{tenths / 10}.{tenths % 10}"
 }
