@@ -1,17 +1,76 @@
 # Flock Pedigree Browser
 
-Walks a sheep station's family trees, and ranks the available rams by the inbreeding that their
-lambs would have with a group of ewes. It also plans which rams run with which mobs. It only reads the
-records, and never changes them.
+This program helps the manager of a sheep station decide which rams can run with which ewes. It runs in a
+terminal, where you can walk the family trees in your breeding records, rank the rams for a group of ewes,
+and plan the season's mating. It only reads the records, and never changes them.
+
+Rams are ranked by their lambs' **inbreeding**, which is the chance that a lamb inherits the same ancestral
+gene from both sides. A **pairing** is one ram with one ewe. A ram is flagged if any one of his pairings is
+over your **limit**, however good his average is. The limit starts at 6.25%, which is the figure for first
+cousins, and a pairing that's exactly at the limit isn't over it.
+
+The mating plan uses these words:
+- A **mob** is the active ewes of one paddock. Those with a blank paddock make a mob called "No paddock".
+- To **join** a ram to a mob is to put him with it for mating. He's then placed, and until then he's free.
+- To **draft** a ewe is to move her to another mob, away from a ram who is over the limit with her.
+- To **hold** a ewe is to keep her from every ram, because there's no mob to draft her to.
+- The **sheet** is the saved plan, a CSV file that tells the people in the yards which animals to move.
+
+## An example
+Build the program, and start it on the sample records. The sheet, plan.csv, shouldn't exist yet.
 
     stet build
-    tmp/main examples/station.csv
-    tmp/main examples/station.csv --limit 12.5
     tmp/main examples/station.csv --plan plan.csv
 
-Press `g`, and then Enter to rank the rams for a paddock, Enter to see one ram with each ewe, and
-Enter to see the shared ancestors of a pairing. A ram is flagged if his lamb with any one ewe would
-be over the limit, which starts at 6.25%.
+The first page lists all 209 animals. Press `g` to see the three mobs, and Enter to rank the rams for the
+first. Only W25-024 is within the limit with all six of its ewes.
+
+    Rams for Home Paddock (6 ewes)
+    Ranked by their lambs' average inbreeding. Flagged: 6 of 7
+    Ewes with an unknown parent or grandparent: 1
+    #   Ram     Average   Worst Flag                   Gaps
+    1   W25-024  1.042%  6.250%                        5 of 6 unknown
+    2   K24-011  5.144% 15.040% OVER LIMIT with 1 ewe  1 of 6 unknown
+    3   B23-017  5.209% 15.235% OVER LIMIT with 2 ewes
+    4   W25-008  5.632% 10.059% OVER LIMIT with 3 ewes
+    5   K24-005  7.813% 27.051% OVER LIMIT with 2 ewes
+    6   B23-021 12.712% 20.704% OVER LIMIT with 5 ewes
+    7   N104    23.731% 41.407% OVER LIMIT with 6 ewes
+
+Press End to select N104, and Enter to list his pairings. Press Enter again to open the worst one, and see
+the shared ancestors that are responsible. He is this ewe's own sire.
+
+    N104 with W25-019
+    Lamb's inbreeding: 41.407%, OVER LIMIT
+    Shared ancestor Sex Born     Adds  Own inbreeding
+    N104            ram 2022  37.500%          0.000%
+    G19-026         ewe 2019   3.125%          0.000%
+    W17-029         ram 2017   0.782%          0.000%
+
+Press `m` for the mating plan, and `s` to have it suggest places for the rams. It joins one to each mob,
+and drafts four ewes to River Flat.
+
+    Mating plan, after drafting
+    Rams placed: 3 of 7
+    Mob                                     Rams Ewes Per ram In Out Held Average
+    Home Paddock                               1    5     5.0  0   1    0  3.165%
+    River Flat                                 1   13    13.0  4   0    0  2.164%
+    Top Block                                  1    6     6.0  0   3    0  2.564%
+
+Press `w`, and the page says "Saved the plan in plan.csv". Then press `q` to quit. The sheet has these rows:
+
+    tag,action,from,to
+    K24-011,join,Ram Paddock,Home Paddock
+    W25-024,join,Ram Paddock,River Flat
+    W25-008,join,Ram Paddock,Top Block
+    W25-013,draft,Home Paddock,River Flat
+    B23-018,draft,Top Block,River Flat
+    B23-013,draft,Top Block,River Flat
+    N102,draft,Top Block,River Flat
+
+## Browsing and ranking
+You can leave out `--plan` if you don't need to save a sheet, and add `--limit 12.5` to start with another
+limit. The group that rams are ranked for can be a mob, the active ewes that a search found, or one ewe.
 
 | Where | Keys |
 |-|-|
@@ -48,7 +107,7 @@ draft or suggestion.
 who leave it for no mob. `s` places free rams until each mob has one per 50 ewes, and moves no placed
 ram. No one swap of two rams that were free would let more ewes stay, but several together might.
 
-With `--plan FILE`, `w` saves the plan for the yards:
+With `--plan FILE`, `w` saves the sheet, which has four kinds of row:
 
     tag,action,from,to
     R1,join,Rams,Flat
@@ -68,6 +127,14 @@ saved, hasn't exactly the rows that `w` would save now, in any order. That can h
 another limit, the records have changed, or it was edited by hand. The plan page then says so, and `q` asks
 first. Quoting, line endings, a byte-order mark and blank rows don't count, and a file that doesn't exist
 yet isn't out of date.
+
+**Check a plan before you use it,** because the program doesn't warn of these things:
+- A suggestion ignores ages and gaps. `s` can choose this year's lamb, or a ram who only looks unrelated
+  because his parents are unknown. An active ewe lamb counts in her mob too.
+- "No paddock" can be given rams and drafted ewes as any other mob can. Their rows on the sheet have a blank
+  `to`, so they don't say where to take the animals.
+- If someone else changes the file while you have it open, that isn't noticed, and `w` overwrites their
+  changes. It also drops any row that was added by hand, other than a join.
 
 ## The records
 A CSV file in UTF-8, with these eight columns in any order. Other columns are ignored.
@@ -99,6 +166,18 @@ Press End to reach them, and Enter and then `o` to see one's lambs.
 
 One such mistake isn't in that list. A tag's spaces and line breaks are ignored, so `1` and `2` on two
 lines of a cell mean the animal `12`, if it has a row. That lamb is shown among 12's offspring.
+
+**These mistakes are accepted too:**
+- A parent that a spreadsheet has rewritten as `123.0` or `9.82E+14` is an unlisted animal. Former tags that
+  are written `Y77 B12` or `Y1/B1` are taken for one tag. Either can leave a ram unflagged.
+- A paddock that's spelled two ways, such as `River Flat` and `Riverflat`, makes two mobs. `?`, `-` and `N/A`
+  are each taken for a paddock.
+- Words such as `U/K`, `TBC`, `Unknown sire` and `#REF!` count as tags, so two animals with one of them for a
+  sire look like half siblings. NOTES.md lists the words that do mean unknown.
+- A ditto mark, `"`, starts a quoted cell. If two rows each end with one, the second row and any between
+  them become part of that cell, and their animals are lost with no message.
+- Records that are cut off at the end of a row, or just after its last comma, still load. In the second
+  case that animal's status is blank, so even a sold ram is active.
 
 ## What's proved
 These rules are about the answers that the program works out from the records as it read them. Reading
@@ -201,6 +280,7 @@ old rows until the next `w`.
   ram, the plan and the limit that were chosen, when `q` asks first, and what a narrow ranking leaves out.
 - That a new search takes little memory. On 300,000 records, 300 of them add less than 50 MB.
 
+## Speed
 On 300,000 records over 30 years, with 2,000 sires, loading takes under 2 seconds and 300 MB, and
 ranking 280 rams or opening a pairing about a quarter of a second. These take longer:
 - With 29,000 sires, loading took 6 seconds.
