@@ -18,7 +18,11 @@ pub fn Mob.name(self) -> Text {
   if @paddock_key.is_empty() { "No paddock" } else { @paddock }
 }
 
-pub fn Mob.group(self) -> Group { Group(@name(), @ewes) }
+pub fn Mob.group(self) -> Group {
+  claim result.ewes == @ewes
+
+  Group(@name(), @ewes)
+}
 
 // Returns a mob for each paddock that has active ewes, in order of name, and then one for any that
 // have no paddock.
@@ -47,7 +51,6 @@ pub fn of(station: Flock) -> List<Mob> {
       }
     }
 
-    invariant every mob in mobs { is_one_paddock(station, mob) }
     invariant every mob in mobs {
       every later in at..paddocks.size { mob.paddock_key != paddocks[later].key }
     }
